@@ -1,0 +1,90 @@
+// Handles one connection: it asks for a name, and then answers commands and passes on news.
+import net
+import shared_state
+import tasks
+import server/listener
+import ./crew { SharedCrew }
+import ./protocol { Command }
+
+const max_line_size = 1_024
+
+pub const options: listener.Options = listener.Options {
+  max_connections: 200,
+  idle_timeout: 1h,
+  shutdown_timeout: 4s,
+  files_per_connection: 0,
+  memory_per_connection: 512 << 10,
+}
+
+// However the connection ends, its Presence is dropped, and that frees the name.
+unique type Presence { name: Text } cleanup leave(name)
+
+fn leave(name: Str) {
+  shared_state.change(SharedCrew, (everyone, tx) => everyone.leave(edit tx, name))
+}
+
+pub fn handle_connection(edit connection: listener.Connection) {
+  connection.send("ANSWERING THE CROP CIRCLES\nWhat's your name?\n")
+  connection.mark_idle()
+
+  // A bad first line closes the connection, since the client may be speaking some other protocol.
+  name = protocol.parse_name(connection.read_line(max_line_size))
+    else return connection.send("A name is 1 to {protocol.max_name_size} letters or digits.\n")
+  if not shared_state.change(SharedCrew, (everyone, tx) => everyone.join(edit tx, name)) {
+    return connection.send("Someone here already has that name.\n")
+  }
+
+  presence = Presence { name }
+  connection.send("Welcome, {name}.\n")
+  play(edit connection, presence.name)
+}
+
+fn play(edit connection: listener.Connection, name: Str) {
+  loop {
+    outbox = shared_state.change(SharedCrew, (everyone, _) => everyone.take_outbox(name))
+    connection.send(outbox.text)
+    if outbox.is_last { return }
+
+    connection.mark_idle()
+    line = connection.read_line_or(
+      max_line_size,
+      crew.news_added.derive_from_text(name),
+      () => shared_state.read(SharedCrew, everyone => everyone.has_news_for(name)),
+    ) else continue
+    if line.trim().is_empty() { continue }
+
+    command = protocol.parse(line) catch mistake {
+      connection.send("{mistake}\n")
+      continue
+    }
+
+    if respond(name, command) is some(reply) { connection.send("{reply}\n") }
+    if command is :quit { return }
+  }
+}
+
+// Returns none if the player only gets the same news as everyone else.
+fn respond(name: Str, command: Command) -> Text? {
+  match command {
+    :say(words) => {
+      shared_state.change(
+        SharedCrew,
+        (everyone, tx) => everyone.tell_everyone(edit tx, "<{name}> {words}"),
+      )
+      none
+    }
+    :quit => "Goodbye."
+  }
+}
+
+pub fn send_goodbye(socket: net.Conn, reason: listener.EndReason) {
+  goodbye = match reason {
+    :full => "The field is full. Try again later.\n"
+    :idle => "You've been quiet for so long that someone has parked your mower.\n"
+    :draining => "The server is stopping.\n"
+    :too_long => "That line is too long.\n"
+    :stopped(_) | :closed | :aborted => return
+  }
+
+  _ = Net.write(socket, goodbye)
+}
