@@ -26,6 +26,21 @@ pub Square is Shown {
   fn text(self) -> Text { "{Char(u8(@column + 'a'))}{@row + 1}" }
 }
 
+pub table Direction | initials: Str | columns: i8 | rows: i8 {
+  north             | "n"           | 0           | -1
+  northeast         | "ne"          | 1           | -1
+  east              | "e"           | 1           | 0
+  southeast         | "se"          | 1           | 1
+  south             | "s"           | 0           | 1
+  southwest         | "sw"          | -1          | 1
+  west              | "w"           | -1          | 0
+  northwest         | "nw"          | -1          | -1
+}
+
+pub fn Square.neighbor(self, direction: Direction) -> Square? {
+  Square.at(@column + direction.columns, @row + direction.rows)
+}
+
 // A square's position in reading order.
 type Index = Int where 0 <= it < area
 
@@ -58,6 +73,8 @@ pub fn Pattern.has(self, square: Square) -> Bool { @mown[square.index()] }
 pub fn Pattern.is_mown(self, column: Int, row: Int) -> Bool {
   Square.at(column, row) is some(square) and @has(square)
 }
+
+pub fn Pattern.row(self, row: Coordinate) -> [Bool] { @mown[row * side..(row + 1) * side] }
 
 // The number of mown squares.
 pub fn Pattern.size(self) -> Int {
@@ -92,12 +109,10 @@ fn Pattern.remove_shape(edit self, start: Square) -> List<Square> {
   @set(start, false)
   while frontier.pop() is some(square) {
     shape.push(square)
-    for row in square.row - 1..=square.row + 1 {
-      for column in square.column - 1..=square.column + 1 {
-        if Square.at(column, row) is some(neighbor) and @has(neighbor) {
-          @set(neighbor, false)
-          frontier.push(neighbor)
-        }
+    for direction in Direction.all {
+      if square.neighbor(direction) is some(neighbor) and @has(neighbor) {
+        @set(neighbor, false)
+        frontier.push(neighbor)
       }
     }
   }
