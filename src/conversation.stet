@@ -1,0 +1,132 @@
+// One conversation with the visitors: their secret rule, the album of its nights, and their
+// question. The rule leaves this module only when the conversation ends, or to be saved.
+import random { Rng }
+import ./operation { Operation, apply_all }
+import ./pattern { Pattern }
+import ./puzzle { Level, top_level }
+
+// The visitors give up after this many nights, so that no village is stuck on one rule forever.
+pub const max_nights = 30
+
+const experiments_after_miss = 2
+const max_question_tries = 200
+
+// One night in the album. After an experiment, `pattern` is what the village mowed. After a
+// question, it's what the visitors asked, and `attempt` is what the village mowed.
+pub data Page { pattern: Pattern, reply: Pattern, attempt: Pattern? = none }
+
+fn Page.shows(self, picture: Pattern) -> Bool {
+  @pattern == picture or @reply == picture or @attempt == picture
+}
+
+pub data Ending { level: Level, rule: List<Operation>, was_won: Bool }
+
+// What happened on a night when the visitors came.
+pub data Visit { night: Int, page: Page, ending: Ending? }
+
+pub type Conversation {
+  pub readonly level: Level,
+  rule: List<Operation>,
+  pub readonly album: List<Page> = [],
+  pub readonly question: Pattern? = none,
+  pub readonly experiments_left: Size,  // before the next question
+}
+  // **Consistency.** Every reply in the album follows the one rule.
+  claim every page in @album { page.reply == apply_all(@rule, page.pattern) }
+
+  // **No giveaways.** The answer to the question is nowhere in the album.
+  claim if @question is some(asked) {
+    every page in @album {
+      page.pattern != apply_all(@rule, asked)
+        and page.reply != apply_all(@rule, asked)
+        and page.attempt != apply_all(@rule, asked)
+    }
+  }
+
+  claim @album.size < max_nights
+
+// Whatever the rule is, the album never shows two replies to one pattern.
+pub proof fn album_never_contradicts_itself(conversation: Conversation, first: Page, second: Page) {
+  require conversation.album.has(first), conversation.album.has(second)
+
+  claim if first.pattern == second.pattern { first.reply == second.reply }
+}
+
+pub fn Conversation.new(level: Level, edit rng: Rng) -> Conversation {
+  claim result.level == level and result.album.is_empty() and result.question is none
+
+  rule = puzzle.invent_rule(level, edit rng)
+  Conversation { level, rule, experiments_left: Int(puzzle.difficulty(level).steps) + 2 }
+}
+
+// Shows the visitors what was mown. Returns none if they stay away, which they do if there's
+// nothing to reply to or to judge. If the conversation ends, the next one takes its place.
+pub fn Conversation.pass_night(edit self, mown: Pattern, edit rng: Rng) -> Visit? {
+  claim (result is none) == (old @question is none and mown.is_empty())
+  claim if result is none { self == old self }
+
+  // **Replies.** An experiment gets the rule's reply, and the rule lasts as long as the album.
+  claim if result is some(visit) and old @question is none {
+    visit.page.pattern == mown and visit.page.reply == apply_all(old @rule, mown)
+  }
+
+  claim if result is some(visit) and visit.ending is none {
+    @rule == old @rule and @album == old @album + [visit.page]
+  }
+
+  // **Judging.** An answer wins exactly when its squares are right, and only a win raises the
+  // level.
+  spec is_right = old @question is some(asked) and mown == apply_all(old @rule, asked)
+  claim is_right == (result is some(visit) and visit.ending is some(ending) and ending.was_won)
+  claim @level == if is_right { min(old @level + 1, top_level) } else { old @level }
+
+  if @question is none and mown.is_empty() { return none }
+
+  night = @album.size + 1
+  page = @page_for(mown)
+  was_won = page.attempt == page.reply
+  if was_won or night == max_nights {
+    ending = Ending { level: @level, rule: @rule, was_won }
+    self = Conversation(if was_won { min(@level + 1, top_level) } else { @level }, edit rng)
+    return Visit { night, page, ending }
+  }
+
+  @record(page)
+  if @experiments_left == 0 { @question = choose_question(@rule, @album, edit rng) }
+  Visit { night, page, ending: none }
+}
+
+fn Conversation.page_for(self, mown: Pattern) -> Page {
+  asked = @question else return Page { pattern: mown, reply: apply_all(@rule, mown) }
+  Page { pattern: asked, reply: apply_all(@rule, asked), attempt: mown }
+}
+
+fn Conversation.record(edit self, page: Page) {
+  proved require page.reply == apply_all(@rule, page.pattern), @album.size + 1 < max_nights
+
+  if @question is not none {
+    @experiments_left = experiments_after_miss
+  } else if @experiments_left > 0 {
+    @experiments_left -= 1
+  }
+
+  @question = none
+  @album.push(page)
+}
+
+// Returns none if nothing suitable comes to mind. The visitors then try again the next night.
+fn choose_question(rule: [Operation], album: [Page], edit rng: Rng) -> Pattern? {
+  claim if result is some(asked) {
+    every page in album { not page.shows(apply_all(rule, asked)) }
+  }
+
+  for _ in 0..max_question_tries {
+    question = puzzle.doodle(edit rng)
+    answer = apply_all(rule, question)
+    if puzzle.is_good_question(rule, question) and not album.any(page => page.shows(answer)) {
+      return question
+    }
+  }
+
+  none
+}

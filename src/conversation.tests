@@ -1,0 +1,90 @@
+import ./helpers { mown }
+
+fn Conversation.answer(self) -> Pattern {
+  apply_all(@rule, @question else panic("there's no question"))
+}
+
+fn Conversation.experiment_until_asked(edit self, edit rng: Rng) {
+  for _ in 0..@experiments_left {
+    expect @question is none
+    _ = @pass_night(puzzle.doodle(edit rng), edit rng)
+  }
+
+  expect @question is not none
+}
+
+test "the visitors reply to an experiment, and stay away from an empty field" {
+  var rng = random.new(1)
+  var conversation = Conversation { level: 2, rule: [:largest, :mirror], experiments_left: 4 }
+  expect conversation.pass_night(Pattern {}, edit rng) is none
+
+  page = Page { pattern: mown("a1 a2 e7"), reply: mown("i1 i2") }
+  for night in 1..=2 {
+    expect conversation.pass_night(page.pattern, edit rng) == Visit { night, page, ending: none }
+  }
+
+  expect conversation.album == [page, page]
+}
+
+test "right answers climb to the top level, and stay there" {
+  var rng = random.new(2)
+  var conversation = Conversation(1, edit rng)
+  for next_level in [2, 3, 4, 5, 6, 7, 7] {
+    conversation.experiment_until_asked(edit rng)
+    ending = Ending { level: conversation.level, rule: conversation.rule, was_won: true }
+    expect conversation.pass_night(conversation.answer(), edit rng)?.ending == ending
+    expect conversation.level == next_level and conversation.album.is_empty()
+  }
+}
+
+test "an answer that's one square out is corrected, and another question follows" (
+  seed: u8,
+  slip: pattern.Square,
+) {
+  var rng = random.new(seed)
+  var conversation = Conversation(2, edit rng)
+  conversation.experiment_until_asked(edit rng)
+  answer = conversation.answer()
+  var attempt = copy answer
+  attempt.set(slip, not answer.has(slip))
+
+  _ = conversation.pass_night(attempt, edit rng)
+  expect conversation.level == 2 and conversation.experiments_left == 2
+  expect conversation.album.last() is some(page)
+    and page.reply == answer
+    and page.attempt == attempt
+
+  conversation.experiment_until_asked(edit rng)
+  expect conversation.answer() != answer
+}
+
+test "a question is passed over if its answer is anywhere on a page" {
+  var rng = random.new(3)
+  first_choice = choose_question([:turn], [], edit rng) else panic("there's no question")
+  answer = Operation.turn.apply(first_choice)
+  other = mown("e5")
+  page = each(
+    Page { pattern: answer, reply: other },
+    Page { pattern: other, reply: answer },
+    Page { pattern: other, reply: other, attempt: answer },
+  )
+
+  rng = random.new(3)
+  expect choose_question([:turn], [page], edit rng) is some(asked) and asked != first_choice
+}
+
+test "the visitors never run out of questions, and at last begin again at the same level" {
+  level = each(1..=top_level)
+  var rng = random.new(each(0..8))
+  var conversation = Conversation(level, edit rng)
+  rule = conversation.rule
+  for night in 1..=max_nights {
+    expect (conversation.question is not none) == (conversation.experiments_left == 0)
+    field = if conversation.question is none { puzzle.doodle(edit rng) } else { Pattern {} }
+    visit = conversation.pass_night(field, edit rng) else panic("nobody came")
+    expect visit.ending
+      == if night == max_nights { Ending { level, rule, was_won: false } } else { none }
+  }
+
+  expect conversation.level == level and conversation.album.is_empty()
+}
