@@ -1,11 +1,13 @@
 // Reads what players type.
+import ./mower { Distance, Leg, Stroke, Work }
+import ./pattern { Direction, Square }
 
 pub const max_name_size = 16
 
 pub type Command = say(Text) | quit
 
 // Why a line isn't a command.
-pub type Mistake = unprintable | unknown_command(Text) | usage(Text)
+pub type Mistake = unprintable | unknown_command(Text) | usage(Text) | bad_leg(Text) | bad_distance
 
 pub Mistake is Shown {
   fn text(self) -> Text {
@@ -13,6 +15,8 @@ pub Mistake is Shown {
       :unprintable => "Please send plain text."
       :unknown_command(word) => "There's no command \"{word}\". Type help for the list."
       :usage(example) => "Write it like this: {example}"
+      :bad_leg(word) => "\"{word}\" isn't a square, such as c4, or a direction, such as east 3."
+      :bad_distance => "A distance is from 1 to {pattern.side - 1}."
     }
   }
 }
@@ -42,4 +46,38 @@ pub fn parse(line: [u8]) -> Command {
 fn alone(take command: Command, word: Str, rest: Str) -> Command {
   if not rest.is_empty() { fail Mistake.usage(word) }
   command
+}
+
+// Reads strokes, such as "mow c3 east 2 f6 rake d3".
+pub fn parse_route(text: Str) -> List<Stroke> {
+  var words = text.words().list().reversed(), route = List<Stroke>()
+  while words.pop() is some(first_word) {
+    var stroke = Stroke {
+      work: Work.from_name(first_word) else fail Mistake.unknown_command(first_word),
+    }
+
+    if words.last() is some(word) and Square.parse(word) is some(start) {
+      stroke.start = start
+      _ = words.pop()
+    }
+
+    while take_leg(edit words) is some(leg) { stroke.legs.push(leg) }
+    route.push(stroke)
+  }
+
+  route
+}
+
+// The next word is the last in `words`. Returns none at the end of a stroke.
+fn take_leg(edit words: List<Str>) -> Leg? {
+  word = try words.last()
+  if Work.from_name(word) is not none { return none }
+  _ = words.pop()
+  if Square.parse(word) is some(goal) { return :steer_to(goal) }
+
+  direction = Direction.all.first_where(it => it.name == word or it.initials == word)
+    else fail Mistake.bad_leg(word)
+  number = words.last()?.to_int() else return :head(direction, 1)
+  _ = words.pop()
+  :head(direction, Distance.of(number) else fail Mistake.bad_distance)
 }
