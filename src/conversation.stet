@@ -1,5 +1,6 @@
 // One conversation with the visitors: their secret rule, the album of its nights, and their
 // question. The rule leaves this module only when the conversation ends, or to be saved.
+import bytes { Bytes }
 import random { Rng }
 import ./operation { Operation, apply_all }
 import ./pattern { Pattern }
@@ -44,6 +45,8 @@ pub type Conversation {
   }
 
   claim @album.size < max_nights
+
+pub Conversation is Bytes
 
 // Whatever the rule is, the album never shows two replies to one pattern.
 pub proof fn album_never_contradicts_itself(conversation: Conversation, first: Page, second: Page) {

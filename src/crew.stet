@@ -2,6 +2,7 @@
 // saved, since a restart ends every connection.
 import shared_state { SharedState, Table, Tx, Visitor }
 import tasks
+import ./pattern { Square }
 
 const max_outbox_size = 256 << 10  // A player who falls further behind than this is disconnected.
 pub const news_added = tasks.Notify.new()
@@ -9,7 +10,7 @@ pub const news_added = tasks.Notify.new()
 // What a player has yet to be sent. If `is_last` is set, their connection ends after that.
 pub data Outbox { text: Text = "", is_last: Bool = false }
 
-data Player { outbox: Outbox = Outbox {} }
+data Player { mower: Square = pattern.center, outbox: Outbox = Outbox {} }
 
 pub shared port SharedCrew = SharedState<Crew>
 pub type Crew { players: Table<Text, Player> = Table() }
@@ -33,10 +34,24 @@ pub fn Crew.leave(edit self, edit tx: Tx, name: Str) {
   @tell_everyone(edit tx, "* {name} goes home.")
 }
 
+// ## Mowers
+
+pub fn Crew.mower_of(self, name: Str) -> Square { @players.at(name).mower }
+
+pub fn Crew.mowers(self) -> List<Square> { @players.keys().map(name => @mower_of(name)) }
+
+pub fn Crew.park(edit self, name: Str, square: Square) { @players.at_to_edit(name).mower = square }
+
 // ## News
 
 pub fn Crew.tell_everyone(edit self, edit tx: Tx, news: Str) {
   for name in @players.keys() { @tell(edit tx, name, news) }
+}
+
+pub fn Crew.tell_others(edit self, edit tx: Tx, name: Str, news: Str) {
+  for other in @players.keys() {
+    if other != name { @tell(edit tx, other, news) }
+  }
 }
 
 fn Crew.tell(edit self, edit tx: Tx, name: Str, news: Str) {

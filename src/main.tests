@@ -1,6 +1,8 @@
 // These tests run the real main on a simulated network, disk and clock.
 import tasks
-import server/scenarios { checkpoint, close, send_sigterm, wait, write_bytes }
+import server/scenarios {
+  checkpoint, close, power_loss, send_sigterm, set_disk_fault, start, wait, write_bytes,
+}
 
 with scenarios
 
@@ -74,5 +76,62 @@ test "a shutdown doesn't wait for an idle player" {
     expect since.exit_codes() == [0]
     elapsed_ms = checkpoint().at - since.at
     expect elapsed_ms < 1000
+  })
+}
+
+test "a player sees the field after mowing, and the others hear of it" {
+  with_server(() => {
+    join(["ann", "bo"])
+    picture = """
+         a b c d e f g h i
+      1  . . . . . . . . .
+      2  . # # # . . . . .
+      3  . . .[#]. . . . .
+      4  . . . . . . . . .
+      5  . . . .(.). . . .
+      """
+    expect send("ann", "MOW B2 east 2 s").contains(picture)
+    expect receive("bo") == "* ann mows b2 c2 d2 d3. Crop left: 16.\n"
+
+    _ = send("ann", "rake mow a9")
+    _ = send("ann", "drive a1")
+    expect send("ann", "mow n") == "That route leaves the field, so your mower stays put.\n"
+    expect receive("bo") == "* ann mows a9 and rakes d3. Crop left: 16.\n"
+  })
+}
+
+test "players who mow at once can't take more crop than there is" {
+  with_server(() => {
+    players = ["ann", "bo", "cy"]
+    join(players)
+    replies = simulate(only: [], () => {
+      tasks.map_index(3, index => send(players[index], "mow a{index + 1} east 8"))
+    })
+
+    expect replies.count(reply => reply.contains("That takes 9 crop, and the village has 2 left."))
+      == 1
+    expect send("ann", "look").count("#") == 18
+  })
+}
+
+test "mowing that can't be saved doesn't show" {
+  with_server(() => {
+    join(["ann"])
+    set_disk_fault(:full)
+    expect send("ann", "mow a1").starts_with("The server had trouble saving that.")
+    expect send("ann", "look").count("#") == 0
+    set_disk_fault(:ok)
+    expect send("ann", "mow a1").count("#") == 1
+  })
+}
+
+test "the field survives a power failure" {
+  with_server(() => {
+    join(["ann"])
+    _ = send("ann", "mow a1 c1")
+    power_loss()
+    start([])
+    join(["bo"])
+    expect send("bo", "look").contains("1  # # # . . . . . .")
   })
 }

@@ -3,8 +3,9 @@ import net
 import shared_state
 import tasks
 import server/listener
+import ./commands
 import ./crew { SharedCrew }
-import ./protocol { Command }
+import ./protocol
 
 const max_line_size = 1_024
 
@@ -58,22 +59,8 @@ fn play(edit connection: listener.Connection, name: Str) {
       continue
     }
 
-    if respond(name, command) is some(reply) { connection.send("{reply}\n") }
+    if commands.run(name, command) is some(reply) { connection.send("{reply}\n") }
     if command is :quit { return }
-  }
-}
-
-// Returns none if the player only gets the same news as everyone else.
-fn respond(name: Str, command: Command) -> Text? {
-  match command {
-    :say(words) => {
-      shared_state.change(
-        SharedCrew,
-        (everyone, tx) => everyone.tell_everyone(edit tx, "<{name}> {words}"),
-      )
-      none
-    }
-    :quit => "Goodbye."
   }
 }
 

@@ -1,4 +1,5 @@
 // The village's side of the game: today's field, and the crop that everyone shares.
+import bytes { Bytes }
 import random { Rng }
 import ./conversation { Conversation, Ending, Visit }
 import ./mower { Stroke }
@@ -17,6 +18,8 @@ pub type Village {
   // **Shared crop.** An experiment never takes more than there is, and there's always some.
   claim if @conversation.question is none { @field.size() <= @crop }
   claim regrowth <= @crop <= max_crop
+
+pub Village is Bytes
 
 pub type Refusal = off_field | short_of_crop(needed: Int, left: Int)
 

@@ -1,0 +1,58 @@
+// Carries out a player's commands.
+import error
+import shared_state
+import ./crew { SharedCrew }
+import ./mower { Stroke }
+import ./protocol { Command }
+import ./state
+import ./view
+import ./village { Refusal }
+
+// Returns the reply, or none if the player only gets the same news as everyone else.
+pub fn run(name: Str, command: Command) -> Text? {
+  match command {
+    :drive(route) => drive(name, route)
+    :look => look(name)
+    :say(words) => {
+      shared_state.change(
+        SharedCrew,
+        (everyone, tx) => everyone.tell_everyone(edit tx, "<{name}> {words}"),
+      )
+      none
+    }
+    :quit => "Goodbye."
+  }
+}
+
+fn look(name: Str) -> Text {
+  village = state.current()
+  shared_state.read(
+    SharedCrew,
+    everyone => view.field(village, everyone.mower_of(name), everyone.mowers()),
+  )
+}
+
+fn drive(name: Str, route: [Stroke]) -> Text {
+  // Only this player's task moves their mower, so `start` stays true while the change is saved.
+  start = shared_state.read(SharedCrew, everyone => everyone.mower_of(name))
+  (end, news) = state.change(village => {
+    before = village.field
+    stop = village.drive(start, route)
+    (stop, view.work_news(name, before, village))
+  }) catch e {
+    match e {
+      Refusal(reason) => return view.refusal(reason)
+      error.Error(failure) => {
+        Log.line("can't save the field: {failure}")
+        return "The server had trouble saving that. Look at the field, and try again."
+      }
+    }
+  }
+
+  shared_state.change(SharedCrew, (everyone, tx) => {
+    everyone.park(name, end)
+    if news is some(line) { everyone.tell_others(edit tx, name, line) }
+  })
+
+  look(name)
+}

@@ -1,0 +1,46 @@
+// Draws patterns as text, up to three abreast in 80 columns.
+import ./pattern { Coordinate, Pattern, Square, side }
+
+const panel_width = 25
+
+pub data Panel {
+  title: Text,
+  pattern: Pattern,
+  own_mower: Square? = none,
+  mowers: List<Square> = [],
+}
+
+pub fn side_by_side(panels: [Panel]) -> Text {
+  drawn = panels.map(panel => panel.lines())
+  rows = List.filled_by(side + 2, row => {
+    copy drawn.map(lines => lines[row].pad_end(panel_width)).join("").trim_end()
+  })
+
+  rows.join("\n")
+}
+
+fn Panel.lines(self) -> List<Text> {
+  var lines: List<Text> = ["   {@title}", "   a b c d e f g h i"]
+  for row in 0..side { lines.push("{row + 1} {@row_text(row)}") }
+  lines
+}
+
+// A mower is drawn in the gaps on each side of its square, so that it never hides what's mown.
+fn Panel.row_text(self, row: Coordinate) -> Text {
+  var cells = List.filled(2 * side + 1, u8(' '))
+  for column, is_mown in @pattern.row(row) {
+    cells[2 * column + 1] = if is_mown { '#' } else { '.' }
+  }
+
+  for mower in @mowers {
+    if mower.row == row { enclose(edit cells, mower.column, "()") }
+  }
+
+  if @own_mower is some(mower) and mower.row == row { enclose(edit cells, mower.column, "[]") }
+  cells.utf8_lossy()
+}
+
+fn enclose(edit cells: [u8], column: Coordinate, brackets: Str) {
+  cells[2 * column] = brackets[0]
+  cells[2 * column + 2] = brackets[1]
+}
