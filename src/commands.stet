@@ -3,6 +3,7 @@ import error
 import shared_state
 import ./crew { SharedCrew }
 import ./mower { Stroke }
+import ./nights
 import ./protocol { Command }
 import ./state
 import ./view
@@ -13,6 +14,7 @@ pub fn run(name: Str, command: Command) -> Text? {
   match command {
     :drive(route) => drive(name, route)
     :look => look(name)
+    :sleep => sleep(name)
     :say(words) => {
       shared_state.change(
         SharedCrew,
@@ -26,10 +28,19 @@ pub fn run(name: Str, command: Command) -> Text? {
 
 fn look(name: Str) -> Text {
   village = state.current()
-  shared_state.read(
-    SharedCrew,
-    everyone => view.field(village, everyone.mower_of(name), everyone.mowers()),
-  )
+  now = Clock.monotonic()
+  shared_state.read(SharedCrew, everyone => {
+    "{view.field(village, everyone.mower_of(name), everyone.mowers())}\n{everyone.countdown(now)}"
+  })
+}
+
+fn sleep(name: Str) -> Text? {
+  // Otherwise a `sleep` that was typed a moment too late could throw away a new question.
+  if state.current().field.is_empty() { return "Mow something for the visitors first." }
+
+  shared_state.change(SharedCrew, (everyone, tx) => everyone.sleep(edit tx, name))
+  nights.wait_for_dawn()  // If that ended the day, this player's next line belongs to the new one.
+  none
 }
 
 fn drive(name: Str, route: [Stroke]) -> Text {
@@ -50,7 +61,7 @@ fn drive(name: Str, route: [Stroke]) -> Text {
   }
 
   shared_state.change(SharedCrew, (everyone, tx) => {
-    everyone.park(name, end)
+    everyone.move_mower(name, end)
     if news is some(line) { everyone.tell_others(edit tx, name, line) }
   })
 

@@ -1,37 +1,61 @@
-// The players who are in the field now, and the news that each has yet to be sent. None of this is
-// saved, since a restart ends every connection.
+// The players who are in the field now, the news that each has yet to be sent, and their time of
+// day. None of this is saved, since a restart ends every connection.
 import shared_state { SharedState, Table, Tx, Visitor }
 import tasks
 import ./pattern { Square }
 
 const max_outbox_size = 256 << 10  // A player who falls further behind than this is disconnected.
 pub const news_added = tasks.Notify.new()
+pub const sky_changed = tasks.Notify.new()
 
 // What a player has yet to be sent. If `is_last` is set, their connection ends after that.
 pub data Outbox { text: Text = "", is_last: Bool = false }
 
-data Player { mower: Square = pattern.center, outbox: Outbox = Outbox {} }
+data Player { mower: Square = pattern.center, is_asleep: Bool = false, outbox: Outbox = Outbox {} }
+
+pub type Sky =
+  | paused(left: Duration)  // Nobody is in the field.
+  | day(until: MonotonicTime)
+  | evening(until: MonotonicTime)  // The players have been warned.
+  | night                          // This lasts only while the visit is being saved.
 
 pub shared port SharedCrew = SharedState<Crew>
-pub type Crew { players: Table<Text, Player> = Table() }
+
+pub type Crew {
+  players: Table<Text, Player> = Table(),
+  day_length: Duration,
+  pub readonly sky: Sky,
+}
 
 fn Crew.visit_tables(edit self, edit visitor: Visitor) { @players.visit(edit visitor) }
 
-pub fn new() -> SharedState<Crew> { shared_state.new(Crew {}, Crew.visit_tables) }
+pub fn new(day_length: Duration, has_question: Bool) -> SharedState<Crew> {
+  sky = Sky.paused(time_allowed(day_length, has_question))
+  shared_state.new(Crew { day_length, sky }, Crew.visit_tables)
+}
 
 // ## Coming and going
 
 // Returns false if the name is taken.
-pub fn Crew.join(edit self, edit tx: Tx, name: Str) -> Bool {
+pub fn Crew.join(edit self, edit tx: Tx, name: Str, now: MonotonicTime) -> Bool {
   if @players.any((other, _) => other.equals_no_case_ascii(name)) { return false }
   @tell_everyone(edit tx, "* {name} drives in.")
   @players.put(name, Player {})
+  if @sky is :paused(left) { @set_sky(edit tx, :day(now + left)) }
   true
 }
 
-pub fn Crew.leave(edit self, edit tx: Tx, name: Str) {
+pub fn Crew.leave(edit self, edit tx: Tx, name: Str, now: MonotonicTime) {
   @players.remove(name)
   @tell_everyone(edit tx, "* {name} goes home.")
+  if @sky is :night { return }
+  @pause_if_deserted(edit tx, now)
+
+  // Leaving doesn't end the day, or a dropped connection or a shutdown could hand in half an
+  // answer.
+  if @is_everyone_asleep() {
+    @tell_everyone(edit tx, "* Everyone here is in bed. Type sleep again to bring the night.")
+  }
 }
 
 // ## Mowers
@@ -40,7 +64,77 @@ pub fn Crew.mower_of(self, name: Str) -> Square { @players.at(name).mower }
 
 pub fn Crew.mowers(self) -> List<Square> { @players.keys().map(name => @mower_of(name)) }
 
-pub fn Crew.park(edit self, name: Str, square: Square) { @players.at_to_edit(name).mower = square }
+pub fn Crew.move_mower(edit self, name: Str, square: Square) {
+  edit player = @players.at_to_edit(name)
+  player.mower = square
+  player.is_asleep = false
+}
+
+// ## The time of day
+
+fn time_allowed(day_length: Duration, has_question: Bool) -> Duration {
+  if has_question { day_length * 2 } else { day_length }
+}
+
+fn Crew.evening_length(self) -> Duration { @day_length / 5 }
+
+fn Crew.set_sky(edit self, edit tx: Tx, sky: Sky) {
+  @sky = sky
+  tx.wake_all(sky_changed)
+}
+
+fn Crew.time_left(self, now: MonotonicTime) -> Duration {
+  match @sky {
+    :paused(left) => left
+    :day(until) | :evening(until) => max(until - now, 0s)
+    :night => 0s
+  }
+}
+
+pub fn Crew.countdown(self, now: MonotonicTime) -> Text {
+  seconds = @time_left(now).ms().ceil_div(1_000)
+  "The visitors come in {seconds / 60}:{(seconds % 60).zero_pad(2)}."
+}
+
+pub fn Crew.time_to_next_tick(self, now: MonotonicTime) -> Duration {
+  match @sky {
+    :paused(_) => forever
+    :day(_) => max(@time_left(now) - @evening_length(), 0s)
+    :evening(_) | :night => @time_left(now)
+  }
+}
+
+pub fn Crew.tick(edit self, edit tx: Tx, now: MonotonicTime) {
+  if @time_to_next_tick(now) > 0s { return }
+  match @sky {
+    :day(until) => {
+      @set_sky(edit tx, :evening(until))
+      @tell_everyone(edit tx, "* Lights are gathering over the hill. {@countdown(now)}")
+    }
+    :evening(_) => @set_sky(edit tx, :night)
+    :paused(_) | :night => {}
+  }
+}
+
+pub fn Crew.sleep(edit self, edit tx: Tx, name: Str) {
+  @players.at_to_edit(name).is_asleep = true
+  asleep = @players.count((_, player) => player.is_asleep)
+  @tell_everyone(edit tx, "* {name} goes to bed ({asleep} of {@players.size()} asleep).")
+  if @is_everyone_asleep() { @set_sky(edit tx, :night) }
+}
+
+fn Crew.is_everyone_asleep(self) -> Bool { not @players.any((_, player) => not player.is_asleep) }
+
+fn Crew.pause_if_deserted(edit self, edit tx: Tx, now: MonotonicTime) {
+  if @players.is_empty() { @set_sky(edit tx, :paused(@time_left(now))) }
+}
+
+pub fn Crew.begin_day(edit self, edit tx: Tx, now: MonotonicTime, has_question: Bool) {
+  for name in @players.keys() { @players.at_to_edit(name).is_asleep = false }
+  @set_sky(edit tx, :day(now + time_allowed(@day_length, has_question)))
+  @tell_everyone(edit tx, @countdown(now))
+  @pause_if_deserted(edit tx, now)
+}
 
 // ## News
 

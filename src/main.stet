@@ -6,22 +6,29 @@ import tasks
 import server/listener
 import server/saved_state
 import ./crew { SharedCrew }
+import ./nights
 import ./state { database }
 import ./talk
+
+type DayLength = Duration where 1s <= it <= 24h, "has to be from 1s to 24h"
 
 // Runs one village's barley field, for players with a line-by-line client such as nc.
 data Options is cli.Cli {
   listen: net.Address,  // where players connect
   data: cli.File?,      // the folder that the game is saved in (data by default)
+  day: DayLength = 5m,  // how long a day lasts, or half of how long a question does
 }
 
 fn main() {
   system.private_file_modes()  // The saved game has the visitors' secret rule in it.
   options = cli.read<Options>("crop-circles")
   data: Path = options.data?.path() else "data"
-  with saved_state.Store = database.open_in(data), SharedCrew = crew.new() {
+  with saved_state.Store = database.open_in(data) {
     state.found_village_if_new()
-    database.upkeep().run(() => serve(options.listen))
+    has_question = state.current().conversation.question is not none
+    with SharedCrew = crew.new(options.day, has_question) {
+      database.upkeep().run(() => serve(options.listen))
+    }
   }
 }
 
@@ -33,6 +40,7 @@ fn serve(address: net.Address) {
     port => Console.line("listening on {address.line_with_port(port)}"),
     connection => talk.handle_connection(edit connection),
     talk.send_goodbye,
+    background: nights.keep_time,
   )
   if not has_listened { tasks.quit(1) }
 }

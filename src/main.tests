@@ -135,3 +135,104 @@ test "the field survives a power failure" {
     expect send("bo", "look").contains("1  # # # . . . . . .")
   })
 }
+
+test "night comes early once everyone is asleep, and driving wakes a player" {
+  with_server(() => {
+    join(["ann", "bo"])
+    expect send("ann", "sleep") == "Mow something for the visitors first.\n"
+    expect send("ann", "mow a1\nsleep").ends_with("* ann goes to bed (1 of 2 asleep).\n")
+    _ = send("ann", "drive b2")
+    expect send("bo", "sleep").ends_with("* bo goes to bed (1 of 2 asleep).\n")
+
+    _ = send("ann", "sleep")
+    expect receive("bo").contains("Night 1\n")
+  })
+}
+
+test "losing the last waking player doesn't hand in their unfinished pattern" {
+  with_server(() => {
+    join(["ann", "bo"])
+    _ = send("ann", "mow a1")
+    _ = send("bo", "sleep")
+    close("ann")
+    expect receive("bo").ends_with("Type sleep again to bring the night.\n")
+    expect send("bo", "sleep").contains("Night 1\n")
+  })
+}
+
+test "the new day stands still if the last player left during the night" {
+  with_server(() => {
+    join(["ann"])
+    _ = send("ann", "mow a1")
+    set_disk_fault(:slow(2s))
+    wait(5m)
+    close("ann")
+    wait(1m)
+    join(["bo"])
+    sight = send("bo", "look")
+    expect sight.contains("day 2 of 30") and sight.ends_with("The visitors come in 5:00.\n")
+  })
+}
+
+test "players who go to bed at once bring one night" {
+  with_server(() => {
+    players = ["ann", "bo", "cy"]
+    join(players)
+    _ = send("ann", "mow a1")
+    replies = simulate(only: [], () => tasks.map(players, player => send(player, "sleep\nsleep")))
+    expect replies.all(reply => reply.count("Night falls") == 1)
+    expect send("ann", "look").contains("day 2 of 30")
+  })
+}
+
+test "a line that's sent right after the last sleep belongs to the next day" {
+  with_server(() => {
+    join(["ann"])
+    _ = simulate(only: [], () => send("ann", "mow a1\nsleep\nmow a2 b2"))
+    expect send("ann", "look").contains("day 2 of 30. Crop left: 18.")
+  })
+}
+
+test "the day ends by itself after a warning, and stands still while the field is empty" {
+  with_server(() => {
+    join(["ann"])
+    _ = send("ann", "mow a1")
+    wait(3m)
+    close("ann")
+    wait(9m)
+
+    join(["bo"])
+    wait(55s)
+    expect receive("bo") == ""
+    wait(1m)
+    expect receive("bo") == "* Lights are gathering over the hill. The visitors come in 1:00.\n"
+    wait(5s)
+    expect receive("bo").contains("Night 1\n")
+    wait(5m)
+    expect receive("bo").contains("Nothing was mown, and nobody came.")
+  })
+}
+
+test "a question gets twice as long, and is missed if it's unanswered at dawn" {
+  with_server(() => {
+    join(["ann"])
+    dawns = send("ann", "mow a1\nsleep\n".repeat(3))
+    expect dawns.contains("Their question") and dawns.ends_with("The visitors come in 10:00.\n")
+    wait(595s)
+    expect not receive("ann").contains("Night")
+    wait(5s)
+    expect receive("ann").contains("That wasn't it.")
+  })
+}
+
+test "a night that can't be saved isn't shown, and the field is kept for the next" {
+  with_server(() => {
+    join(["ann"])
+    _ = send("ann", "mow a1")
+    set_disk_fault(:full)
+    reply = send("ann", "sleep")
+    expect reply.contains("trouble saving the night") and not reply.contains("Night 1")
+    set_disk_fault(:ok)
+    expect send("ann", "sleep").contains("Night 1\n")
+  })
+}

@@ -4,7 +4,7 @@ import ./pattern { Direction, Square }
 
 pub const max_name_size = 16
 
-pub type Command = drive(List<Stroke>) | look | say(Text) | quit
+pub type Command = drive(List<Stroke>) | look | sleep | say(Text) | quit
 
 // Why a line isn't a command.
 pub type Mistake = unprintable | unknown_command(Text) | usage(Text) | bad_leg(Text) | bad_distance
@@ -39,6 +39,7 @@ pub fn parse(line: [u8]) -> Command {
   match first_word.lower_ascii() {
     "drive" | "mow" | "rake" => :drive(parse_route(text.lower_ascii()))
     "look" | "l" => alone(:look, first_word, rest)
+    "sleep" => alone(:sleep, first_word, rest)
     "say" => if rest.is_empty() { fail Mistake.usage("say hello") } else { :say(rest) }
     "quit" => alone(:quit, first_word, rest)
     else => fail Mistake.unknown_command(first_word)

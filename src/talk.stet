@@ -21,7 +21,10 @@ pub const options: listener.Options = listener.Options {
 unique type Presence { name: Text } cleanup leave(name)
 
 fn leave(name: Str) {
-  shared_state.change(SharedCrew, (everyone, tx) => everyone.leave(edit tx, name))
+  shared_state.change(
+    SharedCrew,
+    (everyone, tx) => everyone.leave(edit tx, name, Clock.monotonic()),
+  )
 }
 
 pub fn handle_connection(edit connection: listener.Connection) {
@@ -31,7 +34,8 @@ pub fn handle_connection(edit connection: listener.Connection) {
   // A bad first line closes the connection, since the client may be speaking some other protocol.
   name = protocol.parse_name(connection.read_line(max_line_size))
     else return connection.send("A name is 1 to {protocol.max_name_size} letters or digits.\n")
-  if not shared_state.change(SharedCrew, (everyone, tx) => everyone.join(edit tx, name)) {
+  now = Clock.monotonic()
+  if not shared_state.change(SharedCrew, (everyone, tx) => everyone.join(edit tx, name, now)) {
     return connection.send("Someone here already has that name.\n")
   }
 

@@ -1,15 +1,37 @@
 // What players are shown of the game.
+import ./conversation { Ending, Page, Visit, max_nights }
+import ./operation { Operation }
 import ./pattern { Pattern, Square }
 import ./picture { Panel, side_by_side }
+import ./puzzle { Level }
 import ./village { Refusal, Village }
 
 const max_listed_squares = 10
 
+// ## The day
+
 pub fn field(village: Village, own_mower: Square, mowers: [Square]) -> Text {
-  conversation = village.conversation
-  heading = "Level {conversation.level}, day {conversation.album.size + 1}. {crop(village)}"
   today = Panel { title: "Today's field", pattern: village.field, own_mower, mowers }
-  "{heading}\n{side_by_side([today])}"
+  "{side_by_side(question_panels(village) + [today])}\n{status(village)}"
+}
+
+fn question_panels(village: Village) -> List<Panel> {
+  asked = village.conversation.question else return []
+  [Panel { title: "Their question", pattern: asked }]
+}
+
+fn status(village: Village) -> Text {
+  conversation = village.conversation
+  goal = if conversation.question is not none {
+    "Before dawn, mow the reply that they would give to their question."
+  } else if conversation.experiments_left == 0 {
+    "They're still thinking of a question."
+  } else {
+    "They'll ask a question after {conversation.experiments_left.with_noun("more experiment", "more experiments")}."
+  }
+
+  day = "day {conversation.album.size + 1} of {max_nights}"
+  "Level {conversation.level}, {day}. {crop(village)}\n{goal}"
 }
 
 fn crop(village: Village) -> Text {
@@ -38,4 +60,67 @@ pub fn work_news(name: Str, before: Pattern, village: Village) -> Text? {
 fn list_squares(squares: [Square]) -> Text {
   if squares.size > max_listed_squares { return "{squares.size} squares" }
   squares.map(square => "{square}").join(" ")
+}
+
+// ## The night
+
+pub fn dawn(night: Visit?, village: Village) -> Text {
+  visit = night else return "* Nothing was mown, and nobody came. The day starts over."
+  var parts: List<Text> = [
+    "\n* Night falls. Something hums over the barley, and is gone by dawn.",
+    page(visit.night, visit.page),
+  ]
+
+  if visit.ending is some(ending) {
+    parts.push(farewell(ending))
+    parts.push("A new conversation begins. {describe_level(village.conversation.level)}")
+  } else if visit.page.attempt is not none {
+    parts.push("That wasn't it. Patiently, they've drawn what they hoped to see.")
+  }
+
+  if village.conversation.question is not none {
+    parts.push("\nBeside it, they've left a pattern of their own.")
+    parts.push(side_by_side(question_panels(village)))
+  }
+
+  parts.push(status(village))
+  parts.join("\n")
+}
+
+fn page(night: Int, shown: Page) -> Text {
+  var panels = exchange_panels(shown)
+  if shown.attempt is some(attempt) {
+    panels.push(Panel { title: "We answered", pattern: attempt })
+  }
+
+  "Night {night}\n{side_by_side(panels)}"
+}
+
+fn exchange_panels(shown: Page) -> List<Panel> {
+  was_question = shown.attempt is not none
+  [
+    Panel { title: if was_question { "They asked" } else { "We mowed" }, pattern: shown.pattern },
+    Panel {
+      title: if was_question { "They expected" } else { "They replied" },
+      pattern: shown.reply,
+    },
+  ]
+}
+
+fn farewell(ending: Ending) -> Text {
+  outcome = if ending.was_won {
+    "The whole sky blazes. You understood them!"
+  } else {
+    "After {max_nights} nights, the visitors change the subject."
+  }
+
+  "{outcome}\nTheir rule was: {describe_rule(ending.rule)}.\n"
+}
+
+fn describe_rule(rule: [Operation]) -> Text { rule.map(step => step.name).join(", then ") }
+
+fn describe_level(level: Level) -> Text {
+  steps = Int(puzzle.difficulty(level).steps).with_noun("step", "steps")
+  names = puzzle.vocabulary(level).map(step => copy step.name).join(" ")
+  "At level {level}, their rule has {steps}, out of:\n  {names}"
 }

@@ -1,0 +1,47 @@
+// The background task that ends each day, brings the visitors and announces the dawn.
+import shared_state
+import tasks
+import ./crew { SharedCrew, Sky }
+import ./state
+import ./view
+
+pub fn keep_time() {
+  while not tasks.is_canceled() {
+    seen = sky()
+    if seen is :night {
+      pass_night()
+      continue
+    }
+
+    timeout =
+      shared_state.read(SharedCrew, everyone => everyone.time_to_next_tick(Clock.monotonic()))
+    _ = crew.sky_changed.wait_until(timeout, () => sky() != seen)
+    shared_state.change(SharedCrew, (everyone, tx) => everyone.tick(edit tx, Clock.monotonic()))
+  }
+}
+
+// Returns at once unless it's night.
+pub fn wait_for_dawn() {
+  _ = crew.sky_changed.wait_until(forever, () => sky() is not :night)
+}
+
+fn sky() -> Sky { shared_state.read(SharedCrew, everyone => everyone.sky) }
+
+// Nobody hears about a night until it's on disk.
+fn pass_night() {
+  fresh = state.fresh_rng()
+  news = state.change(village => {
+    var rng = copy fresh
+    visit = village.pass_night(edit rng)
+    view.dawn(visit, village)
+  }) catch failure {
+    Log.line("can't save the night: {failure}")
+    "* The server had trouble saving the night, so the day starts over."
+  }
+
+  has_question = state.current().conversation.question is not none
+  shared_state.change(SharedCrew, (everyone, tx) => {
+    everyone.tell_everyone(edit tx, news)
+    everyone.begin_day(edit tx, Clock.monotonic(), has_question)
+  })
+}
