@@ -15,6 +15,9 @@ pub fn run(name: Str, command: Command) -> Text? {
     :drive(route) => drive(name, route)
     :look => look(name)
     :sleep => sleep(name)
+    :album(night) => view.album(state.current().conversation.album, night)
+    :history => view.history(state.current().history)
+    :who => shared_state.read(SharedCrew, everyone => everyone.roll_call())
     :say(words) => {
       shared_state.change(
         SharedCrew,

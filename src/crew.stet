@@ -70,6 +70,15 @@ pub fn Crew.move_mower(edit self, name: Str, square: Square) {
   player.is_asleep = false
 }
 
+pub fn Crew.roll_call(self) -> Text {
+  lines = @players.keys().sorted().map(name => {
+    player = @players.at(name)
+    "{name} is {if player.is_asleep { "in bed" } else { "at {player.mower}" }}."
+  })
+
+  lines.join("\n")
+}
+
 // ## The time of day
 
 fn time_allowed(day_length: Duration, has_question: Bool) -> Duration {

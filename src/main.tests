@@ -236,3 +236,46 @@ test "a night that can't be saved isn't shown, and the field is kept for the nex
     expect send("ann", "sleep").contains("Night 1\n")
   })
 }
+
+test "the album shows each night as it was seen at dawn" {
+  with_server(() => {
+    join(["ann"])
+    expect send("ann", "album") == "This conversation's album is still empty.\n"
+    dawns = ["mow a1 c1", "mow d4 f6"].map(route => send("ann", "{route}\nsleep"))
+    pages = [1, 2].map(night => send("ann", "album {night}"))
+    expect dawns[0].contains(pages[0]) and dawns[1].contains(pages[1])
+    expect send("ann", "album") == pages.join("\n")
+    for night in [0, 3, Int.min_value()] {
+      expect send("ann", "album {night}") == "The album runs from night 1 to night 2.\n"
+    }
+  })
+}
+
+test "whatever fails, a night happens whole or not at all, and one that was shown is kept" {
+  with_server(() => {
+    join(["ann"])
+    _ = send("ann", "mow a1 i1")
+    dawn = simulate(() => {
+      first_news = send("ann", "sleep")
+      first_news + receive("ann")
+    })
+
+    join(["bo"])
+    sight = send("bo", "look")
+    if sight.contains("day 1 of 30") {
+      expect sight.contains("Crop left: 11.") and not dawn.contains("Night 1")
+    } else {
+      page = send("bo", "album")
+      expect sight.contains("day 2 of 30. Crop left: 17.") and page.starts_with("Night 1\n")
+      expect dawn.contains(page) == dawn.contains("Night 1")
+    }
+  })
+}
+
+test "who lists the players and their mowers" {
+  with_server(() => {
+    join(["bo", "ann"])
+    _ = send("bo", "mow c3\nsleep")
+    expect send("ann", "who").ends_with("ann is at e5.\nbo is in bed.\n")
+  })
+}

@@ -4,7 +4,15 @@ import ./pattern { Direction, Square }
 
 pub const max_name_size = 16
 
-pub type Command = drive(List<Stroke>) | look | sleep | say(Text) | quit
+pub type Command =
+  | drive(List<Stroke>)
+  | look
+  | sleep
+  | album(night: Int?)
+  | history
+  | who
+  | say(Text)
+  | quit
 
 // Why a line isn't a command.
 pub type Mistake = unprintable | unknown_command(Text) | usage(Text) | bad_leg(Text) | bad_distance
@@ -40,6 +48,10 @@ pub fn parse(line: [u8]) -> Command {
     "drive" | "mow" | "rake" => :drive(parse_route(text.lower_ascii()))
     "look" | "l" => alone(:look, first_word, rest)
     "sleep" => alone(:sleep, first_word, rest)
+    "album" if rest.is_empty() => :album(none)
+    "album" => :album(rest.to_int() else fail Mistake.usage("album, or album 3"))
+    "history" => alone(:history, first_word, rest)
+    "who" => alone(:who, first_word, rest)
     "say" => if rest.is_empty() { fail Mistake.usage("say hello") } else { :say(rest) }
     "quit" => alone(:quit, first_word, rest)
     else => fail Mistake.unknown_command(first_word)

@@ -124,3 +124,24 @@ fn describe_level(level: Level) -> Text {
   names = puzzle.vocabulary(level).map(step => copy step.name).join(" ")
   "At level {level}, their rule has {steps}, out of:\n  {names}"
 }
+
+// ## The past
+
+// Shows one night, or all of them.
+pub fn album(pages: [Page], night: Int?) -> Text {
+  if pages.is_empty() { return "This conversation's album is still empty." }
+  number = night
+    else return List.filled_by(pages.size, index => page(index + 1, pages[index])).join("\n\n")
+  if not (1 <= number <= pages.size) { return "The album runs from night 1 to night {pages.size}." }
+  page(number, pages[number - 1])
+}
+
+pub fn history(endings: [Ending]) -> Text {
+  if endings.is_empty() { return "This is the village's first conversation." }
+  lines = endings.map(ending => {
+    outcome = if ending.was_won { "understood" } else { "never understood" }
+    "Level {ending.level}, {outcome}: {describe_rule(ending.rule)}."
+  })
+
+  lines.join("\n")
+}
