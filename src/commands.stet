@@ -2,6 +2,7 @@
 import error
 import shared_state
 import ./crew { SharedCrew }
+import ./guide
 import ./mower { Stroke }
 import ./nights
 import ./protocol { Command }
@@ -17,6 +18,13 @@ pub fn run(name: Str, command: Command) -> Text? {
     :sleep => sleep(name)
     :album(night) => view.album(state.current().conversation.album, night)
     :history => view.history(state.current().history)
+    :operations => guide.operations(state.current().conversation.level)
+    :demonstrate(step) => guide.demonstration(step)
+    :try_theory(theory) => {
+      conversation = state.current().conversation
+      view.trial(theory, conversation.album, conversation.question)
+    }
+    :help => guide.help
     :who => shared_state.read(SharedCrew, everyone => everyone.roll_call())
     :say(words) => {
       shared_state.change(
@@ -27,6 +35,11 @@ pub fn run(name: Str, command: Command) -> Text? {
     }
     :quit => "Goodbye."
   }
+}
+
+pub fn welcome(name: Str) -> Text {
+  level = view.describe_level(state.current().conversation.level)
+  "Welcome, {name}.\n\n{guide.introduction}\n\n{level}\n\n{look(name)}"
 }
 
 fn look(name: Str) -> Text {

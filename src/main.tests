@@ -279,3 +279,21 @@ test "who lists the players and their mowers" {
     expect send("ann", "who").ends_with("ann is at e5.\nbo is in bed.\n")
   })
 }
+
+test "of the first level's operations, a good experiment leaves just one that fits" {
+  with_server(() => {
+    join(["ann"])
+    names = send("ann", "ops").lines()[..6].map(line => copy line.cut(' ').0)
+    expect names == ["mirror", "turn", "slide", "outline", "largest", "grow"]
+    _ = send("ann", "mow b2 b4 mow g7\nsleep")
+    expect names.count(name => send("ann", "try {name}").contains("fits every night")) == 1
+  })
+}
+
+test "every screen fits in 80 columns" {
+  with_server(() => {
+    var screens = send("ann", "ann\nhelp\nops\nops slide")
+    screens += send("ann", "mow a1\nsleep\nlook\ntry box\n".repeat(4))
+    for line in screens.lines() { expect line.size <= 80 }
+  })
+}

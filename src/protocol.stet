@@ -1,5 +1,6 @@
 // Reads what players type.
 import ./mower { Distance, Leg, Stroke, Work }
+import ./operation { Operation }
 import ./pattern { Direction, Square }
 
 pub const max_name_size = 16
@@ -10,12 +11,22 @@ pub type Command =
   | sleep
   | album(night: Int?)
   | history
+  | operations
+  | demonstrate(Operation)
+  | try_theory(List<Operation>)
+  | help
   | who
   | say(Text)
   | quit
 
 // Why a line isn't a command.
-pub type Mistake = unprintable | unknown_command(Text) | usage(Text) | bad_leg(Text) | bad_distance
+pub type Mistake =
+  | unprintable
+  | unknown_command(Text)
+  | usage(Text)
+  | bad_leg(Text)
+  | bad_distance
+  | unknown_operation(Text)
 
 pub Mistake is Shown {
   fn text(self) -> Text {
@@ -24,6 +35,7 @@ pub Mistake is Shown {
       :unknown_command(word) => "There's no command \"{word}\". Type help for the list."
       :usage(example) => "Write it like this: {example}"
       :bad_leg(word) => "\"{word}\" isn't a square, such as c4, or a direction, such as east 3."
+      :unknown_operation(word) => "There's no operation \"{word}\". Type ops for the list."
       :bad_distance => "A distance is from 1 to {pattern.side - 1}."
     }
   }
@@ -51,6 +63,9 @@ pub fn parse(line: [u8]) -> Command {
     "album" if rest.is_empty() => :album(none)
     "album" => :album(rest.to_int() else fail Mistake.usage("album, or album 3"))
     "history" => alone(:history, first_word, rest)
+    "ops" => if rest.is_empty() { :operations } else { :demonstrate(parse_operation(rest)) }
+    "try" => :try_theory(parse_theory(rest))
+    "help" | "?" => :help
     "who" => alone(:who, first_word, rest)
     "say" => if rest.is_empty() { fail Mistake.usage("say hello") } else { :say(rest) }
     "quit" => alone(:quit, first_word, rest)
@@ -61,6 +76,18 @@ pub fn parse(line: [u8]) -> Command {
 fn alone(take command: Command, word: Str, rest: Str) -> Command {
   if not rest.is_empty() { fail Mistake.usage(word) }
   command
+}
+
+fn parse_operation(word: Str) -> Operation {
+  Operation.from_name(word.lower_ascii()) else fail Mistake.unknown_operation(word)
+}
+
+// Reads "mirror grow", or "mirror, then grow" as the game itself writes it.
+fn parse_theory(text: Str) -> List<Operation> {
+  spaced = text.replace(",", " ")
+  names = spaced.words().filter(word => word != "then")
+  if names.is_empty() { fail Mistake.usage("try mirror grow") }
+  names.map(name => parse_operation(name))
 }
 
 // Reads strokes, such as "mow c3 east 2 f6 rake d3".

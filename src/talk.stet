@@ -40,7 +40,7 @@ pub fn handle_connection(edit connection: listener.Connection) {
   }
 
   presence = Presence { name }
-  connection.send("Welcome, {name}.\n")
+  connection.send("{commands.welcome(name)}\n")
   play(edit connection, presence.name)
 }
 

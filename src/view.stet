@@ -1,6 +1,6 @@
 // What players are shown of the game.
 import ./conversation { Ending, Page, Visit, max_nights }
-import ./operation { Operation }
+import ./operation { Operation, apply_all }
 import ./pattern { Pattern, Square }
 import ./picture { Panel, side_by_side }
 import ./puzzle { Level }
@@ -12,11 +12,11 @@ const max_listed_squares = 10
 
 pub fn field(village: Village, own_mower: Square, mowers: [Square]) -> Text {
   today = Panel { title: "Today's field", pattern: village.field, own_mower, mowers }
-  "{side_by_side(question_panels(village) + [today])}\n{status(village)}"
+  "{side_by_side(question_panels(village.conversation.question) + [today])}\n{status(village)}"
 }
 
-fn question_panels(village: Village) -> List<Panel> {
-  asked = village.conversation.question else return []
+fn question_panels(question: Pattern?) -> List<Panel> {
+  asked = question else return []
   [Panel { title: "Their question", pattern: asked }]
 }
 
@@ -80,7 +80,7 @@ pub fn dawn(night: Visit?, village: Village) -> Text {
 
   if village.conversation.question is not none {
     parts.push("\nBeside it, they've left a pattern of their own.")
-    parts.push(side_by_side(question_panels(village)))
+    parts.push(side_by_side(question_panels(village.conversation.question)))
   }
 
   parts.push(status(village))
@@ -119,7 +119,7 @@ fn farewell(ending: Ending) -> Text {
 
 fn describe_rule(rule: [Operation]) -> Text { rule.map(step => step.name).join(", then ") }
 
-fn describe_level(level: Level) -> Text {
+pub fn describe_level(level: Level) -> Text {
   steps = Int(puzzle.difficulty(level).steps).with_noun("step", "steps")
   names = puzzle.vocabulary(level).map(step => copy step.name).join(" ")
   "At level {level}, their rule has {steps}, out of:\n  {names}"
@@ -144,4 +144,26 @@ pub fn history(endings: [Ending]) -> Text {
   })
 
   lines.join("\n")
+}
+
+// ## Theories
+
+// This uses only what the players can see, so it gives nothing away.
+pub fn trial(theory: [Operation], pages: [Page], question: Pattern?) -> Text {
+  if pages.is_empty() {
+    return "There's nothing in the album to test that against yet."
+  }
+
+  fits = pages.map(shown => apply_all(theory, shown.pattern) == shown.reply)
+  if fits.find(false) is some(index) {
+    guess = Panel { title: "Your theory", pattern: apply_all(theory, pages[index].pattern) }
+    score = "{fits.count(it => it)} of {pages.size.with_noun("night", "nights")}"
+    picture = side_by_side(exchange_panels(pages[index]) + [guess])
+    return "That fits {score}. It goes wrong on night {index + 1}:\n{picture}"
+  }
+
+  verdict = "That fits every night so far, though other theories might too."
+  asked = question else return verdict
+  guess = Panel { title: "Your theory", pattern: apply_all(theory, asked) }
+  "{verdict}\n{side_by_side(question_panels(asked) + [guess])}"
 }
