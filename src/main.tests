@@ -1,8 +1,12 @@
 // These tests run the real main on a simulated network, disk and clock.
+import random
 import tasks
 import server/scenarios {
   checkpoint, close, power_loss, send_sigterm, set_disk_fault, start, wait, write_bytes,
 }
+import ./operation { Operation, apply_all }
+import ./pattern { Pattern }
+import ./puzzle
 
 with scenarios
 
@@ -295,5 +299,94 @@ test "every screen fits in 80 columns" {
     var screens = send("ann", "ann\nhelp\nops\nops slide")
     screens += send("ann", "mow a1\nsleep\nlook\ntry box\n".repeat(4))
     for line in screens.lines() { expect line.size <= 80 }
+  })
+}
+
+// ## A whole game, played from the screen alone
+
+// Reads every picture on a screen, from left to right and then downward.
+fn read_pictures(screen: Str) -> List<Pattern> {
+  lines = screen.lines()
+  var pictures = List<Pattern>()
+  for top, line in lines {
+    for panel in 0..line.count("a b c d e f g h i") {
+      pictures.push(
+        Pattern.drawn_by((column, row) => lines[top + 1 + row][25 * panel + 3 + 2 * column] == '#')
+      )
+    }
+  }
+
+  pictures
+}
+
+fn all_theories(level: puzzle.Level) -> List<List<Operation>> {
+  var theories: List<List<Operation>> = [[]]
+  for _ in 0..puzzle.difficulty(level).steps {
+    theories = theories.flat_map(theory => puzzle.vocabulary(level).map(step => theory + [step]))
+  }
+
+  theories
+}
+
+// Ann and Bo share the mowing. Returns what Bo sees at dawn.
+fn mow_together(squares: [pattern.Square]) -> Text {
+  for index, square in squares { _ = send(["ann", "bo"][index % 2], "mow {square}") }
+  _ = send("ann", "sleep")
+  _ = receive("bo")
+  send("bo", "sleep")
+}
+
+fn win_conversation(level: puzzle.Level) {
+  var theories = all_theories(level), rng = random.new(level)
+  loop {
+    var dawn = ""
+    if read_pictures(send("bo", "look")) is [question, _] {
+      album = read_pictures(send("bo", "album"))
+      dawn = mow_together(apply_all(theories[0], question).squares())
+      [asked, expected, answered] = read_pictures(dawn) else panic("there was no verdict")
+      expect asked == question and not album.has(expected)
+      expect dawn.contains("You understood them!") == (answered == expected)
+      if answered == expected { return }
+    } else {
+      dawn = mow_together(puzzle.doodle(edit rng).squares().first_items(6))
+    }
+
+    pictures = read_pictures(dawn)
+    theories.retain(theory => apply_all(theory, pictures[0]) == pictures[1])
+    expect not theories.is_empty()
+  }
+}
+
+test "two players can reason their way through every level, across restarts" {
+  set_time_limit(120s)
+  with_server(() => {
+    for level in 1..=puzzle.top_level {
+      join(["ann", "bo"])
+      expect send("bo", "look").contains("Level {level}, day 1 of 30. Crop left: 20.")
+      win_conversation(level)
+      expect send("bo", "history").lines()[level - 1].starts_with("Level {level}, understood: ")
+
+      for player in ["ann", "bo"] { close(player) }
+      power_loss()
+      start([])
+    }
+  })
+}
+
+test "a pattern gets the same reply after a restart, and a question is still waiting" {
+  with_server(() => {
+    var pictures = List<Pattern>()
+    for _ in 0..3 {
+      join(["ann"])
+      _ = send("ann", "mow b2 b4 mow g7")
+      pictures += read_pictures(send("ann", "sleep"))
+      close("ann")
+      power_loss()
+      start([])
+    }
+
+    expect pictures[..2] == pictures[2..4] and pictures[..2] == pictures[4..6]
+    greeting = send("ann", "ann")
+    expect read_pictures(greeting)[0] == pictures[6] and greeting.ends_with("come in 10:00.\n")
   })
 }
