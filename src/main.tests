@@ -72,6 +72,35 @@ test "a mistake is explained, and nobody else sees it" {
   })
 }
 
+test "a flood of lines is slowed, and none is lost" {
+  with_server(() => {
+    join(["ann", "bo"])
+    _ = send("ann", "say hi\n".repeat(200))
+    early = receive("bo").count("<ann> hi")
+    expect 100 <= early <= 120
+    wait(10s)
+    expect early + receive("bo").count("<ann> hi") == 200
+  })
+}
+
+test "a player who stops reading is dropped, without holding up the others" {
+  with_server(() => {
+    join(["ann", "bo"])
+    speech = "x".repeat(1_000)
+    for _ in 0..400 { expect send("ann", "say {speech}") == "<ann> {speech}\n" }
+    expect receive("bo").ends_with("You fell too far behind.\n")
+    expect receive("ann") == "* bo goes home.\n"
+  })
+}
+
+test "a line of over 1,024 bytes closes the connection" {
+  with_server(() => {
+    join(["ann"])
+    expect send("ann", "say {"x".repeat(1_020)}").starts_with("<ann> x")
+    expect send("ann", "say {"x".repeat(1_021)}") == "That line is too long.\n"
+  })
+}
+
 test "a shutdown doesn't wait for an idle player" {
   with_server(() => {
     join(["ann"])

@@ -1,5 +1,6 @@
 // Handles one connection: it asks for a name, and then answers commands and passes on news.
 import net
+import rate_limit { Bucket, BucketLimit }
 import shared_state
 import tasks
 import server/listener
@@ -8,6 +9,9 @@ import ./crew { SharedCrew }
 import ./protocol
 
 const max_line_size = 1_024
+
+// A client that sends lines faster than this is slowed, so that it can't bury the others in news.
+const pace = BucketLimit { n: 10, per: 1s, burst: 100 }
 
 pub const options: listener.Options = listener.Options {
   max_connections: 200,
@@ -45,6 +49,7 @@ pub fn handle_connection(edit connection: listener.Connection) {
 }
 
 fn play(edit connection: listener.Connection, name: Str) {
+  var allowance = Bucket.full(pace, Clock.monotonic())
   loop {
     outbox = shared_state.change(SharedCrew, (everyone, _) => everyone.take_outbox(name))
     connection.send(outbox.text)
@@ -56,6 +61,11 @@ fn play(edit connection: listener.Connection, name: Str) {
       crew.news_added.derive_from_text(name),
       () => shared_state.read(SharedCrew, everyone => everyone.has_news_for(name)),
     ) else continue
+    connection.flush()  // Earlier replies shouldn't be held back by the waits below.
+    while allowance.try_take(pace, Clock.monotonic()) is :wait(delay) {
+      if tasks.sleep(delay) is not :woke { return }
+    }
+
     if line.trim().is_empty() { continue }
 
     command = protocol.parse(line) catch mistake {

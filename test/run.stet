@@ -5,7 +5,7 @@ import net
 import settings
 import tasks
 
-const player_count = 200
+const player_count = 199  // The last of the 200 places is for the player who fills the album.
 
 // Reads until the server has sent `wanted`.
 fn wait_for(socket: net.Conn, wanted: Str) {
@@ -16,9 +16,24 @@ fn wait_for(socket: net.Conn, wanted: Str) {
   }
 }
 
-fn play(socket: net.Conn, name: Str) {
-  socket.add("{name}\nsay done\n".bytes)
-  wait_for(socket, "<{name}> done")
+// Leaves the album one night short of the conversation's end.
+fn fill_album(socket: net.Conn) {
+  socket.add("ann\n{"mow a1\nsleep\n".repeat(29)}quit\n".bytes)
+  wait_for(socket, "day 30 of 30")
+  while socket.next() is not none {}
+}
+
+fn join(socket: net.Conn, name: Str) {
+  socket.add("{name}\n".bytes)
+  wait_for(socket, "Welcome")
+}
+
+// Sends the costliest form of each command, on lines of about the greatest length.
+fn play(socket: net.Conn) {
+  route = "mow{" a1 i1".repeat(170)}"
+  theory = "try{" box".repeat(255)}"
+  socket.add("{route}\n{theory}\nsay {"x".repeat(1_020)}\nalbum\nwho\nsleep\n".bytes)
+  wait_for(socket, "the visitors change the subject")
 }
 
 fn main() {
@@ -29,9 +44,12 @@ fn main() {
     else panic("the server didn't start")
   if Exec.stream(server, :output)?.next() is none { panic("the server didn't start") }
 
+  fill_album(net.connect("127.0.0.1", port))
+
   var sockets = List<net.Conn>()
   for _ in 0..player_count { sockets.push(net.connect("127.0.0.1", port)) }
-  _ = tasks.map_index(player_count, index => play(sockets[index], "player{index}"))
+  _ = tasks.map_index(player_count, index => join(sockets[index], "player{index}"))
+  _ = tasks.map_index(player_count, index => play(sockets[index]))
   sockets.clear()
 
   if exec.stop(server, :term, 10s) is not :exited(0) { panic("the server didn't stop cleanly") }
