@@ -13,3 +13,17 @@
 5. A shortage of crop never stops us from answering a question, or from making another experiment.
 6. Only a right answer begins a harder conversation.
 7. A night that we've been shown stays in the album until its conversation ends, even if the server crashes.
+
+## Other rules that a player would notice
+- The first question comes after two more experiments than the rule has steps. After a miss, the next comes after two experiments.
+- A question's answer has 1 to 30 squares, isn't the question itself, and changes if any step of the rule is left out. If the visitors can't find such a question, they try again after the next experiment. The album may not yet hold enough to settle the answer.
+- A rule is passed over if a shorter one gives the same replies to 24 sample patterns.
+- After 30 nights without a win, the visitors reveal their rule and begin another at the same level. The history keeps the last 20 conversations.
+- If nothing is mown and there's no question, nobody comes, nothing grows back and the night isn't counted. An empty field is a wrong answer to a question.
+- Nothing grows back on the night of a wrong answer.
+- Anyone may rake up anyone's mowing, and mowers don't block each other. A route that's refused does nothing at all.
+- A mower that steers to a square goes diagonally first, and then straight.
+- Nobody can go to bed while the field is empty. Driving wakes that player alone. A player's leaving never ends the day, even if all the others are asleep.
+- There's a warning when a fifth of an ordinary day is left. The clock stands still while nobody is connected, and a restart keeps the field but gives the day its full time again.
+- A name is 1 to 16 letters or digits, is unique whatever its case, and is free again once its player leaves. A bad or taken name closes the connection.
+- The server takes 200 connections. It closes one that sends a line of over 1,024 bytes, is silent for an hour or falls 256 KB behind. After a burst of 100 lines, it reads ten a second.
