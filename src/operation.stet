@@ -1,4 +1,5 @@
-// The operations that the visitors' rules are made of.
+// The operations that the visitors' rules are made of. A saved album is checked against its rule as
+// it's read, so add a new operation instead of changing what an old one draws.
 must not panic
 
 import ./pattern { Coordinate, Direction, Pattern, Square, side }
