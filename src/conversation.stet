@@ -55,8 +55,16 @@ pub proof fn album_never_contradicts_itself(conversation: Conversation, first: P
   claim if first.pattern == second.pattern { first.reply == second.reply }
 }
 
+// What the visitors would reply. Only claims can ask, so this gives nothing away.
+pub spec fn Conversation.reply_to(self, pattern: Pattern) -> Pattern { apply_all(@rule, pattern) }
+
+// Nothing has been said yet, and the rule is as hard as its level says.
+pub fn Conversation.is_fresh(self) -> Bool {
+  @album.is_empty() and @question is none and puzzle.suits_level(@rule, @level)
+}
+
 pub fn Conversation.new(level: Level, edit rng: Rng) -> Conversation {
-  claim result.level == level and result.album.is_empty() and result.question is none
+  claim result.level == level and result.is_fresh()
 
   rule = puzzle.invent_rule(level, edit rng)
   Conversation { level, rule, experiments_left: Int(puzzle.difficulty(level).steps) + 2 }
@@ -69,8 +77,11 @@ pub fn Conversation.pass_night(edit self, mown: Pattern, edit rng: Rng) -> Visit
   claim if result is none { self == old self }
 
   // **Replies.** An experiment gets the rule's reply, and the rule lasts as long as the album.
-  claim if result is some(visit) and old @question is none {
-    visit.page.pattern == mown and visit.page.reply == apply_all(old @rule, mown)
+  claim if result is some(visit) {
+    visit.night == old @album.size + 1
+      and visit.page.pattern == (old @question else mown)
+      and visit.page.reply == apply_all(old @rule, visit.page.pattern)
+      and visit.page.attempt == if old @question is none { none } else { some(mown) }
   }
 
   claim if result is some(visit) and visit.ending is none {
@@ -82,6 +93,21 @@ pub fn Conversation.pass_night(edit self, mown: Pattern, edit rng: Rng) -> Visit
   spec is_right = old @question is some(asked) and mown == apply_all(old @rule, asked)
   claim is_right == (result is some(visit) and visit.ending is some(ending) and ending.was_won)
   claim @level == if is_right { min(old @level + 1, top_level) } else { old @level }
+
+  // **Endings.** Only a win or the thirtieth night ends a conversation, and the rule that's
+  // revealed is the one that was used.
+  claim if result is some(visit) {
+    (visit.ending is not none) == (is_right or visit.night == 30)
+  }
+
+  claim if result?.ending is some(ending) {
+    ending.rule == old @rule and ending.level == old @level and @is_fresh()
+  }
+
+  // **Fair questions.** Neither an empty field nor a copy of the question is ever the answer.
+  claim if @question is some(asked) {
+    1 <= @reply_to(asked).size() <= 30 and @reply_to(asked) != asked
+  }
 
   if @question is none and mown.is_empty() { return none }
 
@@ -122,6 +148,8 @@ fn choose_question(rule: [Operation], album: [Page], edit rng: Rng) -> Pattern? 
   claim if result is some(asked) {
     every page in album { not page.shows(apply_all(rule, asked)) }
   }
+
+  claim if result is some(asked) { puzzle.is_good_question(rule, asked) }
 
   for _ in 0..max_question_tries {
     question = puzzle.doodle(edit rng)

@@ -33,6 +33,10 @@ pub fn vocabulary(level: Level) -> List<Operation> {
   copy Operation.all[..difficulty(level).vocabulary]
 }
 
+pub fn suits_level(rule: [Operation], level: Level) -> Bool {
+  rule.size == difficulty(level).steps and rule.all(step => vocabulary(level).has(step))
+}
+
 // ## Questions
 
 const max_answer_size = 30  // A larger answer is a chore to mow.
@@ -71,7 +75,7 @@ pub fn is_good_question(rule: [Operation], question: Pattern) -> Bool {
 const sample_count = 24
 
 pub fn invent_rule(level: Level, edit rng: Rng) -> List<Operation> {
-  claim result.size == difficulty(level).steps
+  claim suits_level(result, level)
 
   operations = vocabulary(level)
   loop {
