@@ -55,7 +55,8 @@ pub proof fn album_never_contradicts_itself(conversation: Conversation, first: P
   claim if first.pattern == second.pattern { first.reply == second.reply }
 }
 
-// What the visitors would reply. Only claims can ask, so this gives nothing away.
+// Only claims can call these two, so they give nothing away.
+pub spec fn Conversation.secret_rule(self) -> [Operation] { @rule }
 pub spec fn Conversation.reply_to(self, pattern: Pattern) -> Pattern { apply_all(@rule, pattern) }
 
 // Nothing has been said yet, and the rule is as hard as its level says.

@@ -34,6 +34,22 @@ pub fn Village.crop_left(self) -> Int? {
 pub fn Village.drive(edit self, start: Square, route: [Stroke]) -> Square {
   claim if fails { self == old self }
 
+  // **Enough crop.** A route that stays in the field is refused only if it makes an experiment
+  // that's larger than the crop. So an answer never is.
+  spec planned = mower.follow(route, start, old @field)
+  claim if planned is some(plan) {
+    if old @conversation.question is not none or plan.field.size() <= old @crop {
+      succeeds and result == plan.end and self == Village { ..old self, field: plan.field }
+    } else {
+      fails Refusal.short_of_crop(_, _)
+    }
+  } else {
+    fails Refusal.off_field
+  }
+
+  // Whatever came before, the village is never stuck: it can mow six squares, or rake some up.
+  claim if planned is some(plan) and plan.field.size() <= max(6, (old @field).size()) { succeeds }
+
   trip = mower.follow(route, start, @field) else fail Refusal.off_field
   @set_field(trip.field)
   trip.end
@@ -51,6 +67,50 @@ fn Village.set_field(edit self, field: Pattern) {
 
 // Nothing grows back on a night when the visitors stay away, or waiting would give endless crop.
 pub fn Village.pass_night(edit self, edit rng: Rng) -> Visit? {
+  spec before = old @conversation
+  claim (result is none) == (before.question is none and (old @field).is_empty())
+  claim if result is none { self == old self } else { @field == Pattern {} }
+
+  // **The field is what counts.** It's what the visitors reply to, or what they judge.
+  claim if result is some(seen) {
+    seen.night == before.album.size + 1
+      and seen.page.pattern == (before.question else old @field)
+      and seen.page.reply == before.reply_to(seen.page.pattern)
+      and seen.page.attempt == if before.question is none { none } else { some(old @field) }
+  }
+
+  spec is_right = before.question is some(asked) and old @field == before.reply_to(asked)
+  claim @conversation.level == if is_right { min(before.level + 1, 7) } else { before.level }
+  claim (result?.ending is not none)
+    == (is_right or (result is not none and before.album.size == 29))
+
+  // **What's shown is what's kept,** in the album or, at an ending, in the history.
+  claim if result is some(seen) and seen.ending is none {
+    @conversation.secret_rule() == before.secret_rule()
+      and @conversation.album == before.album + [seen.page]
+      and @history == old @history
+  }
+
+  claim if result?.ending is some(end) {
+    end.rule == before.secret_rule()
+      and end.level == before.level
+      and end.was_won == is_right
+      and @history == (old @history).last_items(19) + [end]
+      and @conversation.is_fresh()
+  }
+
+  // **Regrowth.** An experiment is paid for, and an answer isn't.
+  claim if result is some(seen) {
+    @crop
+      == if seen.ending is not none {
+        20
+      } else if before.question is none {
+        min(old @crop - (old @field).size() + 6, 20)
+      } else {
+        old @crop
+      }
+  }
+
   var conversation = @conversation, history = @history
   visit = try conversation.pass_night(@field, edit rng)
 
