@@ -126,6 +126,38 @@ pub fn Conversation.pass_night(edit self, mown: Pattern, edit rng: Rng) -> Visit
   Visit { night, page, ending: none }
 }
 
+// ## Checks on a saved change
+// These two say what a night may do, without the helpers that `pass_night` does it with.
+
+// Tells whether this is `earlier`, one night on, after the village mowed `mown` and didn't win.
+pub fn Conversation.continues(self, earlier: Conversation, mown: Pattern) -> Bool {
+  page = @album.last() else return false
+  is_true_page = if earlier.question is some(asked) {
+    page.pattern == asked and page.attempt == mown and page.reply != mown
+  } else {
+    page.pattern == mown and page.attempt is none and not mown.is_empty()
+  }
+
+  is_true_page
+    and @rule == earlier.rule
+    and @level == earlier.level
+    and @album[..@album.size - 1] == earlier.album
+}
+
+// Tells whether mowing `mown` ends `earlier` as `ending` says, and this may take its place.
+pub fn Conversation.replaces(self, earlier: Conversation, mown: Pattern, ending: Ending) -> Bool {
+  is_right = earlier.question is some(asked) and mown == apply_all(earlier.rule, asked)
+  is_last_visit =
+    earlier.album.size == max_nights - 1 and (earlier.question is not none or not mown.is_empty())
+
+  (is_right or is_last_visit)
+    and ending == Ending { level: earlier.level, rule: earlier.rule, was_won: is_right }
+    and @level == (if is_right { min(earlier.level + 1, top_level) } else { earlier.level })
+    and @is_fresh()
+}
+
+// ## The steps of a night
+
 fn Conversation.page_for(self, mown: Pattern) -> Page {
   asked = @question else return Page { pattern: mown, reply: apply_all(@rule, mown) }
   Page { pattern: asked, reply: apply_all(@rule, asked), attempt: mown }

@@ -1,6 +1,37 @@
+import bytes { Bytes }
+import ./conversation { Ending, Page }
+import ./operation { Operation }
 import ./pattern { Pattern, Square }
+import ./puzzle { Level }
+import ./village { Village }
 
 pub fn square(name: Str) -> Square { Square.parse(name) else panic("that isn't a square") }
 
 // Makes a pattern from names such as "a1 b2".
 pub fn mown(names: Str) -> Pattern { Pattern.of(names.words().map(name => square(name))) }
+
+// A Village with every field open, so that a test can choose the rule or forge a change.
+pub data OpenVillage {
+  conversation: OpenConversation,
+  field: Pattern = Pattern {},
+  crop: Int = 20,
+  history: List<Ending> = [],
+}
+
+pub data OpenConversation {
+  level: Level,
+  rule: List<Operation>,
+  album: List<Page> = [],
+  question: Pattern? = none,
+  experiments_left: Size = 0,
+}
+
+pub OpenVillage is Bytes
+
+pub fn OpenVillage.of(village: Village) -> OpenVillage {
+  bytes.try_decode<OpenVillage>(bytes.encode(village)) else panic("the two layouts differ")
+}
+
+pub fn OpenVillage.close(self) -> Village {
+  bytes.try_decode<Village>(bytes.encode(self)) else panic("that breaks a claim of Village's")
+}

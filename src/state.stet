@@ -3,6 +3,7 @@ import random
 import server/rules
 import server/saved_state
 import server/store
+import ./pattern { Pattern }
 import ./village { Village }
 
 // There's no village until the first start, because its first rule is chosen at random.
@@ -11,8 +12,50 @@ pub type State { village: Village? = none }
 pub State is store.Tables
 
 pub State is saved_state.Stored {
-  // The rules are claims on Village and Conversation, so there's nothing left to check here.
-  fn rules(_before: State, _after: State, edit _tx: saved_state.Tx) {}
+  // The claims on Village and Conversation hold of each saved value. These rules are about how one
+  // value leads to the next, and cover any change that's added later.
+  fn rules(before: State, after: State, edit tx: saved_state.Tx) {
+    is_lawful = match (before.village, after.village) {
+      (none, none) => true
+      (none, some(first)) => is_founding(first)
+      (some(earlier), some(later)) => is_days_work(earlier, later) or is_night(earlier, later)
+      (some(_), none) => false
+    }
+
+    kept = tx.keeps_rule("a change is the founding, work on the field or one night", is_lawful)
+    proved require kept
+  }
+}
+
+fn is_founding(first: Village) -> Bool {
+  first.conversation.level == 1 and first.conversation.is_fresh() and first.history.is_empty()
+}
+
+// Nothing changes but the field.
+fn is_days_work(earlier: Village, later: Village) -> Bool {
+  later.conversation == earlier.conversation
+    and later.crop == earlier.crop
+    and later.history == earlier.history
+}
+
+// The field that was saved gets its reply or its verdict, which goes in the album or the history.
+fn is_night(earlier: Village, later: Village) -> Bool {
+  if later.field != Pattern {} { return false }
+
+  if later.conversation.continues(earlier.conversation, earlier.field) {
+    regrown = if earlier.conversation.question is none {
+      earlier.crop - earlier.field.size() + village.regrowth
+    } else {
+      earlier.crop
+    }
+
+    return later.history == earlier.history and later.crop == min(regrown, village.max_crop)
+  }
+
+  ending = later.history.last() else return false
+  later.conversation.replaces(earlier.conversation, earlier.field, ending)
+    and later.history == earlier.history.last_items(village.max_history - 1) + [ending]
+    and later.crop == village.max_crop
 }
 
 pub const database = saved_state.Database<State>.new()
@@ -23,7 +66,7 @@ pub fn found_village_if_new() {
   if database.state().village is not none { return }
   database.change(rules.no_caller(), (state, _) => {
     var rng = fresh_rng()
-    state.village = Village(edit rng)
+    if state.village is none { state.village = Village(edit rng) }
   })
 }
 

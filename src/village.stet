@@ -7,7 +7,7 @@ import ./pattern { Pattern, Square }
 
 pub const max_crop = 20
 pub const regrowth = 6
-const max_history = 20
+pub const max_history = 20
 
 pub type Village {
   pub readonly conversation: Conversation,
