@@ -6,3 +6,7 @@ limits src/main.stet
   may read $BACKUP_SENT
   may edit $--data, data
   nobody may use saved_state.Tx.skip_proof
+
+  // The saved game holds the secret rule, so everything else sees it through src/state.
+  only src/state may use server/saved_state except saved_state.Database.open_in, saved_state.Database.upkeep
+  only src/main may use files

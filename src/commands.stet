@@ -16,13 +16,13 @@ pub fn run(name: Str, command: Command) -> Text? {
     :drive(route) => drive(name, route)
     :look => look(name)
     :sleep => sleep(name)
-    :album(night) => view.album(state.current().conversation.album, night)
+    :album(night) => view.album(state.current().album, night)
     :history => view.history(state.current().history)
-    :operations => guide.operations(state.current().conversation.level)
+    :operations => guide.operations(state.current().level)
     :demonstrate(step) => guide.demonstration(step)
     :try_theory(theory) => {
-      conversation = state.current().conversation
-      view.trial(theory, conversation.album, conversation.question)
+      sight = state.current()
+      view.trial(theory, sight.album, sight.question)
     }
     :help => guide.help
     :who => shared_state.read(SharedCrew, everyone => everyone.roll_call())
@@ -38,15 +38,15 @@ pub fn run(name: Str, command: Command) -> Text? {
 }
 
 pub fn welcome(name: Str) -> Text {
-  level = view.describe_level(state.current().conversation.level)
+  level = view.describe_level(state.current().level)
   "Welcome, {name}.\n\n{guide.introduction}\n\n{level}\n\n{look(name)}"
 }
 
 fn look(name: Str) -> Text {
-  village = state.current()
+  sight = state.current()
   now = Clock.monotonic()
   shared_state.read(SharedCrew, everyone => {
-    "{view.field(village, everyone.mower_of(name), everyone.mowers())}\n{everyone.countdown(now)}"
+    "{view.field(sight, everyone.mower_of(name), everyone.mowers())}\n{everyone.countdown(now)}"
   })
 }
 
@@ -62,11 +62,7 @@ fn sleep(name: Str) -> Text? {
 fn drive(name: Str, route: [Stroke]) -> Text {
   // Only this player's task moves their mower, so `start` stays true while the change is saved.
   start = shared_state.read(SharedCrew, everyone => everyone.mower_of(name))
-  (end, news) = state.change(village => {
-    before = village.field
-    stop = village.drive(start, route)
-    (stop, view.work_news(name, before, village))
-  }) catch e {
+  (end, before, sight) = state.drive(start, route) catch e {
     match e {
       Refusal(reason) => return view.refusal(reason)
       error.Error(failure) => {
@@ -76,6 +72,7 @@ fn drive(name: Str, route: [Stroke]) -> Text {
     }
   }
 
+  news = view.work_news(name, before, sight)
   shared_state.change(SharedCrew, (everyone, tx) => {
     everyone.move_mower(name, end)
     if news is some(line) { everyone.tell_others(edit tx, name, line) }

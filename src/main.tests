@@ -1,12 +1,17 @@
 // These tests run the real main on a simulated network, disk and clock.
 import random
 import tasks
+import server/rules
 import server/scenarios {
   checkpoint, close, power_loss, send_sigterm, set_disk_fault, start, wait, write_bytes,
 }
+import server/store
+import ./conversation { Page }
+import ./helpers { OpenConversation, OpenVillage, mown }
 import ./operation { Operation, apply_all }
 import ./pattern { Pattern }
 import ./puzzle
+import ./village { Village }
 
 with scenarios
 
@@ -329,6 +334,72 @@ test "every screen fits in 80 columns" {
     screens += send("ann", "mow a1\nsleep\nlook\ntry box\n".repeat(4))
     for line in screens.lines() { expect line.size <= 80 }
   })
+}
+
+// ## The secret
+
+// This is saved just as State is, but lets a test start from any game.
+data OpenState is store.Tables { village: Village? = none }
+
+OpenState is saved_state.Stored {
+  fn rules(_before: OpenState, _after: OpenState, edit _tx: saved_state.Tx) {}
+}
+
+fn save_game(game: Village) {
+  saves = saved_state.Database<OpenState>.new()
+  with saved_state.Store = saves.open_in("data") {
+    saves.change(rules.no_caller(), (saved, _) => saved.village = game)
+    saves.close()
+  }
+}
+
+// Runs the server on a game whose rule is `step`, and which has one night and an open question.
+fn with_open_question(step: Operation, scenario: fn()) {
+  page = Page { pattern: mown("e1"), reply: step.apply(mown("e1")) }
+  conversation = OpenConversation {
+    level: 1,
+    rule: [step],
+    album: [page],
+    question: mown("a1 a2 c7"),
+  }
+
+  game = OpenVillage { conversation }.close()
+  scenarios.run(
+    () => {
+      save_game(game)
+      main()
+    } catch failure {
+      panic("the server failed: {failure}")
+    },
+    settings: ["--listen", "127.0.0.1:8090"],
+    scenario,
+  )
+}
+
+// Returns all that Ann and Bo are sent, and the log, while they try everything short of answering.
+fn pry(step: Operation) -> Text {
+  var lines: List<Text> = [
+    "look", "album", "album 1", "album 2", "history", "ops", "help", "who", "say hi", "dance",
+    "sleep", "mow north 8", "mow i1 i2 mow g7", "look", "rake i1 i2 rake g7", "mow a1 a2", "sleep",
+  ]
+  for other in Operation.all { lines += ["try {other.name}", "ops {other.name}"] }
+
+  var screens = ""
+  with_open_question(step, () => {
+    since = checkpoint()
+    screens = send("ann", "ann") + send("bo", "bo")
+    for line in lines { screens += send("ann", line) + receive("bo") }
+    set_disk_fault(:full)
+    screens += send("ann", "mow a9") + send("bo", "sleep") + since.log_lines().join("\n")
+  })
+
+  screens
+}
+
+test "two rules that fit the album can't be told apart, even by mowing either one's answer" {
+  screens = pry(:mirror)
+  expect screens.contains("Their question") and screens.contains("trouble saving the night")
+  expect screens == pry(:largest)
 }
 
 // ## A whole game, played from the screen alone

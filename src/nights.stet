@@ -29,17 +29,15 @@ fn sky() -> Sky { shared_state.read(SharedCrew, everyone => everyone.sky) }
 
 // Nobody hears about a night until it's on disk.
 fn pass_night() {
-  fresh = state.fresh_rng()
-  news = state.change(village => {
-    var rng = copy fresh
-    visit = village.pass_night(edit rng)
-    view.dawn(visit, village)
-  }) catch failure {
+  news = {
+    (visit, sight) = state.pass_night()
+    view.dawn(visit, sight)
+  } catch failure {
     Log.line("can't save the night: {failure}")
     "* The server had trouble saving the night, so the day starts over."
   }
 
-  has_question = state.current().conversation.question is not none
+  has_question = state.current().question is not none
   shared_state.change(SharedCrew, (everyone, tx) => {
     everyone.tell_everyone(edit tx, news)
     everyone.begin_day(edit tx, Clock.monotonic(), has_question)

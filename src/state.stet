@@ -3,8 +3,11 @@ import random
 import server/rules
 import server/saved_state
 import server/store
-import ./pattern { Pattern }
-import ./village { Village }
+import ./conversation { Visit }
+import ./mower { Stroke }
+import ./pattern { Pattern, Square }
+import ./secrecy
+import ./village { Sight, Village }
 
 // There's no village until the first start, because its first rule is chosen at random.
 pub type State { village: Village? = none }
@@ -60,7 +63,7 @@ fn is_night(earlier: Village, later: Village) -> Bool {
 
 pub const database = saved_state.Database<State>.new()
 
-pub fn fresh_rng() -> random.Rng { random.new(Random.bytes(8).load_le64(0)) }
+fn fresh_rng() -> random.Rng { random.new(Random.bytes(8).load_le64(0)) }
 
 pub fn found_village_if_new() {
   if database.state().village is not none { return }
@@ -70,12 +73,35 @@ pub fn found_village_if_new() {
   })
 }
 
-pub fn current() -> Village {
-  database.state().village else panic("main founds the village")
+// ## What the rest of the server gets
+// A Village holds the secret rule, so none leaves this module. secrecy.stet has the proofs.
+
+pub fn current() -> Sight {
+  saved = database.state()
+  village = saved.village else panic("main founds the village")
+  village.sight()
+}
+
+// Returns where the mower stopped, the field as it was, and what there is to see now.
+pub fn drive(start: Square, route: [Stroke]) -> (Square, Pattern, Sight) {
+  change(village => {
+    before = village.field
+    end = village.drive(start, route)
+    (end, before, village.sight())
+  })
+}
+
+pub fn pass_night() -> (Visit?, Sight) {
+  fresh = fresh_rng()
+  change(village => {
+    var rng = copy fresh
+    visit = village.pass_night(edit rng)
+    (visit, village.sight())
+  })
 }
 
 // Returns once the change is on disk.
-pub fn change<T: Copy + Owned, E: Copy + Owned>(
+fn change<T: Copy + Owned, E: Copy + Owned>(
   apply: pure fn(edit Village) -> T fails E uses nothing,
 ) -> T {
   database.change(rules.no_caller(), (state, _) => {

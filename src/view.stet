@@ -4,15 +4,15 @@ import ./operation { Operation, apply_all }
 import ./pattern { Pattern, Square }
 import ./picture { Panel, side_by_side }
 import ./puzzle { Level }
-import ./village { Refusal, Village }
+import ./village { Refusal, Sight }
 
 const max_listed_squares = 10
 
 // ## The day
 
-pub fn field(village: Village, own_mower: Square, mowers: [Square]) -> Text {
-  today = Panel { title: "Today's field", pattern: village.field, own_mower, mowers }
-  "{side_by_side(question_panels(village.conversation.question) + [today])}\n{status(village)}"
+pub fn field(sight: Sight, own_mower: Square, mowers: [Square]) -> Text {
+  today = Panel { title: "Today's field", pattern: sight.field, own_mower, mowers }
+  "{side_by_side(question_panels(sight.question) + [today])}\n{status(sight)}"
 }
 
 fn question_panels(question: Pattern?) -> List<Panel> {
@@ -20,22 +20,21 @@ fn question_panels(question: Pattern?) -> List<Panel> {
   [Panel { title: "Their question", pattern: asked }]
 }
 
-fn status(village: Village) -> Text {
-  conversation = village.conversation
-  goal = if conversation.question is not none {
+fn status(sight: Sight) -> Text {
+  goal = if sight.question is not none {
     "Before dawn, mow the reply that they would give to their question."
-  } else if conversation.experiments_left == 0 {
+  } else if sight.experiments_left == 0 {
     "They're still thinking of a question."
   } else {
-    "They'll ask a question after {conversation.experiments_left.with_noun("more experiment", "more experiments")}."
+    "They'll ask a question after {sight.experiments_left.with_noun("more experiment", "more experiments")}."
   }
 
-  day = "day {conversation.album.size + 1} of {max_nights}"
-  "Level {conversation.level}, {day}. {crop(village)}\n{goal}"
+  day = "day {sight.album.size + 1} of {max_nights}"
+  "Level {sight.level}, {day}. {crop(sight)}\n{goal}"
 }
 
-fn crop(village: Village) -> Text {
-  left = village.crop_left() else return "An answer costs no crop."
+fn crop(sight: Sight) -> Text {
+  left = sight.crop_left else return "An answer costs no crop."
   "Crop left: {left}."
 }
 
@@ -48,13 +47,13 @@ pub fn refusal(reason: Refusal) -> Text {
 }
 
 // Tells the others what a player did. Returns none if it left the field as it was.
-pub fn work_news(name: Str, before: Pattern, village: Village) -> Text? {
-  mown = village.field.squares().filter(square => not before.has(square))
-  raked = before.squares().filter(square => not village.field.has(square))
+pub fn work_news(name: Str, before: Pattern, sight: Sight) -> Text? {
+  mown = sight.field.squares().filter(square => not before.has(square))
+  raked = before.squares().filter(square => not sight.field.has(square))
   var deeds = List<Text>()
   if not mown.is_empty() { deeds.push("mows {list_squares(mown)}") }
   if not raked.is_empty() { deeds.push("rakes {list_squares(raked)}") }
-  if deeds.is_empty() { none } else { "* {name} {deeds.join(" and ")}. {crop(village)}" }
+  if deeds.is_empty() { none } else { "* {name} {deeds.join(" and ")}. {crop(sight)}" }
 }
 
 fn list_squares(squares: [Square]) -> Text {
@@ -64,7 +63,7 @@ fn list_squares(squares: [Square]) -> Text {
 
 // ## The night
 
-pub fn dawn(night: Visit?, village: Village) -> Text {
+pub fn dawn(night: Visit?, sight: Sight) -> Text {
   visit = night else return "* Nothing was mown, and nobody came. The day starts over."
   var parts: List<Text> = [
     "\n* Night falls. Something hums over the barley, and is gone by dawn.",
@@ -73,17 +72,17 @@ pub fn dawn(night: Visit?, village: Village) -> Text {
 
   if visit.ending is some(ending) {
     parts.push(farewell(ending))
-    parts.push("A new conversation begins. {describe_level(village.conversation.level)}")
+    parts.push("A new conversation begins. {describe_level(sight.level)}")
   } else if visit.page.attempt is not none {
     parts.push("That wasn't it. Patiently, they've drawn what they hoped to see.")
   }
 
-  if village.conversation.question is not none {
+  if sight.question is not none {
     parts.push("\nBeside it, they've left a pattern of their own.")
-    parts.push(side_by_side(question_panels(village.conversation.question)))
+    parts.push(side_by_side(question_panels(sight.question)))
   }
 
-  parts.push(status(village))
+  parts.push(status(sight))
   parts.join("\n")
 }
 

@@ -1,9 +1,10 @@
 // The village's side of the game: today's field, and the crop that everyone shares.
 import bytes { Bytes }
 import random { Rng }
-import ./conversation { Conversation, Ending, Visit }
+import ./conversation { Conversation, Ending, Page, Visit }
 import ./mower { Stroke }
 import ./pattern { Pattern, Square }
+import ./puzzle { Level }
 
 pub const max_crop = 20
 pub const regrowth = 6
@@ -23,11 +24,34 @@ pub Village is Bytes
 
 pub type Refusal = off_field | short_of_crop(needed: Int, left: Int)
 
+// All that the players may know. Screens are drawn from this, and never from a Village.
+pub data Sight {
+  level: Level,
+  album: List<Page>,
+  question: Pattern?,
+  experiments_left: Size,
+  field: Pattern,
+  crop_left: Int?,
+  history: List<Ending>,
+}
+
 pub fn Village.new(edit rng: Rng) -> Village { Village { conversation: Conversation(1, edit rng) } }
 
 // Returns none while there's a question, since an answer may take as much as it needs.
 pub fn Village.crop_left(self) -> Int? {
   if @conversation.question is none { @crop - @field.size() } else { none }
+}
+
+pub fn Village.sight(self) -> Sight {
+  Sight {
+    level: @conversation.level,
+    album: @conversation.album,
+    question: @conversation.question,
+    experiments_left: @conversation.experiments_left,
+    field: @field,
+    crop_left: @crop_left(),
+    history: @history,
+  }
 }
 
 // Drives a whole route or none of it, and returns where the mower stops.

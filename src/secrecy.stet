@@ -1,0 +1,59 @@
+// Proves that what state.stet gives out shows no more of the rule than the album does. Nothing
+// calls this code.
+import random { Rng }
+import ./mower { Stroke }
+import ./pattern { Square }
+import ./village { Refusal, Village }
+
+// The two may differ in their rules, and so in the answer to their question. This doesn't call
+// `sight`, or a leak there would count as something that players may know.
+fn look_alike(one: Village, other: Village) -> Bool {
+  one.conversation.level == other.conversation.level
+    and one.conversation.album == other.conversation.album
+    and one.conversation.question == other.conversation.question
+    and one.conversation.experiments_left == other.conversation.experiments_left
+    and one.field == other.field
+    and one.crop == other.crop
+    and one.history == other.history
+}
+
+pub proof fn looking_shows_no_secret(one: Village, other: Village) {
+  require look_alike(one, other)
+
+  claim one.sight() == other.sight()
+}
+
+type Outcome = stopped_at(Square) | refused(Refusal)
+
+fn try_route(edit village: Village, start: Square, route: [Stroke]) -> Outcome {
+  :stopped_at(village.drive(start, route) catch refusal { return :refused(refusal) })
+}
+
+// So nobody can find the answer by mowing and raking until something gives it away.
+pub fn driving_shows_no_secret(
+  edit one: Village,
+  edit other: Village,
+  start: Square,
+  route: [Stroke],
+) -> Bool fails nothing {
+  claim result
+
+  if not look_alike(one, other) { return true }
+  first = try_route(edit one, start, route)
+  second = try_route(edit other, start, route)
+  first == second and look_alike(one, other)
+}
+
+// Until the conversation ends, a night shows only its page and the next question, if there is one.
+pub fn a_night_shows_only_its_page(edit one: Village, edit other: Village, edit rng: Rng) -> Bool
+    fails nothing {
+  claim result
+
+  if not look_alike(one, other) { return true }
+  first = one.pass_night(edit rng)
+  second = other.pass_night(edit rng)
+  if first is none or second is none { return first == second and look_alike(one, other) }
+  if first?.page != second?.page or first?.ending is not none { return true }
+  first == second
+    and (one.conversation.question != other.conversation.question or look_alike(one, other))
+}
