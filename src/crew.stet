@@ -29,6 +29,10 @@ pub type Crew {
 
 fn Crew.visit_tables(edit self, edit visitor: Visitor) { @players.visit(edit visitor) }
 
+// A panic in the background task would stop the server, so this is the only one that its calls are
+// allowed. The prover can't tell that a table has each of the keys that it has just listed.
+fn no_such_player() -> never { panic("the name came from the table") }
+
 pub fn new(day_length: Duration, has_question: Bool) -> SharedState<Crew> {
   sky = Sky.paused(time_allowed(day_length, has_question))
   shared_state.new(Crew { day_length, sky }, Crew.visit_tables)
@@ -114,6 +118,8 @@ pub fn Crew.time_to_next_tick(self, now: MonotonicTime) -> Duration {
 }
 
 pub fn Crew.tick(edit self, edit tx: Tx, now: MonotonicTime) {
+  claim never panics except [no_such_player]
+
   if @time_to_next_tick(now) > 0s { return }
   match @sky {
     :day(until) => {
@@ -139,7 +145,13 @@ fn Crew.pause_if_deserted(edit self, edit tx: Tx, now: MonotonicTime) {
 }
 
 pub fn Crew.begin_day(edit self, edit tx: Tx, now: MonotonicTime, has_question: Bool) {
-  for name in @players.keys() { @players.at_to_edit(name).is_asleep = false }
+  claim never panics except [no_such_player]
+
+  for name in @players.keys() {
+    edit player = @players.get_to_edit(name) else no_such_player()
+    player.is_asleep = false
+  }
+
   @set_sky(edit tx, :day(now + time_allowed(@day_length, has_question)))
   @tell_everyone(edit tx, @countdown(now))
   @pause_if_deserted(edit tx, now)
@@ -148,6 +160,8 @@ pub fn Crew.begin_day(edit self, edit tx: Tx, now: MonotonicTime, has_question: 
 // ## News
 
 pub fn Crew.tell_everyone(edit self, edit tx: Tx, news: Str) {
+  claim never panics except [no_such_player]
+
   for name in @players.keys() { @tell(edit tx, name, news) }
 }
 
@@ -158,7 +172,8 @@ pub fn Crew.tell_others(edit self, edit tx: Tx, name: Str, news: Str) {
 }
 
 fn Crew.tell(edit self, edit tx: Tx, name: Str, news: Str) {
-  edit outbox = @players.at_to_edit(name).outbox
+  edit player = @players.get_to_edit(name) else no_such_player()
+  edit outbox = player.outbox
   if outbox.is_last { return }
   outbox.is_last = outbox.text.size + news.size > max_outbox_size
   outbox.text.add(if outbox.is_last { "You fell too far behind.\n" } else { "{news}\n" })

@@ -1,4 +1,6 @@
 // The server for Answering the Crop Circles. README.md says how to play.
+must only panic explicitly
+
 import cli
 import net
 import system

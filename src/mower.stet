@@ -14,12 +14,19 @@ pub data Trip { field: Pattern, end: Square }
 
 // Returns none if the route leaves the field.
 pub fn follow(route: [Stroke], start: Square, field: Pattern) -> Trip? {
+  claim never panics
+  claim terminates
+
   var trip = Trip { field, end: start }
   for stroke in route {
     trip.enter(stroke.start else trip.end, stroke.work)
     for leg in stroke.legs {
       goal = try leg.end_from(trip.end)
-      while trip.end != goal { trip.enter(step_toward(trip.end, goal), stroke.work) }
+      while trip.end != goal {
+        decreases (goal.column - trip.end.column).abs() + (goal.row - trip.end.row).abs()
+
+        trip.enter(step_toward(trip.end, goal), stroke.work)
+      }
     }
   }
 

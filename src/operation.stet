@@ -60,6 +60,9 @@ pub fn Operation.apply(self, before: Pattern) -> Pattern {
 
 // Applies a rule's operations in order.
 pub fn apply_all(rule: [Operation], start: Pattern) -> Pattern {
+  claim never panics
+  claim terminates
+
   var current = start
   for operation in rule { current = operation.apply(current) }
   current

@@ -108,8 +108,13 @@ fn Pattern.remove_shape(edit self, start: Square) -> List<Square> {
   var shape = List<Square>(), frontier: List<Square> = [start]
   @set(start, false)
   while frontier.pop() is some(square) {
+    decreases @size() + frontier.size
+
+    spec left = @size() + frontier.size
     shape.push(square)
     for direction in Direction.all {
+      invariant @size() + frontier.size <= left
+
       if square.neighbor(direction) is some(neighbor) and @has(neighbor) {
         @set(neighbor, false)
         frontier.push(neighbor)

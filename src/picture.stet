@@ -25,22 +25,25 @@ fn Panel.lines(self) -> List<Text> {
   lines
 }
 
+// A row's squares, with a gap on each side of every one.
+type Cells = [u8; 2 * side + 1]
+
 // A mower is drawn in the gaps on each side of its square, so that it never hides what's mown.
 fn Panel.row_text(self, row: Coordinate) -> Text {
-  var cells = List.filled(2 * side + 1, u8(' '))
+  var cells: Cells = [' '; 2 * side + 1]
   for column, is_mown in @pattern.row(row) {
     cells[2 * column + 1] = if is_mown { '#' } else { '.' }
   }
 
   for mower in @mowers {
-    if mower.row == row { enclose(edit cells, mower.column, "()") }
+    if mower.row == row { enclose(edit cells, mower.column, '(', ')') }
   }
 
-  if @own_mower is some(mower) and mower.row == row { enclose(edit cells, mower.column, "[]") }
+  if @own_mower is some(mower) and mower.row == row { enclose(edit cells, mower.column, '[', ']') }
   cells.utf8_lossy()
 }
 
-fn enclose(edit cells: [u8], column: Coordinate, brackets: Str) {
-  cells[2 * column] = brackets[0]
-  cells[2 * column + 2] = brackets[1]
+fn enclose(edit cells: Cells, column: Coordinate, open: u8, close: u8) {
+  cells[2 * column] = open
+  cells[2 * column + 2] = close
 }

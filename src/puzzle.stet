@@ -100,6 +100,8 @@ fn has_varied_answers(rule: [Operation], samples: [Pattern]) -> Bool {
 // Tells whether fewer operations give the same replies, which would make the rule easier than its
 // level.
 fn has_shortcut(rule: [Operation], operations: [Operation], samples: [Pattern]) -> Bool {
+  require not samples.is_empty()
+
   first_reply = apply_all(rule, samples[0])
 
   // Each candidate keeps its reply to the first sample, so that most cost only one operation.

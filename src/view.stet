@@ -64,6 +64,8 @@ fn list_squares(squares: [Square]) -> Text {
 // ## The night
 
 pub fn dawn(night: Visit?, sight: Sight) -> Text {
+  claim never panics
+
   visit = night else return "* Nothing was mown, and nobody came. The day starts over."
   var parts: List<Text> = [
     "\n* Night falls. Something hums over the barley, and is gone by dawn.",

@@ -43,6 +43,8 @@ pub fn Village.crop_left(self) -> Int? {
 }
 
 pub fn Village.sight(self) -> Sight {
+  claim never panics
+
   Sight {
     level: @conversation.level,
     album: @conversation.album,
@@ -91,6 +93,8 @@ fn Village.set_field(edit self, field: Pattern) {
 
 // Nothing grows back on a night when the visitors stay away, or waiting would give endless crop.
 pub fn Village.pass_night(edit self, edit rng: Rng) -> Visit? {
+  claim never panics
+
   spec before = old @conversation
   claim (result is none) == (before.question is none and (old @field).is_empty())
   claim if result is none { self == old self } else { @field == Pattern {} }
