@@ -1,9 +1,10 @@
 // These tests run the real main on a simulated network, disk and clock.
 import random
+import sim
 import tasks
 import server/rules
 import server/scenarios {
-  checkpoint, close, power_loss, send_sigterm, set_disk_fault, start, wait, write_bytes,
+  checkpoint, close, move_clock, power_loss, send_sigterm, set_disk_fault, start, wait, write_bytes,
 }
 import server/store
 import ./conversation { Page }
@@ -273,6 +274,36 @@ test "a night that can't be saved isn't shown, and the field is kept for the nex
     set_disk_fault(:ok)
     expect send("ann", "sleep").contains("Night 1\n")
   })
+}
+
+// A night begins by drawing a seed, so this stands in for any bug that it might hit.
+type PanicsAfter { time: Moment }
+
+PanicsAfter is Random {
+  forward below
+
+  fn bytes(self, n: Int) -> List<u8> {
+    if Clock.now() > @time { panic("a planted bug") }
+    Random.bytes(n)
+  }
+}
+
+test "a panic in the night loses neither the server nor the field" {
+  sim.allow_panics(1)
+  scenarios.run(
+    () => {
+      with Random = PanicsAfter { time: Clock.now() + 1h } { main() }
+    },
+    settings: ["--listen", "127.0.0.1:8090"],
+    () => {
+      join(["ann"])
+      _ = send("ann", "mow a1")
+      move_clock(2h)
+      expect send("ann", "sleep").contains("trouble saving the night")
+      move_clock(-2h)
+      expect send("ann", "sleep").contains("Night 1\n")
+    },
+  )
 }
 
 test "the album shows each night as it was seen at dawn" {

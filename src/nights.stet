@@ -29,10 +29,11 @@ fn sky() -> Sky { shared_state.read(SharedCrew, everyone => everyone.sky) }
 
 // Nobody hears about a night until it's on disk.
 fn pass_night() {
-  news = {
+  // This is the background task, where a panic that isn't isolated would stop the server.
+  news = tasks.isolated(() => {
     (visit, sight) = state.pass_night()
     view.dawn(visit, sight)
-  } catch failure {
+  }) catch failure {
     Log.line("can't save the night: {failure}")
     "* The server had trouble saving the night, so the day starts over."
   }
