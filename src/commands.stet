@@ -51,6 +51,13 @@ fn look(name: Str) -> Text {
 }
 
 fn sleep(name: Str) -> Text? {
+  // A sleeper whose route is being saved may be about to wake, so they can't be counted yet.
+  is_settled = crew.route_ended.wait_until(forever, () => {
+    not shared_state.read(SharedCrew, everyone => everyone.is_anyone_getting_up())
+  })
+
+  if not is_settled { return none }  // The connection is ending.
+
   // Otherwise a `sleep` that was typed a moment too late could throw away a new question.
   if state.current().field.is_empty() { return "Mow something for the visitors first." }
 
@@ -60,9 +67,11 @@ fn sleep(name: Str) -> Text? {
 }
 
 fn drive(name: Str, route: [Stroke]) -> Text {
-  // Only this player's task moves their mower, so `start` stays true while the change is saved.
-  start = shared_state.read(SharedCrew, everyone => everyone.mower_of(name))
+  // A route belongs wholly to one day. None begins at night, and the night waits for the rest.
+  nights.wait_for_dawn()
+  start = shared_state.change(SharedCrew, (everyone, _) => everyone.begin_route(name))
   (end, before, sight) = state.drive(start, route) catch e {
+    shared_state.change(SharedCrew, (everyone, tx) => everyone.end_route(edit tx, name, none))
     match e {
       Refusal(reason) => return view.refusal(reason)
       error.Error(failure) => {
@@ -74,7 +83,7 @@ fn drive(name: Str, route: [Stroke]) -> Text {
 
   news = view.work_news(name, before, sight)
   shared_state.change(SharedCrew, (everyone, tx) => {
-    everyone.move_mower(name, end)
+    everyone.end_route(edit tx, name, end)
     if news is some(line) { everyone.tell_others(edit tx, name, line) }
   })
 

@@ -7,17 +7,23 @@ import ./pattern { Square }
 const max_outbox_size = 256 << 10  // A player who falls further behind than this is disconnected.
 pub const news_added = tasks.Notify.new()
 pub const sky_changed = tasks.Notify.new()
+pub const route_ended = tasks.Notify.new()
 
 // What a player has yet to be sent. If `is_last` is set, their connection ends after that.
 pub data Outbox { text: Text = "", is_last: Bool = false }
 
-data Player { mower: Square = pattern.center, is_asleep: Bool = false, outbox: Outbox = Outbox {} }
+data Player {
+  mower: Square = pattern.center,
+  is_asleep: Bool = false,
+  is_driving: Bool = false,  // Their route is being saved.
+  outbox: Outbox = Outbox {},
+}
 
 pub type Sky =
   | paused(left: Duration)  // Nobody is in the field.
   | day(until: MonotonicTime)
   | evening(until: MonotonicTime)  // The players have been warned.
-  | night                          // This lasts only while the visit is being saved.
+  | night  // This lasts only while the last routes and the visit are being saved.
 
 pub shared port SharedCrew = SharedState<Crew>
 
@@ -51,6 +57,7 @@ pub fn Crew.join(edit self, edit tx: Tx, name: Str, now: MonotonicTime) -> Bool 
 
 pub fn Crew.leave(edit self, edit tx: Tx, name: Str, now: MonotonicTime) {
   @players.remove(name)
+  tx.wake_all(route_ended)
   @tell_everyone(edit tx, "* {name} goes home.")
   if @sky is :night { return }
   @pause_if_deserted(edit tx, now)
@@ -68,10 +75,29 @@ pub fn Crew.mower_of(self, name: Str) -> Square { @players.at(name).mower }
 
 pub fn Crew.mowers(self) -> List<Square> { @players.keys().map(name => @mower_of(name)) }
 
-pub fn Crew.move_mower(edit self, name: Str, square: Square) {
+// Returns where the mower starts from.
+pub fn Crew.begin_route(edit self, name: Str) -> Square {
   edit player = @players.at_to_edit(name)
-  player.mower = square
-  player.is_asleep = false
+  player.is_driving = true
+  player.mower
+}
+
+// `end` is none if the route wasn't driven, and then a sleeper stays in bed.
+pub fn Crew.end_route(edit self, edit tx: Tx, name: Str, end: Square?) {
+  edit player = @players.at_to_edit(name)
+  player.is_driving = false
+  if end is some(square) {
+    player.mower = square
+    player.is_asleep = false
+  }
+
+  tx.wake_all(route_ended)
+}
+
+pub fn Crew.is_anyone_driving(self) -> Bool { @players.any((_, player) => player.is_driving) }
+
+pub fn Crew.is_anyone_getting_up(self) -> Bool {
+  @players.any((_, player) => player.is_asleep and player.is_driving)
 }
 
 pub fn Crew.roll_call(self) -> Text {

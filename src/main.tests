@@ -367,6 +367,133 @@ test "every screen fits in 80 columns" {
   })
 }
 
+// ## Working as night falls
+
+// Ann sends a route, and Bo goes to bed `lead` later, or earlier if that's negative. Saving is slow
+// enough for the two to overlap. Returns all that Bo is sent.
+fn race_with_sleep(route: Str, lead: Duration) -> Text {
+  set_disk_fault(:slow(500ms))
+  (_, news) = simulate(only: [], () => {
+    tasks.all(() => send_after(-lead, "ann", route), () => send_after(lead, "bo", "sleep"))
+  })
+
+  wait(3s)
+  set_disk_fault(:ok)
+  _ = receive("ann")
+  news + receive("bo")
+}
+
+fn send_after(delay: Duration, player: Str, line: Str) -> Text {
+  if delay > 0s { _ = tasks.sleep(delay) }
+  send(player, line)
+}
+
+fn todays_field() -> Pattern {
+  read_pictures(send("bo", "look")).last() else panic("no field")
+}
+
+// Bo's news of Ann's route has to be on the same side of the night as the route itself.
+fn expect_one_side_of_night(news: Str, route: Str) {
+  (dusk, dawn) = news.cut_text("Night 1\n")
+  visited = read_pictures(send("bo", "album"))[0]
+  if dusk.contains("* ann ") {
+    expect visited == if route == "mow b2" { mown("a1 c1 b2") } else { mown("c1") }
+    expect todays_field() == mown("")
+  } else {
+    expect visited == mown("a1 c1")
+    expect todays_field() == if route == "mow b2" { mown("b2") } else { mown("") }
+    expect dawn?.contains("* ann mows b2.") == (route == "mow b2")
+  }
+}
+
+test "a sleeper who gets up as the last player lies down keeps the day going, or is too late" {
+  route = each("mow b2", "rake a1")
+  lead = each(-200ms, 0s, 200ms)
+  with_server(() => {
+    join(["ann", "bo"])
+    _ = send("ann", "mow a1 mow c1\nsleep")
+    _ = receive("bo")
+    news = race_with_sleep(route, lead)
+    if lead != 0s { expect news.contains("Night 1") == (lead < 0s) }
+
+    if news.contains("Night 1") {
+      // The visitors never see half of a change of mind.
+      expect read_pictures(news)[0] == mown("a1 c1")
+      expect_one_side_of_night(news, route)
+    } else {
+      expect send("bo", "who").starts_with("ann is at ")
+      expect todays_field() == if route == "mow b2" { mown("a1 c1 b2") } else { mown("c1") }
+    }
+  })
+}
+
+test "a sleeper's refused route doesn't keep the night away" {
+  route = each("mow north 8", "mow a3 i3 i9 a9")
+  lead = each(-200ms, 0s, 200ms)
+  with_server(() => {
+    join(["ann", "bo"])
+    _ = send("ann", "mow a1\nsleep")
+    expect race_with_sleep(route, lead).count("Night falls") == 1
+  })
+}
+
+test "work that races the clock counts once, for the night or for the next day" {
+  route = each("mow b2", "rake a1")
+  lead = each(-200ms, 0s, 200ms, 700ms)
+  with_server(() => {
+    // The day begins when the first player joins.
+    dawn = Clock.monotonic() + 5m
+    join(["ann", "bo"])
+    _ = send("ann", "mow a1 mow c1")
+    wait(dawn - Clock.monotonic() - 2s)
+    _ = receive("ann") + receive("bo")
+    set_disk_fault(:slow(500ms))
+    _ = simulate(only: [], () => send_after(dawn - lead - Clock.monotonic(), "ann", route))
+    wait(3s)
+    set_disk_fault(:ok)
+
+    news = receive("bo")
+    if lead != 0s {
+      expect (read_pictures(news)[0] == mown("a1 c1")) == (lead < 0s)
+    }
+
+    expect_one_side_of_night(news, route)
+  })
+}
+
+test "the night doesn't wait forever for a driver who has gone" {
+  with_server(() => {
+    join(["ann", "bo"])
+    _ = send("ann", "mow a1\nsleep")
+    set_disk_fault(:slow(500ms))
+    _ = write_bytes("ann", "mow b2\n", 100ms)
+    close("ann")
+    wait(2s)
+    set_disk_fault(:ok)
+    wait(5m)
+    expect read_pictures(receive("bo"))[0] == mown("a1 b2")
+  })
+}
+
+test "whatever fails while one player mows and another sleeps, what they were shown is kept" {
+  with_server(() => {
+    join(["ann", "bo"])
+    _ = send("ann", "mow a1\nsleep")
+    (reply, news) =
+      simulate(() => tasks.all(() => send("ann", "mow b2"), () => send("bo", "sleep")))
+
+    join(["cy"])
+    field = read_pictures(send("cy", "look"))[0]
+    if read_pictures(send("cy", "album")) is [visited, _] {
+      expect visited == mown("a1") and (field == mown("b2") or field == mown(""))
+    } else {
+      expect not news.contains("Night 1") and (field == mown("a1 b2") or field == mown("a1"))
+    }
+
+    if reply.contains("[#]") { expect field.is_mown(1, 1) }
+  })
+}
+
 // ## The secret
 
 // This is saved just as State is, but lets a test start from any game.
