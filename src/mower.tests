@@ -26,3 +26,23 @@ test "raking a route undoes mowing it" (start: Square, legs: List<Leg>) {
   raking = follow([Stroke { work: :rake, legs }], start, mowing.field)
   expect raking == Trip { field: Pattern {}, end: mowing.end }
 }
+
+test "between any two squares, a mower goes diagonally and then straight, and works only there" {
+  work = each(Work.all)
+  stripes = Pattern.drawn_by((column, _) => column % 2 == 0)
+  squares = Pattern.drawn_by((_, _) => true).squares()
+  for from in squares {
+    for to in squares {
+      (across, down) = (to.column - from.column, to.row - from.row)
+      var field = copy stripes
+      for step in 0..=max(across.abs(), down.abs()) {
+        column = from.column + across.clamp(-step, step)
+        row = from.row + down.clamp(-step, step)
+        if work is not :drive { field.set(Square { column, row }, work is :mow) }
+      }
+
+      route = [Stroke { work, start: from, legs: [:steer_to(to)] }]
+      expect follow(route, pattern.center, stripes) == Trip { field, end: to }
+    }
+  }
+}

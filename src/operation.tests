@@ -1,3 +1,4 @@
+import random
 import ./helpers { mown }
 
 fn turns(operation: Operation, before: Str, into: Str) -> Bool {
@@ -30,4 +31,69 @@ test "moving a pattern loses none of it" (before: Pattern) {
   expect apply_all([Operation.turn; 4], before) == before
   expect apply_all([Operation.slide; side], before) == before
   expect Operation.fall.apply(before).size() == before.size()
+}
+
+// ## A plain version, written from each operation's meaning
+// Every claim about a reply takes `apply` on trust.
+
+type Spot = (Int, Int)
+
+fn spots_where(is_kept: fn(Int, Int) -> Bool) -> List<Spot> {
+  List.filled_by(81, at => (at % 9, at / 9)).filter(((x, y)) => is_kept(x, y))
+}
+
+fn touching(spots: [Spot], x: Int, y: Int) -> Int {
+  spots.count(((a, b)) => max((a - x).abs(), (b - y).abs()) == 1)
+}
+
+fn shape_around(spots: [Spot], start: Spot) -> List<Spot> {
+  var shape: List<Spot> = [start]
+  loop {
+    more = spots.filter(spot => not shape.has(spot) and touching(shape, spot.0, spot.1) > 0)
+    if more.is_empty() { return shape }
+    shape.append(more)
+  }
+}
+
+fn plain_apply(operation: Operation, spots: [Spot]) -> List<Spot> {
+  match operation {
+    :mirror => spots.map(((x, y)) => (8 - x, y))
+    :turn => spots.map(((x, y)) => (8 - y, x))
+    :slide => spots.map(((x, y)) => (if x == 8 { 0 } else { x + 1 }, y))
+    :outline => spots_where((x, y) => not spots.has((x, y)) and touching(spots, x, y) > 0)
+    :grow => spots_where((x, y) => spots.any(((a, b)) => (a - x).abs() + (b - y).abs() <= 1))
+    :twin => spots.flat_map(((x, y)) => [(x, y), (x, 8 - y)])
+    :fall => spots.map(((x, y)) => (x, 8 - spots.count(((a, b)) => a == x and b > y)))
+    :bridge => spots_where((x, y) => {
+      spots.any(((a, b)) => b == y and a <= x) and spots.any(((a, b)) => b == y and a >= x)
+    })
+    :prune => spots.filter(((x, y)) => touching(spots, x, y) != 1)
+    :largest | :smallest => {
+      sizes = spots.map(spot => shape_around(spots, spot).size)
+      wanted = if operation is :largest { sizes.max() } else { sizes.min() }
+      spots.filter(spot => shape_around(spots, spot).size == wanted)
+    }
+    :box => spots.flat_map(spot => {
+      shape = shape_around(spots, spot)
+      spots_where((x, y) => {
+        shape.any(it => it.0 <= x)
+          and shape.any(it => it.0 >= x)
+          and shape.any(it => it.1 <= y)
+          and shape.any(it => it.1 >= y)
+      })
+    })
+  }
+}
+
+test "each operation draws what its plain version does" (seed: u64) {
+  // Generated lists seldom fill much of the field, so this goes from nearly bare to crowded.
+  var rng = random.new(Int.wrap(seed))
+  for percent in [3, 10, 25, 45] {
+    spots = spots_where((_, _) => rng.below(100) < percent)
+    before = Pattern.drawn_by((x, y) => spots.has((x, y)))
+    for operation in Operation.all {
+      expected = plain_apply(operation, spots)
+      expect operation.apply(before) == Pattern.drawn_by((x, y) => expected.has((x, y)))
+    }
+  }
 }
