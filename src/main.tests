@@ -107,6 +107,16 @@ test "a line of over 1,024 bytes closes the connection" {
   })
 }
 
+test "a player who is silent for an hour is disconnected, whatever news they get" {
+  with_server(() => {
+    join(["ann"])
+    wait(59m)
+    expect not write_bytes("ann", "", 200ms).is_closed()
+    wait(2m)
+    expect receive("ann").ends_with("someone has parked your mower.\n")
+  })
+}
+
 test "a shutdown doesn't wait for an idle player" {
   with_server(() => {
     join(["ann"])
@@ -494,7 +504,7 @@ test "whatever fails while one player mows and another sleeps, what they were sh
   })
 }
 
-// ## The secret
+// ## Starting from a chosen game
 
 // This is saved just as State is, but lets a test start from any game.
 data OpenState is store.Tables { village: Village? = none }
@@ -511,27 +521,61 @@ fn save_game(game: Village) {
   }
 }
 
-// Runs the server on a game whose rule is `step`, and which has one night and an open question.
-fn with_open_question(step: Operation, scenario: fn()) {
-  page = Page { pattern: mown("e1"), reply: step.apply(mown("e1")) }
-  conversation = OpenConversation {
-    level: 1,
-    rule: [step],
-    album: [page],
-    question: mown("a1 a2 c7"),
-  }
-
-  game = OpenVillage { conversation }.close()
+fn with_game(game: OpenVillage, scenario: fn()) {
   scenarios.run(
     () => {
-      save_game(game)
+      save_game(game.close()) catch failure { panic("can't save the game: {failure}") }
       main()
-    } catch failure {
-      panic("the server failed: {failure}")
     },
     settings: ["--listen", "127.0.0.1:8090"],
     scenario,
   )
+}
+
+test "the thirtieth night reveals the rule in its order, and a right answer on it still wins" {
+  rule: List<Operation> = [:slide, :mirror]
+  album = List.filled(29, Page { pattern: mown("b1"), reply: mown("g1") })
+  conversation = OpenConversation { level: 2, rule, album, question: mown("a2") }
+  (route, outcome, level) = each(("mow h2", "understood", 3), ("mow a2", "never understood", 2))
+  with_game(OpenVillage { conversation }, () => {
+    join(["ann"])
+    dawn = send("ann", "{route}\nsleep")
+    expect dawn.contains("Night 30\n") and dawn.contains("Their rule was: slide, then mirror.\n")
+    expect dawn.contains("You understood them!") == (level == 3)
+    expect dawn.contains("the visitors change the subject") == (level == 2)
+    expect dawn.contains("Level {level}, day 1 of 30. Crop left: 20.")
+    expect send("ann", "history") == "Level 2, {outcome}: slide, then mirror.\n"
+  })
+}
+
+test "visitors who can't think of a question go on replying" {
+  // This rule changes nothing, so it has no good question.
+  conversation = OpenConversation { level: 2, rule: [:mirror, :mirror], experiments_left: 1 }
+  with_game(OpenVillage { conversation }, () => {
+    join(["ann"])
+    for _ in 0..2 {
+      dawn = send("ann", "mow a1\nsleep")
+      expect dawn.contains("They replied") and dawn.contains("still thinking of a question")
+    }
+  })
+}
+
+test "an answer may fill the field, however little crop there is" {
+  with_game(OpenVillage { ..open_question(:mirror), crop: 6 }, () => {
+    join(["ann", "bo"])
+    route = List.filled_by(9, row => "mow a{row + 1} east 8").join(" ")
+    expect send("ann", route).count("#") == 81 + 3  // The question has three.
+    expect receive("bo") == "* ann mows 81 squares. An answer costs no crop.\n"
+  })
+}
+
+// ## The secret
+
+// The game's rule is `step`, and it has one night and an open question.
+fn open_question(step: Operation) -> OpenVillage {
+  album: List<Page> = [Page { pattern: mown("e1"), reply: step.apply(mown("e1")) }]
+  question = mown("a1 a2 c7")
+  OpenVillage { conversation: OpenConversation { level: 1, rule: [step], album, question } }
 }
 
 // Returns all that Ann and Bo are sent, and the log, while they try everything short of answering.
@@ -543,7 +587,7 @@ fn pry(step: Operation) -> Text {
   for other in Operation.all { lines += ["try {other.name}", "ops {other.name}"] }
 
   var screens = ""
-  with_open_question(step, () => {
+  with_game(open_question(step), () => {
     since = checkpoint()
     screens = send("ann", "ann") + send("bo", "bo")
     for line in lines { screens += send("ann", line) + receive("bo") }
