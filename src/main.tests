@@ -492,10 +492,17 @@ test "whatever fails while one player mows and another sleeps, what they were sh
     (reply, news) =
       simulate(() => tasks.all(() => send("ann", "mow b2"), () => send("bo", "sleep")))
 
+    wait(10s)  // A slow save may still be under way, and mustn't fall between the two reads below.
     join(["cy"])
     field = read_pictures(send("cy", "look"))[0]
     if read_pictures(send("cy", "album")) is [visited, _] {
-      expect visited == mown("a1") and (field == mown("b2") or field == mown(""))
+      if visited == mown("a1 b2") {
+        // Ann was up, so she has to have lost her connection before Bo went to bed alone.
+        expect not send("cy", "who").contains("ann is") and not news.contains("2 of 2 asleep")
+        expect field == mown("")
+      } else {
+        expect visited == mown("a1") and (field == mown("b2") or field == mown(""))
+      }
     } else {
       expect not news.contains("Night 1") and (field == mown("a1 b2") or field == mown("a1"))
     }
