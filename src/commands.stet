@@ -51,13 +51,6 @@ fn look(name: Str) -> Text {
 }
 
 fn sleep(name: Str) -> Text? {
-  // A sleeper whose route is being saved may be about to wake, so they can't be counted yet.
-  is_settled = crew.route_ended.wait_until(forever, () => {
-    not shared_state.read(SharedCrew, everyone => everyone.is_anyone_getting_up())
-  })
-
-  if not is_settled { return none }  // The connection is ending.
-
   // Otherwise a `sleep` that was typed a moment too late could throw away a new question.
   if state.current().field.is_empty() { return "Mow something for the visitors first." }
 

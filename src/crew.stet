@@ -30,6 +30,7 @@ pub shared port SharedCrew = SharedState<Crew>
 pub type Crew {
   players: Table<Text, Player> = Table(),
   day_length: Duration,
+  is_night_wanted: Bool = false,  // Someone has gone to bed since a player last left.
   pub readonly sky: Sky,
 }
 
@@ -57,6 +58,7 @@ pub fn Crew.join(edit self, edit tx: Tx, name: Str, now: MonotonicTime) -> Bool 
 
 pub fn Crew.leave(edit self, edit tx: Tx, name: Str, now: MonotonicTime) {
   @players.remove(name)
+  @is_night_wanted = false
   tx.wake_all(route_ended)
   @tell_everyone(edit tx, "* {name} goes home.")
   if @sky is :night { return }
@@ -92,13 +94,10 @@ pub fn Crew.end_route(edit self, edit tx: Tx, name: Str, end: Square?) {
   }
 
   tx.wake_all(route_ended)
+  @bring_night_if_all_asleep(edit tx)
 }
 
 pub fn Crew.is_anyone_driving(self) -> Bool { @players.any((_, player) => player.is_driving) }
-
-pub fn Crew.is_anyone_getting_up(self) -> Bool {
-  @players.any((_, player) => player.is_asleep and player.is_driving)
-}
 
 pub fn Crew.roll_call(self) -> Text {
   lines = @players.keys().sorted().map(name => {
@@ -159,9 +158,17 @@ pub fn Crew.tick(edit self, edit tx: Tx, now: MonotonicTime) {
 
 pub fn Crew.sleep(edit self, edit tx: Tx, name: Str) {
   @players.at_to_edit(name).is_asleep = true
-  asleep = @players.count((_, player) => player.is_asleep)
+  @is_night_wanted = true
+  asleep = @players.count((_, player) => player.is_asleep and not player.is_driving)
   @tell_everyone(edit tx, "* {name} goes to bed ({asleep} of {@players.size()} asleep).")
-  if @is_everyone_asleep() { @set_sky(edit tx, :night) }
+  @bring_night_if_all_asleep(edit tx)
+}
+
+// A sleeper whose route is being saved may be about to wake, so that has to end first.
+fn Crew.bring_night_if_all_asleep(edit self, edit tx: Tx) {
+  if @is_night_wanted and @is_everyone_asleep() and not @is_anyone_driving() {
+    @set_sky(edit tx, :night)
+  }
 }
 
 fn Crew.is_everyone_asleep(self) -> Bool { not @players.any((_, player) => not player.is_asleep) }

@@ -447,6 +447,18 @@ test "a sleeper's refused route doesn't keep the night away" {
   })
 }
 
+test "a sleeper who gets up and then leaves doesn't hand in their change" {
+  with_server(() => {
+    join(["ann", "bo"])
+    _ = send("ann", "mow a1\nsleep")
+    expect race_with_sleep("mow b2\nquit", 200ms).ends_with("sleep again to bring the night.\n")
+
+    // Nor does a refused route bring the night that her leaving didn't.
+    expect send("bo", "mow north 8") == "That route leaves the field, so your mower stays put.\n"
+    expect send("bo", "sleep").contains("Night 1\n")
+  })
+}
+
 test "work that races the clock counts once, for the night or for the next day" {
   route = each("mow b2", "rake a1")
   lead = each(-200ms, 0s, 200ms, 700ms)
@@ -495,19 +507,19 @@ test "whatever fails while one player mows and another sleeps, what they were sh
     wait(10s)  // A slow save may still be under way, and mustn't fall between the two reads below.
     join(["cy"])
     field = read_pictures(send("cy", "look"))[0]
-    if read_pictures(send("cy", "album")) is [visited, _] {
-      if visited == mown("a1 b2") {
-        // Ann was up, so she has to have lost her connection before Bo went to bed alone.
-        expect not send("cy", "who").contains("ann is") and not news.contains("2 of 2 asleep")
-        expect field == mown("")
-      } else {
-        expect visited == mown("a1") and (field == mown("b2") or field == mown(""))
-      }
+    pictures = read_pictures(send("cy", "album"))
+    if pictures is [visited, _] {
+      // If Ann got up in time, she has to have lost her connection before Bo went to bed alone.
+      was_bo_alone = not send("cy", "who").contains("ann is") and not news.contains("2 of 2 asleep")
+      expect (visited == mown("a1") and (field == mown("b2") or field == mown("")))
+        or (visited == mown("a1 b2") and field == mown("") and was_bo_alone)
     } else {
       expect not news.contains("Night 1") and (field == mown("a1 b2") or field == mown("a1"))
     }
 
-    if reply.contains("[#]") { expect field.is_mown(1, 1) }
+    if reply.contains("[#]") {
+      expect field.is_mown(1, 1) or pictures.first() == mown("a1 b2")
+    }
   })
 }
 
