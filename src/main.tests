@@ -117,6 +117,16 @@ test "a player who is silent for an hour is disconnected, whatever news they get
   })
 }
 
+test "the field takes 200 players, and then turns one away until another leaves" {
+  with_server(() => {
+    for number in 1..=200 { expect send("p{number}", "p{number}").contains("Welcome") }
+    expect send("late", "late") == "The field is full. Try again later.\n"
+    close("p1")
+    wait(3s)
+    join(["later"])
+  })
+}
+
 test "a shutdown doesn't wait for an idle player" {
   with_server(() => {
     join(["ann"])
