@@ -4,6 +4,7 @@
 - **How far back does the album go?** We start a new album with each conversation, since the old pages say nothing about the new rule. An answer counts as "already in the album" if it's any picture on any of its pages.
 - **Can conversations get harder forever?** A rule has to stay short, so there's a top level, and each win there begins another conversation at that level.
 - **What follows a wrong answer?** The visitors draw the right one, and the same conversation goes on. They don't reply to the wrong answer as if it were an experiment.
+- **May a question hint at the rule?** We let it. The visitors only ask what needs every step of their rule and has a new answer, so a careful player can rule out some theories from the question alone.
 
 ## Rules that must always hold
 1. Within one conversation, the same pattern always gets the same reply.
@@ -13,6 +14,9 @@
 5. A shortage of crop never stops us from answering a question, or from making another experiment.
 6. Only a right answer begins a harder conversation.
 7. A night that we've been shown stays in the album until its conversation ends, even if the server crashes.
+8. A conversation ends only on a win or on its thirtieth night, and the rule that we're then told is the one that was used.
+9. Until then, nothing that we're sent shows more of the rule, or of a question's answer, than the album and the visitors' questions do.
+10. Each route counts wholly for one day, and the visitors see the field just as we left it.
 
 ## Other rules that a player would notice
 - The first question comes after two more experiments than the rule has steps. After a miss, the next comes after two experiments.
@@ -24,7 +28,7 @@
 - Anyone may rake up anyone's mowing, and mowers don't block each other. A route that's refused does nothing at all.
 - A mower that steers to a square goes diagonally first, and then straight.
 - Nobody can go to bed while the field is empty. Driving wakes that player alone. A player's leaving never ends the day, even if all the others are asleep.
-- A route counts wholly for one day. The night waits for those that are being saved, and one that arrives at night is driven after dawn. A sleeper's route that arrives before the last `sleep` keeps the day going, unless it's refused.
+- The night waits for routes that are being saved, and one that arrives at night is driven after dawn. A sleeper's route that arrives before the last `sleep` keeps the day going, unless it's refused.
 - There's a warning when a fifth of an ordinary day is left. The clock stands still while nobody is connected, and a restart keeps the field but gives the day its full time again.
 - A name is 1 to 16 letters or digits, is unique whatever its case, and is free again once its player leaves. A bad or taken name closes the connection.
 - The server takes 200 connections. It closes one that sends a line of over 1,024 bytes, is silent for an hour or falls 256 KB behind. After a burst of 100 lines, it reads ten a second.

@@ -49,24 +49,58 @@ next of seven levels. Rules grow from one step out of six operations to five ste
 | `say hello`, `who`, `help`, `quit` | do what you'd expect |
 
 ## What's proved
+**The game**
 - A conversation's rule never changes, and every experiment gets that rule's reply. So the album
   never has two different replies to one pattern.
-- An answer wins exactly when its squares are the rule's reply to the question.
-- The answer to an open question isn't any picture in that conversation's album.
+- An answer wins exactly when the saved field is the rule's reply to the question.
+- The answer to an open question isn't any picture in that conversation's album. When a question is
+  asked, its answer has 1 to 30 squares, and isn't the question itself.
+- A conversation ends on a win or on its thirtieth night, and at no other time. The rule that then
+  goes in the history is the one that was used. Until then, each night adds one page to the album
+  and changes no other.
 - A win raises the level by one, up to the seventh, and nothing else changes it. Each level is set
-  to have more steps or more operations than the last, and fewer of neither.
-- An experiment never has more squares than the day's crop, which is always from 6 to 20. A refused
-  route leaves the field as it was, and an answer is never refused for want of crop.
-- No pattern makes an operation panic.
+  to have more steps or more operations than the last, and fewer of neither. A new rule has its
+  level's number of steps, out of its level's operations.
+- An experiment never has more squares than the day's crop, which is always from 6 to 20. The
+  village refuses a route only if it leaves the field, or makes an experiment that's larger than the
+  crop. So an answer is never refused for want of crop. A refused route changes nothing
+  in the village.
 
-The rest is only tested. That includes what each operation draws, how squares are counted and routes
-are driven, that the field the players mowed is what gets judged, that the visitors keep finding
-questions, the screens, the clock, players who act at once, and that a night which was shown
-survives a crash.
+**Every saved change,** including any that's added later, is the village's founding, work on the
+field alone, or one night on the field as it was saved. So none can swap the conversation, drop a
+page or judge something else. The server also checks that on each change (`State.rules`).
+
+**The secret.** Screens are drawn from a `Sight`, and the limits in package.stet keep their code
+away from the saved game. Two games that differ only in their rule, and so in their answer, give the
+same Sight, and any route gets the same result or refusal in both. Until the conversation ends, a
+night shows nothing more of the rule than its page and the next question.
+- The visitors choose a question to suit their rule, so which one they ask, or that they can't think
+  of one, is a hint. The proof leaves that out, and says nothing of timing.
+- It trusts the three short functions in state.stet that pass those values on. A test compares all
+  that players are sent under two different rules.
+
+**Panics.** No index or sum in src/ can go out of range, short of a count that passes 2^63.
+Operations and routes always end, and never panic. Nor do the rules of a night, or its screen.
+- Two things are assumed, and checked as the server runs: that the village has been founded, and
+  that a player whose name is looked up is in the field. In the clock's task, a failure of either
+  could stop the server, as could a panic inside the libraries or running out of memory.
+- Any other panic while a night is worked out only makes the day start over. That's tested.
+- The search for a new rule isn't proved to end.
+
+## What's only tested
+- What each operation draws, and which squares a route crosses. The proofs take both on trust, and
+  tests compare them with plain versions.
+- That the visitors keep finding questions, that a question needs every step, and that no shorter
+  rule would do.
+- Reading commands, the screens, the clock, and the limits on connections.
+- Players who act at once, including those who mow or rake as another's `sleep` or the clock brings
+  the night.
+- That mowing or a night which was shown survives a crash.
 
 ## The code
 All of it is in src/.
 - The game's rules never wait: pattern, operation, puzzle, conversation, mower and village.
 - protocol reads a line, and picture, view and guide write the screens.
-- state saves the village, and crew has the players who are connected and their clock.
+- state saves the village and keeps its rule from the rest, and secrecy has the proofs of that.
+- crew has the players who are connected, and their clock.
 - talk runs a connection, commands carries out its lines, and nights ends each day.
