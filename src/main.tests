@@ -533,6 +533,25 @@ test "whatever fails while one player mows and another sleeps, what they were sh
   })
 }
 
+// ## Stopping
+
+test "a sleep that's read during a shutdown doesn't hand in a waking player's answer" {
+  with_server(() => {
+    join(["ann"])
+    expect send("ann", "mow a1\nsleep\n".repeat(3)).contains("Their question")
+    join(["bo"])
+    set_disk_fault(:slow(500ms))
+    _ = write_bytes("bo", "mow b2\nmow b3\nsleep\n", 100ms)
+    send_sigterm()
+
+    set_disk_fault(:ok)
+    start([])
+    join(["cy"])
+    sight = send("cy", "look")
+    expect sight.contains("day 4 of 30") and read_pictures(sight).last() == mown("b2 b3")
+  })
+}
+
 // ## Starting from a chosen game
 
 // This is saved just as State is, but lets a test start from any game.
