@@ -552,6 +552,38 @@ test "a sleep that's read during a shutdown doesn't hand in a waking player's an
   })
 }
 
+table Errand | line: Str {
+  mow        | "mow b2"
+  rake       | "rake b2"
+  stray      | "mow north 8"
+  look       | "look"
+  sleep      | "sleep"
+}
+
+type Errands = List<Errand> where it.size <= 6
+
+fn script(errands: [Errand]) -> Text { errands.map(errand => "{errand.line}\n").join("") }
+
+test "whatever the others have sent, a shutdown never ends the day of a player who is awake" (
+  bos: Errands,
+  cys: Errands,
+) {
+  delay = each(0s, 600ms)
+  with_server(() => {
+    join(["ann", "bo", "cy"])
+    _ = send("ann", "mow a1")
+    set_disk_fault(:slow(200ms))
+    _ = write_bytes("bo", script(bos + [:sleep]), 10ms)
+    _ = write_bytes("cy", script(cys + [:sleep]), 10ms)
+    wait(delay)
+    send_sigterm()
+
+    set_disk_fault(:ok)
+    start([])
+    expect send("di", "di").contains("day 1 of 30")
+  })
+}
+
 // ## Starting from a chosen game
 
 // This is saved just as State is, but lets a test start from any game.
