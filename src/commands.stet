@@ -1,6 +1,7 @@
 // Carries out a player's commands.
 import error
 import shared_state
+import server/listener
 import ./crew { SharedCrew }
 import ./guide
 import ./mower { Stroke }
@@ -51,6 +52,11 @@ fn look(name: Str) -> Text {
 }
 
 fn sleep(name: Str) -> Text? {
+  // A shutdown sends idle players home first, so those who are left aren't the whole village.
+  if listener.is_stopping() {
+    return "The visitors will have to wait until the server is back."
+  }
+
   // Otherwise a `sleep` that was typed a moment too late could throw away a new question.
   if state.current().field.is_empty() { return "Mow something for the visitors first." }
 
