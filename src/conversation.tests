@@ -37,6 +37,22 @@ test "right answers climb to the top level, and stay there" {
   }
 }
 
+test "a win isn't followed by the rule that it revealed" {
+  rule: List<Operation> = [:slide, :grow]
+  var rng = random.new(5)
+  var conversation = Conversation { level: 2, rule, question: mown("c3"), experiments_left: 0 }
+  _ = conversation.pass_night(conversation.answer(), edit rng)
+  expect conversation.level == 3 and conversation.rule != rule
+}
+
+test "visitors who change the subject don't keep their rule" {
+  var rng = random.new(2)
+  album = List.filled(max_nights - 1, Page { pattern: mown("a1"), reply: mown("i1") })
+  var conversation = Conversation { level: 1, rule: [:mirror], album, experiments_left: 1 }
+  _ = conversation.pass_night(mown("a1"), edit rng)
+  expect conversation.album.is_empty() and conversation.rule != [:mirror]
+}
+
 test "an answer that's one square out is corrected, and another question follows" (
   seed: u8,
   slip: pattern.Square,
