@@ -105,6 +105,9 @@ pub fn Conversation.pass_night(edit self, mown: Pattern, edit rng: Rng) -> Visit
     ending.rule == old @rule and ending.level == old @level and @is_fresh()
   }
 
+  // **A new secret.** The next rule isn't the one that's revealed, even written another way.
+  claim if result?.ending is some(ending) { puzzle.replies_differ(@rule, ending.rule) }
+
   // **Fair questions.** Neither an empty field nor a copy of the question is ever the answer.
   claim if @question is some(asked) {
     1 <= @reply_to(asked).size() <= 30 and @reply_to(asked) != asked

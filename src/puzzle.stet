@@ -74,6 +74,10 @@ pub fn is_good_question(rule: [Operation], question: Pattern) -> Bool {
 
 const sample_count = 24
 
+pub spec fn replies_differ(one: [Operation], other: [Operation]) -> Bool {
+  any pattern: Pattern { apply_all(one, pattern) != apply_all(other, pattern) }
+}
+
 pub fn invent_rule(level: Level, edit rng: Rng) -> List<Operation> {
   claim suits_level(result, level)
 

@@ -127,6 +127,10 @@ pub fn Village.pass_night(edit self, edit rng: Rng) -> Visit? {
       and @conversation.is_fresh()
   }
 
+  claim if result?.ending is some(end) {
+    puzzle.replies_differ(@conversation.secret_rule(), end.rule)
+  }
+
   // **Regrowth.** An experiment is paid for, and an answer isn't.
   claim if result is some(seen) {
     @crop
