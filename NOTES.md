@@ -14,7 +14,7 @@
 5. A shortage of crop never stops us from answering a question, or from making another experiment.
 6. Only a right answer begins a harder conversation.
 7. A night that we've been shown stays in the album until its conversation ends, even if the server crashes.
-8. A conversation ends only on a win or on its thirtieth night, and the rule that we're then told is the one that was used.
+8. A conversation ends only on a win or on its thirtieth night, and the rule that we're then told is the one that was used. The next conversation has a different one.
 9. Until then, nothing that we're sent shows more of the rule, or of a question's answer, than the album and the visitors' questions do.
 10. Each route counts wholly for one day, and the visitors see the field just as we left it.
 

@@ -61,6 +61,7 @@ next of seven levels. Rules grow from one step out of six operations to five ste
 - A win raises the level by one, up to the seventh, and nothing else changes it. Each level is set
   to have more steps or more operations than the last, and fewer of neither. A new rule has its
   level's number of steps, out of its level's operations.
+- A new rule is never the one that was just revealed, even written another way.
 - An experiment never has more squares than the day's crop, which is always from 6 to 20. The
   village refuses a route only if it leaves the field, or makes an experiment that's larger than the
   crop. So an answer is never refused for want of crop. A refused route changes nothing

@@ -64,10 +64,11 @@ pub fn Conversation.is_fresh(self) -> Bool {
   @album.is_empty() and @question is none and puzzle.suits_level(@rule, @level)
 }
 
-pub fn Conversation.new(level: Level, edit rng: Rng) -> Conversation {
+pub fn Conversation.new(level: Level, edit rng: Rng, revealed: [Operation] = []) -> Conversation {
   claim result.level == level and result.is_fresh()
+  claim puzzle.replies_differ(result.rule, revealed)
 
-  rule = puzzle.invent_rule(level, edit rng)
+  rule = puzzle.invent_rule(level, edit rng, revealed)
   Conversation { level, rule, experiments_left: Int(puzzle.difficulty(level).steps) + 2 }
 }
 
@@ -120,7 +121,8 @@ pub fn Conversation.pass_night(edit self, mown: Pattern, edit rng: Rng) -> Visit
   was_won = page.attempt == page.reply
   if was_won or night == max_nights {
     ending = Ending { level: @level, rule: @rule, was_won }
-    self = Conversation(if was_won { min(@level + 1, top_level) } else { @level }, edit rng)
+    level = if was_won { min(@level + 1, top_level) } else { @level }
+    self = Conversation(level, edit rng, revealed: ending.rule)
     return Visit { night, page, ending }
   }
 

@@ -78,14 +78,19 @@ pub spec fn replies_differ(one: [Operation], other: [Operation]) -> Bool {
   any pattern: Pattern { apply_all(one, pattern) != apply_all(other, pattern) }
 }
 
-pub fn invent_rule(level: Level, edit rng: Rng) -> List<Operation> {
+// `revealed` is the last conversation's rule, if there was one.
+pub fn invent_rule(level: Level, edit rng: Rng, revealed: [Operation] = []) -> List<Operation> {
   claim suits_level(result, level)
+  claim replies_differ(result, revealed)
 
   operations = vocabulary(level)
   loop {
     rule = List.filled_by(difficulty(level).steps, _ => operations[rng.below(operations.size)])
     samples = List.filled_by(sample_count, _ => doodle(edit rng))
-    if has_varied_answers(rule, samples) and not has_shortcut(rule, operations, samples) {
+    is_new = samples.any(sample => apply_all(rule, sample) != apply_all(revealed, sample))
+    if is_new
+        and has_varied_answers(rule, samples)
+        and not has_shortcut(rule, operations, samples) {
       return rule
     }
   }
