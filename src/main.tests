@@ -533,6 +533,42 @@ test "whatever fails while one player mows and another sleeps, what they were sh
   })
 }
 
+// ## The order of the news
+
+// Returns the number that follows each `label`.
+fn figures(screen: Str, label: Str) -> List<Int> {
+  screen.split_text(label).list()[1..].map(rest => {
+    rest[..rest.bytes.skip(0, ascii_set("0123456789"))].to_int() else panic("no number")
+  })
+}
+
+test "a player whose route arrives at night hears of the night before they see the new day" {
+  with_server(() => {
+    join(["ann", "bo"])
+    _ = send("ann", "mow a1\nsleep")
+    set_disk_fault(:slow(500ms))
+    _ = write_bytes("bo", "sleep\n", 100ms)
+    screens = send("ann", "mow b2")
+    wait(3s)
+    (dusk, dawn) = (screens + receive("ann")).cut_text("Night 1\n")
+    expect not dusk.contains("day 2 of 30") and dawn?.contains("Crop left: 19.") == true
+  })
+}
+
+test "news of routes that are saved together comes in the order that they were driven" {
+  with_server(() => {
+    players = ["ann", "bo", "cy"]
+    join(players + ["di"])
+    set_disk_fault(:slow(200ms))
+    _ = simulate(only: [], () => {
+      tasks.map_index(3, index => send(players[index], "mow a{index + 1}"))
+    })
+
+    wait(3s)
+    expect figures(receive("di"), "Crop left: ") == [19, 18, 17]
+  })
+}
+
 // ## Stopping
 
 test "a sleep that's read during a shutdown doesn't hand in a waking player's answer" {
