@@ -569,6 +569,65 @@ test "news of routes that are saved together comes in the order that they were d
   })
 }
 
+table Errand | line: Str {
+  mow        | "mow b2"
+  rake       | "rake b2"
+  stray      | "mow north 8"
+  look       | "look"
+  album      | "album"
+  sleep      | "sleep"
+}
+
+type Errands = List<Errand> where it.size <= 6
+
+fn script(errands: [Errand]) -> Text { errands.map(errand => "{errand.line}\n").join("") }
+
+// No screen is ahead of the night's news or behind it, and the last word on the crop is true.
+fn expect_in_order(screens: Str, crop_left: Int) {
+  var nights = 0
+  for line in screens.lines() {
+    if line.starts_with("* Night falls") { nights += 1 }
+    if line.strip_prefix("Night ")?.to_int() is some(night) { expect night <= nights }
+    expect figures(line, ", day ").all(day => day == nights + 1)
+  }
+
+  expect figures(screens, "Crop left: ").last() == crop_left
+}
+
+test "whatever players do as night falls, each is told of it in the order that it happened" (
+  bos: Errands,
+  cys: Errands,
+) {
+  lead = each(-100ms, 100ms, 200ms)
+  with_server(() => {
+    join(["ann", "bo", "cy"])
+    _ = send("bo", "mow a1\nsleep") + send("cy", "sleep")
+    set_disk_fault(:slow(200ms))
+    scripts: List<(Text, Duration, Text)> = [
+      ("ann", 0s, "sleep"),
+      ("bo", lead, script(bos)),
+      ("cy", lead, script(cys)),
+      ("di", 200ms, "di"),
+    ]
+
+    early = simulate(only: [], () => {
+      tasks.map(scripts, ((player, delay, lines)) => {
+        send_after(100ms + delay, player, "{lines}\nlook")
+      })
+    })
+
+    wait(5s)
+    crop_left = figures(send("ed", "ed"), "Crop left: ")[0]
+    for index, player in ["ann", "bo", "cy"] {
+      expect_in_order(early[index] + receive(player), crop_left)
+    }
+
+    // Di may have come after the night, but then isn't told of it as news.
+    newcomer = early[3] + receive("di")
+    if newcomer.contains("* Night falls") { expect_in_order(newcomer, crop_left) }
+  })
+}
+
 // ## Stopping
 
 test "a sleep that's read during a shutdown doesn't hand in a waking player's answer" {
@@ -587,18 +646,6 @@ test "a sleep that's read during a shutdown doesn't hand in a waking player's an
     expect sight.contains("day 4 of 30") and read_pictures(sight).last() == mown("b2 b3")
   })
 }
-
-table Errand | line: Str {
-  mow        | "mow b2"
-  rake       | "rake b2"
-  stray      | "mow north 8"
-  look       | "look"
-  sleep      | "sleep"
-}
-
-type Errands = List<Errand> where it.size <= 6
-
-fn script(errands: [Errand]) -> Text { errands.map(errand => "{errand.line}\n").join("") }
 
 test "whatever the others have sent, a shutdown never ends the day of a player who is awake" (
   bos: Errands,
