@@ -9,20 +9,20 @@ import ./nights
 import ./protocol { Command }
 import ./state
 import ./view
-import ./village { Refusal }
+import ./village { Refusal, Sight }
 
 // Returns the reply, or none if the player only gets the same news as everyone else.
 pub fn run(name: Str, command: Command) -> Text? {
   match command {
     :drive(route) => drive(name, route)
-    :look => look(name)
+    :look => look(name, current_sight())
     :sleep => sleep(name)
-    :album(night) => view.album(state.current().album, night)
-    :history => view.history(state.current().history)
-    :operations => guide.operations(state.current().level)
+    :album(night) => view.album(current_sight().album, night)
+    :history => view.history(current_sight().history)
+    :operations => guide.operations(current_sight().level)
     :demonstrate(step) => guide.demonstration(step)
     :try_theory(theory) => {
-      sight = state.current()
+      sight = current_sight()
       view.trial(theory, sight.album, sight.question)
     }
     :help => guide.help
@@ -39,12 +39,18 @@ pub fn run(name: Str, command: Command) -> Text? {
 }
 
 pub fn welcome(name: Str) -> Text {
-  level = view.describe_level(state.current().level)
-  "Welcome, {name}.\n\n{guide.introduction}\n\n{level}\n\n{look(name)}"
+  sight = current_sight()
+  level = view.describe_level(sight.level)
+  "Welcome, {name}.\n\n{guide.introduction}\n\n{level}\n\n{look(name, sight)}"
 }
 
-fn look(name: Str) -> Text {
-  sight = state.current()
+// A night is saved before it's announced, so this waits for dawn to keep from being ahead of it.
+fn current_sight() -> Sight {
+  nights.wait_for_dawn()
+  state.current()
+}
+
+fn look(name: Str, sight: Sight) -> Text {
   now = Clock.monotonic()
   shared_state.read(SharedCrew, everyone => {
     "{view.field(sight, everyone.mower_of(name), everyone.mowers())}\n{everyone.countdown(now)}"
@@ -86,5 +92,5 @@ fn drive(name: Str, route: [Stroke]) -> Text {
     if news is some(line) { everyone.tell_others(edit tx, name, line) }
   })
 
-  look(name)
+  look(name, sight)
 }

@@ -6,6 +6,7 @@ import tasks
 import server/listener
 import ./commands
 import ./crew { SharedCrew }
+import ./nights
 import ./protocol
 
 const max_line_size = 1_024
@@ -38,6 +39,7 @@ pub fn handle_connection(edit connection: listener.Connection) {
   // A bad first line closes the connection, since the client may be speaking some other protocol.
   name = protocol.parse_name(connection.read_line(max_line_size))
     else return connection.send("A name is 1 to {protocol.max_name_size} letters or digits.\n")
+  nights.wait_for_dawn()  // Or their welcome would be newer than their first news.
   now = Clock.monotonic()
   if not shared_state.change(SharedCrew, (everyone, tx) => everyone.join(edit tx, name, now)) {
     return connection.send("Someone here already has that name.\n")
@@ -50,11 +52,7 @@ pub fn handle_connection(edit connection: listener.Connection) {
 
 fn play(edit connection: listener.Connection, name: Str) {
   var allowance = Bucket.full(pace, Clock.monotonic())
-  loop {
-    outbox = shared_state.change(SharedCrew, (everyone, _) => everyone.take_outbox(name))
-    connection.send(outbox.text)
-    if outbox.is_last { return }
-
+  while send_news(edit connection, name) {
     connection.mark_idle()
     line = connection.read_line_or(
       max_line_size,
@@ -73,9 +71,19 @@ fn play(edit connection: listener.Connection, name: Str) {
       continue
     }
 
-    if commands.run(name, command) is some(reply) { connection.send("{reply}\n") }
+    // News that came while the command waited is older than its reply, so that goes first.
+    reply = commands.run(name, command)
+    if not send_news(edit connection, name) { return }
+    if reply is some(text) { connection.send("{text}\n") }
     if command is :quit { return }
   }
+}
+
+// Returns false if the player has fallen too far behind to go on.
+fn send_news(edit connection: listener.Connection, name: Str) -> Bool {
+  outbox = shared_state.change(SharedCrew, (everyone, _) => everyone.take_outbox(name))
+  connection.send(outbox.text)
+  not outbox.is_last
 }
 
 pub fn send_goodbye(socket: net.Conn, reason: listener.EndReason) {
