@@ -28,7 +28,8 @@
 - Anyone may rake up anyone's mowing, and mowers don't block each other. A route that's refused does nothing at all.
 - A mower that steers to a square goes diagonally first, and then straight.
 - Nobody can go to bed while the field is empty. Driving wakes that player alone. A player's leaving never ends the day, even if all the others are asleep. Nobody can go to bed while the server is stopping.
-- The night waits for routes that are being saved, and one that arrives at night is driven after dawn. Joining and looking at the game wait for dawn too. A sleeper's route that arrives before the last `sleep` keeps the day going, unless it's refused.
+- Routes are saved one at a time, in the order that they arrive, and everyone hears of them in that order.
+- The night waits for routes that have arrived, and one that arrives at night is driven after dawn. Joining and looking at the game wait for dawn too. A sleeper's route that arrives before the last `sleep` keeps the day going, unless it's refused.
 - There's a warning when a fifth of an ordinary day is left. The clock stands still while nobody is connected, and a restart keeps the field but gives the day its full time again.
 - A name is 1 to 16 letters or digits, is unique whatever its case, and is free again once its player leaves. A bad or taken name closes the connection.
 - The server takes 200 connections. It closes one that sends a line of over 1,024 bytes, is silent for an hour or falls 256 KB behind. After a burst of 100 lines, it reads ten a second.

@@ -75,6 +75,7 @@ fn drive(name: Str, route: [Stroke]) -> Text {
   // A route belongs wholly to one day. None begins at night, and the night waits for the rest.
   nights.wait_for_dawn()
   start = shared_state.change(SharedCrew, (everyone, _) => everyone.begin_route(name))
+  wait_for_earlier_routes(name)
   (end, before, sight) = state.drive(start, route) catch e {
     shared_state.change(SharedCrew, (everyone, tx) => everyone.end_route(edit tx, name, none))
     match e {
@@ -93,4 +94,11 @@ fn drive(name: Str, route: [Stroke]) -> Text {
   })
 
   look(name, sight)
+}
+
+// Routes take turns, since the store may finish several in any order and jumble their news.
+fn wait_for_earlier_routes(name: Str) {
+  _ = crew.route_ended.wait_until(forever, () => {
+    shared_state.read(SharedCrew, everyone => everyone.is_first_driver(name))
+  })
 }

@@ -12,12 +12,7 @@ pub const route_ended = tasks.Notify.new()
 // What a player has yet to be sent. If `is_last` is set, their connection ends after that.
 pub data Outbox { text: Text = "", is_last: Bool = false }
 
-data Player {
-  mower: Square = pattern.center,
-  is_asleep: Bool = false,
-  is_driving: Bool = false,  // Their route is being saved.
-  outbox: Outbox = Outbox {},
-}
+data Player { mower: Square = pattern.center, is_asleep: Bool = false, outbox: Outbox = Outbox {} }
 
 pub type Sky =
   | paused(left: Duration)  // Nobody is in the field.
@@ -29,6 +24,7 @@ pub shared port SharedCrew = SharedState<Crew>
 
 pub type Crew {
   players: Table<Text, Player> = Table(),
+  drivers: List<Text> = [],  // The first one's route is being saved, and the rest are in line.
   day_length: Duration,
   is_night_wanted: Bool = false,  // Someone has gone to bed since a player last left.
   pub readonly sky: Sky,
@@ -58,6 +54,7 @@ pub fn Crew.join(edit self, edit tx: Tx, name: Str, now: MonotonicTime) -> Bool 
 
 pub fn Crew.leave(edit self, edit tx: Tx, name: Str, now: MonotonicTime) {
   @players.remove(name)
+  @drivers.retain(driver => driver != name)
   @is_night_wanted = false
   tx.wake_all(route_ended)
   @tell_everyone(edit tx, "* {name} goes home.")
@@ -79,16 +76,17 @@ pub fn Crew.mowers(self) -> List<Square> { @players.keys().map(name => @mower_of
 
 // Returns where the mower starts from.
 pub fn Crew.begin_route(edit self, name: Str) -> Square {
-  edit player = @players.at_to_edit(name)
-  player.is_driving = true
-  player.mower
+  @drivers.push(name)
+  @mower_of(name)
 }
+
+pub fn Crew.is_first_driver(self, name: Str) -> Bool { @drivers.find(name) == 0 }
 
 // `end` is none if the route wasn't driven, and then a sleeper stays in bed.
 pub fn Crew.end_route(edit self, edit tx: Tx, name: Str, end: Square?) {
-  edit player = @players.at_to_edit(name)
-  player.is_driving = false
+  @drivers.retain(driver => driver != name)
   if end is some(square) {
+    edit player = @players.at_to_edit(name)
     player.mower = square
     player.is_asleep = false
   }
@@ -97,7 +95,7 @@ pub fn Crew.end_route(edit self, edit tx: Tx, name: Str, end: Square?) {
   @bring_night_if_all_asleep(edit tx)
 }
 
-pub fn Crew.is_anyone_driving(self) -> Bool { @players.any((_, player) => player.is_driving) }
+pub fn Crew.is_anyone_driving(self) -> Bool { not @drivers.is_empty() }
 
 pub fn Crew.roll_call(self) -> Text {
   lines = @players.keys().sorted().map(name => {
@@ -159,7 +157,7 @@ pub fn Crew.tick(edit self, edit tx: Tx, now: MonotonicTime) {
 pub fn Crew.sleep(edit self, edit tx: Tx, name: Str) {
   @players.at_to_edit(name).is_asleep = true
   @is_night_wanted = true
-  asleep = @players.count((_, player) => player.is_asleep and not player.is_driving)
+  asleep = @players.count((other, player) => player.is_asleep and not @drivers.has(other))
   @tell_everyone(edit tx, "* {name} goes to bed ({asleep} of {@players.size()} asleep).")
   @bring_night_if_all_asleep(edit tx)
 }
