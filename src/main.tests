@@ -711,6 +711,17 @@ test "the thirtieth night reveals the rule in its order, and a right answer on i
   })
 }
 
+test "no question is promised that the end of the conversation would cut off" {
+  album = List.filled(27, Page { pattern: mown("b1"), reply: mown("h1") })
+  conversation = OpenConversation { level: 1, rule: [:mirror], album, question: mown("a2") }
+  with_game(OpenVillage { conversation }, () => {
+    join(["ann"])
+    dawn = send("ann", "mow a1\nsleep")
+    expect dawn.contains("day 29 of 30") and not dawn.contains("They'll ask")
+    expect dawn.contains("There's no time for another question before they change the subject.")
+  })
+}
+
 test "visitors who can't think of a question go on replying" {
   // This rule changes nothing, so it has no good question.
   conversation = OpenConversation { level: 2, rule: [:mirror, :mirror], experiments_left: 1 }
