@@ -1,4 +1,6 @@
-import ./helpers { mown }
+import random
+import ./helpers { OpenConversation, OpenVillage, mown }
+import ./mower
 
 const mirrored: List<Page> = [
   Page { pattern: mown("e5"), reply: mown("e5") },
@@ -20,4 +22,34 @@ test "a theory that fits is applied to the question" {
   lines = trial([:mirror], mirrored, mown("a1 c1")).lines().map(line => copy line)
   expect lines[0].starts_with("That fits every night so far")
   expect lines[3] == "1  # . # . . . . . .     1  . . . . . . # . #"
+}
+
+// Experiments until there's a question, and counts the nights. Returns none if there never is one.
+fn nights_until_question(take game: village.Village) -> Int? {
+  var rng = random.new(1)
+  for nights in 1..=max_nights {
+    _ = game.drive(pattern.center, [mower.Stroke { work: :mow }])
+    if game.pass_night(edit rng)?.ending is not none { return none }
+    if game.conversation.question is not none { return nights }
+  }
+
+  panic("a conversation has to end")
+}
+
+test "on any day, what the screen says of the next question comes true" {
+  album = List.filled(each(0..max_nights), mirrored[0])
+  conversation = OpenConversation {
+    level: 1,
+    rule: [:mirror],
+    album,
+    experiments_left: each(0..=7),
+  }
+
+  game = OpenVillage { conversation }.close()
+  said = status(game.sight())
+  match nights_until_question(game) {
+    some(nights) => expect said.contains("after {nights} more")
+      or (nights == 1 and said.contains("still thinking"))
+    none => expect said.contains("no time for another question")
+  }
 }
