@@ -19,7 +19,7 @@
 10. Each route counts wholly for one day, and the visitors see the field just as we left it.
 
 ## Other rules that a player would notice
-- The first question comes after two more experiments than the rule has steps. After a miss, the next comes after two experiments.
+- The first question comes after two more experiments than the rule has steps. After a miss, the next comes after two experiments, unless the conversation ends first, and then the screen says so.
 - A question's answer has 1 to 30 squares, isn't the question itself, and changes if any step of the rule is left out. If the visitors can't find such a question, they try again after the next experiment. The album may not yet hold enough to settle the answer.
 - A rule is passed over if a shorter one gives the same replies to 24 sample patterns.
 - After 30 nights without a win, the visitors reveal their rule and begin another at the same level. The history keeps the last 20 conversations.
