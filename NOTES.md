@@ -25,7 +25,7 @@
 - After 30 nights without a win, the visitors reveal their rule and begin another at the same level. The history keeps the last 20 conversations.
 - If nothing is mown and there's no question, nobody comes, nothing grows back and the night isn't counted. An empty field is a wrong answer to a question.
 - Nothing grows back on the night of a wrong answer.
-- Anyone may rake up anyone's mowing, and mowers don't block each other. A route that's refused does nothing at all.
+- Anyone may rake up anyone's mowing, and mowers don't block each other. Two other players' mowers side by side share a bar, as in `(.|.)`. A route that's refused does nothing at all.
 - A mower that steers to a square goes diagonally first, and then straight.
 - Nobody can go to bed while the field is empty. Driving wakes that player alone. A player's leaving never ends the day, even if all the others are asleep. Nobody can go to bed while the server is stopping.
 - Routes are saved one at a time, in the order that they arrive, and everyone hears of them in that order.

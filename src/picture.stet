@@ -35,15 +35,22 @@ fn Panel.row_text(self, row: Coordinate) -> Text {
     cells[2 * column + 1] = if is_mown { '#' } else { '.' }
   }
 
-  for mower in @mowers {
-    if mower.row == row { enclose(edit cells, mower.column, '(', ')') }
+  taken = Pattern.of(@mowers)
+  for gap in 0..=side {
+    cells[2 * gap] = gap_mark(taken.is_mown(gap - 1, row), taken.is_mown(gap, row))
   }
 
-  if @own_mower is some(mower) and mower.row == row { enclose(edit cells, mower.column, '[', ']') }
+  if @own_mower is some(mower) and mower.row == row {
+    cells[2 * mower.column] = '['
+    cells[2 * mower.column + 2] = ']'
+  }
+
   cells.utf8_lossy()
 }
 
-fn enclose(edit cells: Cells, column: Coordinate, open: u8, close: u8) {
-  cells[2 * column] = open
-  cells[2 * column + 2] = close
+table gap_mark(has_mower_west: Bool, has_mower_east: Bool) -> u8 {
+  false | false => ' '
+  false | true  => '('
+  true  | false => ')'
+  true  | true  => '|'
 }
