@@ -1,4 +1,5 @@
 expect parse("try Mirror, then grow") == :try_theory([:mirror, :grow])
+expect parse("TRY MIRROR, THEN GROW") == :try_theory([:mirror, :grow])
 expect parse("try then") fails :usage(_)
 expect parse("try mirror spin") fails :unknown_operation("spin")
 expect parse("ops outline") == :demonstrate(:outline)
