@@ -11,3 +11,26 @@ test "nothing that a player says can hold a control character" (words: List<u8>)
   command = parse(concat(["say ", words])) catch _ { return }
   expect command is :say(said) and said.bytes.all(byte => byte >= ' ' and byte != 0x7f)
 }
+
+test "a command means the same whichever of its letters are capitals" (capitals: u64) {
+  line = each(
+    "mow c3 east 2 sw rake a1 drive n",
+    "look",
+    "l",
+    "sleep",
+    "album",
+    "album 3",
+    "history",
+    "ops",
+    "ops outline",
+    "try mirror, then grow",
+    "help",
+    "who",
+    "quit",
+  )
+  mixed = List.filled_by(line.size, at => {
+    if (capitals >> at) % 2 == 1 { line[at].upper_ascii() } else { line[at] }
+  })
+
+  expect parse(mixed) == parse(line)
+}
