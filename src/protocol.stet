@@ -85,7 +85,7 @@ fn parse_operation(word: Str) -> Operation {
 // Reads "mirror grow", or "mirror, then grow" as the game itself writes it.
 fn parse_theory(text: Str) -> List<Operation> {
   spaced = text.replace(",", " ")
-  names = spaced.words().filter(word => word != "then")
+  names = spaced.words().filter(word => not word.equals_no_case_ascii("then"))
   if names.is_empty() { fail Mistake.usage("try mirror grow") }
   names.map(name => parse_operation(name))
 }
