@@ -5,6 +5,10 @@
 - **Can conversations get harder forever?** A rule has to stay short, so there's a top level, and each win there begins another conversation at that level.
 - **What follows a wrong answer?** The visitors draw the right one, and the same conversation goes on. They don't reply to the wrong answer as if it were an experiment.
 - **May a question hint at the rule?** We let it. The visitors only ask what needs every step of their rule and has a new answer, so a careful player can rule out some theories from the question alone.
+- **Must the album settle the answer?** It needn't. Two rules may fit every page and give different answers, and then the village has to guess. The visitors could instead wait for more experiments.
+- **Must a harder rule use the new operations?** It needn't. Levels 3 and 5 add operations and no steps, so their rule may be one that the level below could have had, though never the one just revealed.
+- **Should the last day always bring a question?** It doesn't. After a miss on night 28 or 29, the days that are left can't be won. The visitors could instead ask early.
+- **Are all the players trusted?** We assume so. The limit on lines is for each connection, so someone who reconnects, or opens many, can flood the others until they fall too far behind. A limit for each address would also slow friends who share one.
 
 ## Rules that must always hold
 1. Within one conversation, the same pattern always gets the same reply.
@@ -20,7 +24,7 @@
 
 ## Other rules that a player would notice
 - The first question comes after two more experiments than the rule has steps. After a miss, the next comes after two experiments, unless the conversation ends first, and then the screen says so.
-- A question's answer has 1 to 30 squares, isn't the question itself, and changes if any step of the rule is left out. If the visitors can't find such a question, they try again after the next experiment. The album may not yet hold enough to settle the answer.
+- A question's answer has 1 to 30 squares, isn't the question itself, and changes if any step of the rule is left out. If the visitors can't find such a question, they try again after the next experiment.
 - A rule is passed over if a shorter one gives the same replies to 24 sample patterns.
 - After 30 nights without a win, the visitors reveal their rule and begin another at the same level. The history keeps the last 20 conversations.
 - If nothing is mown and there's no question, nobody comes, nothing grows back and the night isn't counted. An empty field is a wrong answer to a question.
@@ -32,4 +36,4 @@
 - The night waits for routes that have arrived, and one that arrives at night is driven after dawn. Joining and looking at the game wait for dawn too. A sleeper's route that arrives before the last `sleep` keeps the day going, unless it's refused.
 - There's a warning when a fifth of an ordinary day is left. The clock stands still while nobody is connected, and a restart keeps the field but gives the day its full time again.
 - A name is 1 to 16 letters or digits, is unique whatever its case, and is free again once its player leaves. A bad or taken name closes the connection.
-- The server takes 200 connections. It closes one that sends a line of over 1,024 bytes, is silent for an hour or falls 256 KB behind. After a burst of 100 lines, it reads ten a second.
+- The server takes 200 connections. It closes one that sends a line of over 1,024 bytes, is silent for an hour or falls 256 KB behind. After a burst of 100 lines, it reads ten a second from that connection.

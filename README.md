@@ -60,8 +60,8 @@ next of seven levels. Rules grow from one step out of six operations to five ste
   and changes no other.
 - A win raises the level by one, up to the seventh, and nothing else changes it. Each level is set
   to have more steps or more operations than the last, and fewer of neither. A new rule has its
-  level's number of steps, out of its level's operations.
-- A new rule is never the one that was just revealed, even written another way.
+  level's number of steps, out of its level's operations. It's never the rule that was just
+  revealed, even written another way.
 - An experiment never has more squares than the day's crop, which is always from 6 to 20. The
   village refuses a route only if it leaves the field, or makes an experiment that's larger than the
   crop. So an answer is never refused for want of crop. A refused route changes nothing
@@ -89,13 +89,14 @@ Operations and routes always end, and never panic. Nor do the rules of a night, 
 - The search for a new rule isn't proved to end.
 
 ## What's only tested
-- What each operation draws, and which squares a route crosses. The proofs take both on trust, and
-  tests compare them with plain versions.
+- What each operation draws, which squares a route crosses, and the counting of squares. The proofs
+  take those on trust, and tests compare them with plain versions.
 - That the visitors keep finding questions, that a question needs every step, and that no shorter
   rule would do.
 - Reading commands, the screens, the clock, and the limits on connections.
 - Players who act at once, including those who mow or rake as another's `sleep` or the clock brings
-  the night.
+  the night, and that each hears of what happened in its order.
+- That a shutdown doesn't end the day of a player who is awake.
 - That mowing or a night which was shown survives a crash.
 
 ## The code

@@ -74,7 +74,7 @@ pub fn Crew.mower_of(self, name: Str) -> Square { @players.at(name).mower }
 
 pub fn Crew.mowers(self) -> List<Square> { @players.keys().map(name => @mower_of(name)) }
 
-// Returns where the mower starts from.
+// Puts the player in line to drive, and returns where their mower starts from.
 pub fn Crew.begin_route(edit self, name: Str) -> Square {
   @drivers.push(name)
   @mower_of(name)
