@@ -1,19 +1,12 @@
 # Notes
 
 ## Open questions about the spec
-- **How far back does the album go?** We start a new album with each conversation, since the old pages say nothing about the new rule. An answer counts as "already in the album" if it's any picture on any of its pages.
-- **Can conversations get harder forever?** A rule has to stay short, so there's a top level, and each win there begins another conversation at that level.
-- **What follows a wrong answer?** The visitors draw the right one, and the same conversation goes on. They don't reply to the wrong answer as if it were an experiment.
-- **May a question hint at the rule?** We let it. The visitors only ask what needs every step of their rule and has a new answer, so a careful player can rule out some theories from the question alone.
-- **Must the album settle the answer?** It needn't. Two rules may fit every page and give different answers, and then the village has to guess. The visitors could instead wait for more experiments.
-- **Must a harder rule use the new operations?** It needn't. Levels 3 and 5 add operations and no steps, so their rule may be one that the level below could have had, though never the one just revealed.
-- **Should the last day always bring a question?** It doesn't. After a miss on night 28 or 29, the days that are left can't be won. The visitors could instead ask early.
-- **Are all the players trusted?** We assume so. The limit on lines is for each connection, so someone who reconnects, or opens many, can flood the others until they fall too far behind. A limit for each address would also slow friends who share one.
+- **Should the greeting also say that a level 3 or 5 rule has a new operation?** Only the dawn that begins the conversation says so. A player may be joining an older save, whose rule needn't have one, and to say it just when it's true would give away part of the rule. The save could instead record which conversations began with that promise.
 
 ## Rules that must always hold
 1. Within one conversation, the same pattern always gets the same reply.
 2. Our answer is judged by its squares alone. It wins if they're exactly right, and only then.
-3. The visitors never ask a question whose answer is already in the album.
+3. The visitors never ask a question whose answer is already in the album, on day 30 too.
 4. An experiment never takes more crop than the village has, however many of us mow at once.
 5. A shortage of crop never stops us from answering a question, or from making another experiment.
 6. Only a right answer begins a harder conversation.
@@ -21,10 +14,19 @@
 8. A conversation ends only on a win or on its thirtieth night, and the rule that we're then told is the one that was used. The next conversation has a different one.
 9. Until then, nothing that we're sent shows more of the rule, or of a question's answer, than the album and the visitors' questions do.
 10. Each route counts wholly for one day, and the visitors see the field just as we left it.
+11. Before day 30, any theory that fits the whole album gives the winning answer to a newly asked question.
+12. Every new rule at level 3 or 5 uses an operation that its level added.
 
 ## Other rules that a player would notice
-- The first question comes after two more experiments than the rule has steps. After a miss, the next comes after two experiments, unless the conversation ends first, and then the screen says so.
-- A question's answer has 1 to 30 squares, isn't the question itself, and changes if any step of the rule is left out. If the visitors can't find such a question, they try again after the next experiment.
+- Each conversation has its own album. An answer is "already in the album" if it's any picture on any of its pages.
+- Each win at level 7 begins another conversation at level 7.
+- After a wrong answer, the visitors draw the right one, and the same conversation goes on. They don't reply to the wrong answer as if it were an experiment.
+- The first question is due after two more experiments than the rule has steps. After a miss, the next is due after two experiments. One is always due on day 30, even straight after a miss, and the screen's count allows for that.
+- A question's answer has 1 to 30 squares, isn't the question itself, and changes if any step of the rule is left out. So a question may hint at the rule.
+- A question is settled if all the theories that fit give it the same answer. A theory is any sequence of exactly the level's number of steps, out of the level's operations, with or without repeats or a new operation. It fits if it gives the visitors' reply on every page, including those of missed questions.
+- When a question is due, the visitors look among 200 for a settled one. If they find none, the day is an ordinary one, the screen says that they have no fair question yet (on day 29 too), and they try again after the next experiment.
+- For day 30, if none of the 200 is settled, they ask one that meets the other rules. If none does, the screen says that there's no time for another question.
+- An older save keeps its rule, its album and any open question. So its rule may have no new operation, its question may not be settled, and if it's already on day 30 it may have no question.
 - A rule is passed over if a shorter one gives the same replies to 24 sample patterns.
 - After 30 nights without a win, the visitors reveal their rule and begin another at the same level. The history keeps the last 20 conversations.
 - If nothing is mown and there's no question, nobody comes, nothing grows back and the night isn't counted. An empty field is a wrong answer to a question.
@@ -37,3 +39,4 @@
 - There's a warning when a fifth of an ordinary day is left. The clock stands still while nobody is connected, and a restart keeps the field but gives the day its full time again.
 - A name is 1 to 16 letters or digits, is unique whatever its case, and is free again once its player leaves. A bad or taken name closes the connection.
 - The server takes 200 connections. It closes one that sends a line of over 1,024 bytes, is silent for an hour or falls 256 KB behind. After a burst of 100 lines, it reads ten a second from that connection.
+- Players are trusted. The limit on lines is for each connection, and there's none for an address.
