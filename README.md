@@ -9,6 +9,8 @@ whatever the village mows into its barley, by a secret rule. Work out the rule t
 Then each player runs `nc 127.0.0.1 9000`, or any client like it, and types a name.
 `--day 2m` changes the length of a day from five minutes, and `--data FOLDER` saves the game
 somewhere other than ./data. There are no passwords: anyone who can reach the port can play.
+Players are trusted, and someone with many connections can flood the others off the server, so open
+the port only to people you trust.
 
 ## How to play
 **By day,** everyone drives a mower over the same field. The visitors come when the day runs out,
