@@ -35,6 +35,8 @@ experiment, up to 20.
 **After a few experiments, the visitors draw a question.** The village gets a day of twice the usual
 length, and free crop, to mow what they would reply. A right answer reveals the rule and begins the
 next of seven levels. Rules grow from one step out of six operations to five steps out of twelve.
+Levels 3 and 5 add operations and no steps, so a new rule there has at least one that its level
+added: twin, fall or box at level 3, and smallest, bridge or prune at level 5.
 
 | Type | To |
 |-|-|

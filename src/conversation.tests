@@ -53,6 +53,27 @@ test "visitors who change the subject don't keep their rule" {
   expect conversation.album.is_empty() and conversation.rule != [:mirror]
 }
 
+test "every new rule at level 3 or 5 has a new operation, after a win or after thirty nights" {
+  (level, added) =
+    each((3, [Operation.twin, :fall, :box]), (5, [Operation.smallest, :bridge, :prune]))
+  was_won = each(true, false)
+  var rng = random.new(level)
+  for _ in 0..200 {
+    var conversation = Conversation(if was_won { level - 1 } else { level }, edit rng)
+    page = conversation.page_for(mown("c3"))
+    if was_won {
+      conversation.question = page.pattern
+      _ = conversation.pass_night(page.reply, edit rng)
+    } else {
+      conversation.album = List.filled(max_nights - 1, page)
+      _ = conversation.pass_night(page.pattern, edit rng)
+    }
+
+    expect conversation.level == level and conversation.album.is_empty()
+    expect conversation.rule.any(step => added.has(step))
+  }
+}
+
 test "an answer that's one square out is corrected, and another question follows" (
   seed: u8,
   slip: pattern.Square,

@@ -711,6 +711,36 @@ test "the thirtieth night reveals the rule in its order, and a right answer on i
   })
 }
 
+test "the dawn that introduces level 3 or 5 says that its rule has a new operation" {
+  level = each(1..=puzzle.top_level)
+  album = List.filled(29, Page { pattern: mown("b1"), reply: mown("h1") })
+  conversation = OpenConversation { level, rule: [:mirror], album, question: mown("a2") }
+  (route, next_level) = each(("mow i2", min(level + 1, 7)), ("mow a2", level))
+  with_game(OpenVillage { conversation }, () => {
+    join(["ann"])
+    dawn = send("ann", "{route}\nsleep")
+    expect dawn.contains("A new conversation begins. At level {next_level},")
+    match next_level {
+      3 => expect dawn.contains("\nIt uses at least one of: twin fall box\n")
+      5 => expect dawn.contains("\nIt uses at least one of: smallest bridge prune\n")
+      else => expect not dawn.contains("at least one")
+    }
+  })
+}
+
+test "an older save keeps a rule with nothing new, and a question that the album doesn't settle" {
+  album: List<Page> = [Page { pattern: mown("e5"), reply: mown("e4 d5 e5 f5 e6") }]
+  conversation = OpenConversation { level: 3, rule: [:mirror, :grow], album, question: mown("a9") }
+  with_game(OpenVillage { conversation }, () => {
+    greeting = send("ann", "ann")
+    expect read_pictures(greeting)[0] == mown("a9") and not greeting.contains("at least one")
+    expect read_pictures(send("ann", "album")) == [album[0].pattern, album[0].reply]
+
+    dawn = send("ann", "mow h9 i9 i8\nsleep")
+    expect dawn.contains("Their rule was: mirror, then grow.") and dawn.contains("Level 4, day 1")
+  })
+}
+
 test "no question is promised that the end of the conversation would cut off" {
   album = List.filled(27, Page { pattern: mown("b1"), reply: mown("h1") })
   conversation = OpenConversation { level: 1, rule: [:mirror], album, question: mown("a2") }

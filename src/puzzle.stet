@@ -37,6 +37,18 @@ pub fn suits_level(rule: [Operation], level: Level) -> Bool {
   rule.size == difficulty(level).steps and rule.all(step => vocabulary(level).has(step))
 }
 
+// The operations that this level adds to the one below it.
+pub fn new_operations(level: Level) -> List<Operation> {
+  if level == 1 { return [] }
+  vocabulary(level).filter(step => not vocabulary(level - 1).has(step))
+}
+
+// A level that adds operations adds no steps, so its rule is only harder if it uses one of them.
+pub fn uses_what_level_adds(rule: [Operation], level: Level) -> Bool {
+  added = new_operations(level)
+  added.is_empty() or rule.any(step => added.has(step))
+}
+
 // ## Questions
 
 const max_answer_size = 30  // A larger answer is a chore to mow.
@@ -89,6 +101,7 @@ pub fn invent_rule(level: Level, edit rng: Rng, revealed: [Operation] = []) -> L
     samples = List.filled_by(sample_count, _ => doodle(edit rng))
     is_new = samples.any(sample => apply_all(rule, sample) != apply_all(revealed, sample))
     if is_new
+        and uses_what_level_adds(rule, level)
         and has_varied_answers(rule, samples)
         and not has_shortcut(rule, operations, samples) {
       return rule

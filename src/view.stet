@@ -77,6 +77,7 @@ pub fn dawn(night: Visit?, sight: Sight) -> Text {
   if visit.ending is some(ending) {
     parts.push(farewell(ending))
     parts.push("A new conversation begins. {describe_level(sight.level)}")
+    if new_rule_promise(sight.level) is some(promise) { parts.push(promise) }
   } else if visit.page.attempt is not none {
     parts.push("That wasn't it. Patiently, they've drawn what they hoped to see.")
   }
@@ -126,6 +127,13 @@ pub fn describe_level(level: Level) -> Text {
   steps = Int(puzzle.difficulty(level).steps).with_noun("step", "steps")
   names = puzzle.vocabulary(level).map(step => copy step.name).join(" ")
   "At level {level}, their rule has {steps}, out of:\n  {names}"
+}
+
+// This isn't part of `describe_level`, which also greets players to an older save, whose rule may
+// have none of these.
+fn new_rule_promise(level: Level) -> Text? {
+  names = puzzle.new_operations(level).map(step => copy step.name)
+  if names.is_empty() { none } else { "It uses at least one of: {names.join(" ")}" }
 }
 
 // ## The past
