@@ -38,6 +38,9 @@ next of seven levels. Rules grow from one step out of six operations to five ste
 Levels 3 and 5 add operations and no steps, so a new rule there has at least one that its level
 added: twin, fall or box at level 3, and smallest, bridge or prune at level 5.
 
+**Day 30 is the last chance.** The visitors leave a question for it, however many experiments were
+still due, and even straight after a miss.
+
 | Type | To |
 |-|-|
 | `look` | see the field |

@@ -30,7 +30,7 @@ pub type Conversation {
   rule: List<Operation>,
   pub readonly album: List<Page> = [],
   pub readonly question: Pattern? = none,
-  pub readonly experiments_left: Size,  // before the next question
+  pub readonly experiments_left: Size,  // before the next question, if the days allow
 }
   // **Consistency.** Every reply in the album follows the one rule.
   claim every page in @album { page.reply == apply_all(@rule, page.pattern) }
@@ -62,6 +62,11 @@ pub spec fn Conversation.reply_to(self, pattern: Pattern) -> Pattern { apply_all
 // Nothing has been said yet, and the rule is as hard as its level says.
 pub fn Conversation.is_fresh(self) -> Bool {
   @album.is_empty() and @question is none and puzzle.suits_level(@rule, @level)
+}
+
+// A question is always due on the last day, so that the village has a last chance to win.
+pub fn Conversation.experiments_before_question(self) -> Size {
+  min(@experiments_left, max_nights - 1 - @album.size)
 }
 
 pub fn Conversation.new(level: Level, edit rng: Rng, revealed: [Operation] = []) -> Conversation {
@@ -127,7 +132,7 @@ pub fn Conversation.pass_night(edit self, mown: Pattern, edit rng: Rng) -> Visit
   }
 
   @record(page)
-  if @experiments_left == 0 { @question = choose_question(@rule, @album, edit rng) }
+  if @experiments_before_question() == 0 { @question = choose_question(@rule, @album, edit rng) }
   Visit { night, page, ending: none }
 }
 

@@ -116,7 +116,8 @@ test "the visitors never run out of questions, and at last begin again at the sa
   var conversation = Conversation(level, edit rng)
   rule = conversation.rule
   for night in 1..=max_nights {
-    expect (conversation.question is not none) == (conversation.experiments_left == 0)
+    expect (conversation.question is not none)
+      == (conversation.experiments_left == 0 or night == 30)
     field = if conversation.question is none { puzzle.doodle(edit rng) } else { Pattern {} }
     visit = conversation.pass_night(field, edit rng) else panic("nobody came")
     expect visit.ending

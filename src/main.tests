@@ -741,13 +741,54 @@ test "an older save keeps a rule with nothing new, and a question that the album
   })
 }
 
-test "no question is promised that the end of the conversation would cut off" {
-  album = List.filled(27, Page { pattern: mown("b1"), reply: mown("h1") })
+// The rule is mirror, and every page has the pattern of `mow c3 c6 e6`.
+fn question_on_day(day: Int) -> OpenVillage {
+  page = Page { pattern: mown("c3 c4 c5 c6 d6 e6"), reply: mown("g3 g4 g5 g6 f6 e6") }
+  album = List.filled(day - 1, page)
   conversation = OpenConversation { level: 1, rule: [:mirror], album, question: mown("a2") }
+  OpenVillage { conversation }
+}
+
+// Returns what Ann sees once she has gone to bed.
+fn dawn_after(route: Str) -> Text {
+  _ = send("ann", route)
+  send("ann", "sleep")
+}
+
+test "after a miss on night 28, one experiment brings a last question" {
+  with_game(question_on_day(28), () => {
+    join(["ann"])
+    dawn = dawn_after("mow a1")
+    expect dawn.contains("day 29 of 30") and not dawn.contains("Their question")
+    expect dawn.contains("They'll ask a question after 1 more experiment.")
+
+    last_dawn = dawn_after("mow a1")
+    expect last_dawn.contains("day 30 of 30") and last_dawn.contains("Their question")
+  })
+}
+
+test "a miss on night 29 brings a last question at once, and a miss of that ends the conversation" {
+  with_game(question_on_day(29), () => {
+    join(["ann"])
+    dawn = dawn_after("mow a1")
+    [_, expected, _, question] = read_pictures(dawn) else panic("there's no new question")
+    expect expected == mown("i2") and question != mown("a2")
+    expect dawn.contains("day 30 of 30. An answer costs no crop.")
+    expect dawn.ends_with("The visitors come in 10:00.\n")
+
+    ending = dawn_after("mow a1")
+    expect ending.contains("Their rule was: mirror.") and ending.contains("Level 1, day 1 of 30.")
+  })
+}
+
+test "visitors who can't think of any question for day 30 say that there's no time" {
+  // This rule changes nothing, so it has no good question.
+  album = List.filled(28, Page { pattern: mown("b1"), reply: mown("b1") })
+  conversation = OpenConversation { level: 2, rule: [:mirror, :mirror], album }
   with_game(OpenVillage { conversation }, () => {
     join(["ann"])
-    dawn = send("ann", "mow a1\nsleep")
-    expect dawn.contains("day 29 of 30") and not dawn.contains("They'll ask")
+    dawn = dawn_after("mow a1")
+    expect dawn.contains("day 30 of 30") and not dawn.contains("They'll ask")
     expect dawn.contains("There's no time for another question before they change the subject.")
   })
 }

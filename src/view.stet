@@ -23,7 +23,7 @@ fn question_panels(question: Pattern?) -> List<Panel> {
 fn status(sight: Sight) -> Text {
   goal = if sight.question is not none {
     "Before dawn, mow the reply that they would give to their question."
-  } else if sight.album.size + max(sight.experiments_left, 1) >= max_nights {
+  } else if sight.album.size + 1 == max_nights {
     "There's no time for another question before they change the subject."
   } else if sight.experiments_left == 0 {
     "They're still thinking of a question."

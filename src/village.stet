@@ -49,7 +49,7 @@ pub fn Village.sight(self) -> Sight {
     level: @conversation.level,
     album: @conversation.album,
     question: @conversation.question,
-    experiments_left: @conversation.experiments_left,
+    experiments_left: @conversation.experiments_before_question(),
     field: @field,
     crop_left: @crop_left(),
     history: @history,
