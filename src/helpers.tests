@@ -10,6 +10,15 @@ pub fn square(name: Str) -> Square { Square.parse(name) else panic("that isn't a
 // Makes a pattern from names such as "a1 b2".
 pub fn mown(names: Str) -> Pattern { Pattern.of(names.words().map(name => square(name))) }
 
+pub fn all_theories(level: Level) -> List<List<Operation>> {
+  var theories: List<List<Operation>> = [[]]
+  for _ in 0..puzzle.difficulty(level).steps {
+    theories = theories.flat_map(theory => puzzle.vocabulary(level).map(step => theory + [step]))
+  }
+
+  theories
+}
+
 // A Village with every field open, so that a test can choose the rule or forge a change.
 pub data OpenVillage {
   conversation: OpenConversation,

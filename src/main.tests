@@ -8,7 +8,7 @@ import server/scenarios {
 }
 import server/store
 import ./conversation { Page }
-import ./helpers { OpenConversation, OpenVillage, mown }
+import ./helpers { OpenConversation, OpenVillage, all_theories, mown }
 import ./operation { Operation, apply_all }
 import ./pattern { Pattern }
 import ./puzzle
@@ -864,15 +864,6 @@ fn read_pictures(screen: Str) -> List<Pattern> {
   }
 
   pictures
-}
-
-fn all_theories(level: puzzle.Level) -> List<List<Operation>> {
-  var theories: List<List<Operation>> = [[]]
-  for _ in 0..puzzle.difficulty(level).steps {
-    theories = theories.flat_map(theory => puzzle.vocabulary(level).map(step => theory + [step]))
-  }
-
-  theories
 }
 
 // Ann and Bo share the mowing. Returns what Bo sees at dawn.
