@@ -38,8 +38,13 @@ next of seven levels. Rules grow from one step out of six operations to five ste
 Levels 3 and 5 add operations and no steps, so a new rule there has at least one that its level
 added: twin, fall or box at level 3, and smallest, bridge or prune at level 5.
 
-**Day 30 is the last chance.** The visitors leave a question for it, however many experiments were
-still due, and even straight after a miss.
+**The album settles the answer.** A theory is the level's number of steps, out of its operations.
+The visitors only ask a question if every theory that fits the whole album gives it the same answer.
+If they have no fair question yet, show them something different.
+
+**Day 30 is the last chance, and the one exception.** The visitors leave a question for it, however
+many experiments were still due, and even straight after a miss. If they can't find one that the
+album settles, they ask another, and you may have to guess.
 
 | Type | To |
 |-|-|

@@ -5,6 +5,7 @@ import random { Rng }
 import ./operation { Operation, apply_all }
 import ./pattern { Pattern }
 import ./puzzle { Level, top_level }
+import ./theory
 
 // The visitors give up after this many nights, so that no village is stuck on one rule forever.
 pub const max_nights = 30
@@ -132,7 +133,11 @@ pub fn Conversation.pass_night(edit self, mown: Pattern, edit rng: Rng) -> Visit
   }
 
   @record(page)
-  if @experiments_before_question() == 0 { @question = choose_question(@rule, @album, edit rng) }
+  if @experiments_before_question() == 0 {
+    candidates = List.filled_by(max_question_tries, _ => puzzle.doodle(edit rng))
+    @question = choose_question(@level, @rule, @album, candidates)
+  }
+
   Visit { night, page, ending: none }
 }
 
@@ -186,21 +191,34 @@ fn Conversation.record(edit self, page: Page) {
   @album.push(page)
 }
 
-// Returns none if nothing suitable comes to mind. The visitors then try again the next night.
-fn choose_question(rule: [Operation], album: [Page], edit rng: Rng) -> Pattern? {
+// Returns none if no candidate will do. The visitors then try again the next night.
+fn choose_question(
+  level: Level,
+  rule: [Operation],
+  album: [Page],
+  candidates: [Pattern],
+) -> Pattern? {
   claim if result is some(asked) {
     every page in album { not page.shows(apply_all(rule, asked)) }
   }
 
   claim if result is some(asked) { puzzle.is_good_question(rule, asked) }
 
-  for _ in 0..max_question_tries {
-    question = puzzle.doodle(edit rng)
+  theories = theory.all_that_fit(level, album)
+  for question in candidates {
     answer = apply_all(rule, question)
-    if puzzle.is_good_question(rule, question) and not album.any(page => page.shows(answer)) {
+    if may_ask(rule, album, question)
+        and theories.all(steps => apply_all(steps, question) == answer) {
       return question
     }
   }
 
-  none
+  // On the last day, having to guess is better than having no chance.
+  if album.size + 1 != max_nights { return none }
+  candidates.first_where(question => may_ask(rule, album, question))
+}
+
+fn may_ask(rule: [Operation], album: [Page], question: Pattern) -> Bool {
+  answer = apply_all(rule, question)
+  puzzle.is_good_question(rule, question) and not album.any(page => page.shows(answer))
 }

@@ -1,4 +1,4 @@
-import ./helpers { mown }
+import ./helpers { all_theories, mown }
 
 fn Conversation.answer(self) -> Pattern {
   apply_all(@rule, @question else panic("there's no question"))
@@ -97,7 +97,9 @@ test "an answer that's one square out is corrected, and another question follows
 
 test "a question is passed over if its answer is anywhere on a page" {
   var rng = random.new(3)
-  first_choice = choose_question([:turn], [], edit rng) else panic("there's no question")
+  candidates = List.filled_by(max_question_tries, _ => puzzle.doodle(edit rng))
+  clue = Page { pattern: mown("b1"), reply: mown("i2") }
+  first_choice = choose_question(1, [:turn], [clue], candidates) else panic("there's no question")
   answer = Operation.turn.apply(first_choice)
   other = mown("e5")
   page = each(
@@ -106,8 +108,34 @@ test "a question is passed over if its answer is anywhere on a page" {
     Page { pattern: other, reply: other, attempt: answer },
   )
 
-  rng = random.new(3)
-  expect choose_question([:turn], [page], edit rng) is some(asked) and asked != first_choice
+  expect choose_question(1, [:turn], [clue, page], candidates) is some(asked)
+    and asked != first_choice
+}
+
+test "a settled question is preferred on any day, and another will do only on day 30" {
+  // Mirror and turn both fit this album, and agree on a diagonal.
+  album = List.filled(each(3, 28, 29), Page { pattern: mown("a1"), reply: mown("i1") })
+  (shown, unsettled, settled) = (mown("a1"), mown("b1"), mown("b2"))
+  expect choose_question(1, [:mirror], album, [shown, unsettled, settled]) == settled
+  expect choose_question(1, [:mirror], album, [shown, mown("e1"), unsettled])
+    == if album.size == 29 { some(unsettled) } else { none }
+  expect choose_question(1, [:mirror], album, [shown, mown("e1")]) is none
+}
+
+test "before day 30, every theory that fits the album wins a new question" (seed: u16) {
+  var rng = random.new(seed)
+  var conversation = Conversation(seed % 5 + 1, edit rng)
+  var theories = all_theories(conversation.level)
+  for _ in 1..=28 {
+    // Experiments of a square or two leave many theories standing, and an empty answer is a miss.
+    size = if conversation.question is none { rng.between(1, 2) } else { 0 }
+    field = Pattern.of(puzzle.doodle(edit rng).squares().first_items(size))
+    visit = conversation.pass_night(field, edit rng) else panic("nobody came")
+    theories.retain(steps => apply_all(steps, visit.page.pattern) == visit.page.reply)
+    if conversation.question is some(asked) {
+      expect theories.all(steps => apply_all(steps, asked) == conversation.answer())
+    }
+  }
 }
 
 test "the visitors never run out of questions, and at last begin again at the same level" {

@@ -275,7 +275,7 @@ test "the day ends by itself after a warning, and stands still while the field i
 test "a question gets twice as long, and is missed if it's unanswered at dawn" {
   with_server(() => {
     join(["ann"])
-    dawns = send("ann", "mow a1\nsleep\n".repeat(3))
+    dawns = send("ann", "mow b1\nsleep\n".repeat(3))
     expect dawns.contains("Their question") and dawns.ends_with("The visitors come in 10:00.\n")
     wait(595s)
     expect not receive("ann").contains("Night")
@@ -382,7 +382,7 @@ test "of the first level's operations, a good experiment leaves just one that fi
 test "every screen fits in 80 columns" {
   with_server(() => {
     var screens = send("ann", "ann\nhelp\nops\nops slide")
-    screens += send("ann", "mow a1\nsleep\nlook\ntry box\n".repeat(4))
+    screens += send("ann", "mow b1\nsleep\nlook\ntry box\n".repeat(4))
     for line in screens.lines() { expect line.size <= 80 }
   })
 }
@@ -633,7 +633,7 @@ test "whatever players do as night falls, each is told of it in the order that i
 test "a sleep that's read during a shutdown doesn't hand in a waking player's answer" {
   with_server(() => {
     join(["ann"])
-    expect send("ann", "mow a1\nsleep\n".repeat(3)).contains("Their question")
+    expect send("ann", "mow b1\nsleep\n".repeat(3)).contains("Their question")
     join(["bo"])
     set_disk_fault(:slow(500ms))
     _ = write_bytes("bo", "mow b2\nmow b3\nsleep\n", 100ms)
@@ -781,6 +781,52 @@ test "a miss on night 29 brings a last question at once, and a miss of that ends
   })
 }
 
+const no_fair_question = "They have no fair question yet. Show them something different."
+
+fn first_day(level: puzzle.Level, rule: [Operation]) -> OpenVillage {
+  OpenVillage { conversation: OpenConversation { level, rule, experiments_left: rule.size + 2 } }
+}
+
+test "the visitors wait for an experiment that settles their question" {
+  with_game(first_day(1, [:mirror]), () => {
+    join(["ann"])
+    for _ in 1..=2 { _ = dawn_after("mow e5") }
+    dawn = dawn_after("mow e5")
+    expect dawn.ends_with(
+      "day 4 of 30. Crop left: 20.\n{no_fair_question}\nThe visitors come in 5:00.\n"
+    )
+
+    next_dawn = dawn_after("mow c3 c6 e6")
+    expect next_dawn.contains("day 5 of 30") and next_dawn.contains("Their question")
+  })
+}
+
+test "two theories that always agree don't hold up a question" {
+  with_game(first_day(2, [:mirror, :grow]), () => {
+    join(["ann"])
+    for night in 1..=4 {
+      expect dawn_after("mow c3 c6 e6").contains("Their question") == (night == 4)
+    }
+
+    expect send("ann", "try grow mirror") == send("ann", "try mirror grow")
+  })
+}
+
+test "an album that settles nothing brings no question until day 30, which can be won" {
+  with_game(first_day(1, [:mirror]), () => {
+    join(["ann"])
+    for night in 1..=28 {
+      dawn = dawn_after("mow e5")
+      expect not dawn.contains("Their question") and dawn.contains(no_fair_question) == (night >= 3)
+    }
+
+    [_, _, question] = read_pictures(dawn_after("mow e5")) else panic("there's no question")
+    route = Operation.mirror.apply(question).squares().map(square => "mow {square}").join(" ")
+    ending = dawn_after(route)
+    expect ending.contains("Night 30\n") and ending.contains("Level 2, day 1 of 30.")
+  })
+}
+
 test "visitors who can't think of any question for day 30 say that there's no time" {
   // This rule changes nothing, so it has no good question.
   album = List.filled(28, Page { pattern: mown("b1"), reply: mown("b1") })
@@ -800,7 +846,7 @@ test "visitors who can't think of a question go on replying" {
     join(["ann"])
     for _ in 0..2 {
       dawn = send("ann", "mow a1\nsleep")
-      expect dawn.contains("They replied") and dawn.contains("still thinking of a question")
+      expect dawn.contains("They replied") and dawn.contains("no fair question yet")
     }
   })
 }
@@ -885,6 +931,7 @@ fn win_conversation(level: puzzle.Level) {
       expect asked == question and not album.has(expected)
       expect dawn.contains("You understood them!") == (answered == expected)
       if answered == expected { return }
+      expect dawn.contains("Night 30\n")  // Until then, any theory that fits has to win.
     } else {
       dawn = mow_together(puzzle.doodle(edit rng).squares().first_items(6))
     }

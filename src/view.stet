@@ -26,7 +26,7 @@ fn status(sight: Sight) -> Text {
   } else if sight.album.size + 1 == max_nights {
     "There's no time for another question before they change the subject."
   } else if sight.experiments_left == 0 {
-    "They're still thinking of a question."
+    "They have no fair question yet. Show them something different."
   } else {
     "They'll ask a question after {sight.experiments_left.with_noun("more experiment", "more experiments")}."
   }

@@ -1,5 +1,5 @@
 import random
-import ./helpers { OpenConversation, OpenVillage, mown }
+import ./helpers { OpenConversation, OpenVillage, mown, square }
 import ./mower
 
 const mirrored: List<Page> = [
@@ -28,7 +28,8 @@ test "a theory that fits is applied to the question" {
 fn nights_until_question(take game: village.Village) -> Int? {
   var rng = random.new(1)
   for nights in 1..=max_nights {
-    _ = game.drive(pattern.center, [mower.Stroke { work: :mow }])
+    // At level 1, the reply to b1 fits just one theory, so any question is then settled.
+    _ = game.drive(square("b1"), [mower.Stroke { work: :mow }])
     if game.pass_night(edit rng)?.ending is not none { return none }
     if game.conversation.question is not none { return nights }
   }
@@ -49,7 +50,7 @@ test "on any day, what the screen says of the next question comes true" {
   said = status(game.sight())
   match nights_until_question(game) {
     some(nights) => expect said.contains("after {nights} more")
-      or (nights == 1 and said.contains("still thinking"))
+      or (nights == 1 and said.contains("no fair question yet"))
     none => expect said.contains("no time for another question")
   }
 }
