@@ -10,3 +10,8 @@ limits src/main.stet
   // The saved game holds the secret rule, so everything else sees it through src/state.
   only src/state may use server/saved_state except saved_state.Database.open_in, saved_state.Database.upkeep
   only src/main may use files
+
+// This script saves a game of its own for the built server to open.
+limits test/long_night.stet
+  only test/long_night may use server/saved_state
+  only test/long_night may use files

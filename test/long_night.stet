@@ -1,0 +1,84 @@
+// Times the built server's nights at level 7, with a long album that rules out very little.
+// The test runner sets PROGRAM and PORT.
+import exec
+import net
+import random { Rng }
+import settings
+import server/rules
+import server/saved_state
+import server/store
+import /src/conversation { Ending, Page }
+import /src/operation { Operation, apply_all }
+import /src/pattern { Pattern }
+import /src/puzzle { Level }
+
+// These are saved just as the server's types are, but let us choose the rule and the album.
+data Conversation {
+  level: Level,
+  rule: List<Operation>,
+  album: List<Page>,
+  question: Pattern? = none,
+  experiments_left: Size = 0,
+}
+
+data Village {
+  conversation: Conversation,
+  field: Pattern,
+  crop: Int = 20,
+  history: List<Ending> = [],
+}
+
+data State is store.Tables { village: Village? = none }
+
+State is saved_state.Stored {
+  fn rules(_before: State, _after: State, edit _tx: saved_state.Tx) {}
+}
+
+// The last of the patterns is left in the field, for tonight.
+fn save_game(folder: Path, rule: [Operation], patterns: [Pattern]) {
+  last = patterns.size - 1
+  album = patterns[..last].map(pattern => Page { pattern, reply: apply_all(rule, pattern) })
+  game = Village { conversation: Conversation { level: 7, rule, album }, field: patterns[last] }
+  saves = saved_state.Database<State>.new()
+  with saved_state.Store = saves.open_in(folder) {
+    saves.change(rules.no_caller(), (saved, _) => saved.village = game)
+    saves.close()
+  }
+}
+
+fn time_night(rule: [Operation], patterns: [Pattern], expected: Str) {
+  night = patterns.size
+  save_game("games/{night}", rule, patterns)
+  program = Env.get("PROGRAM") else panic("PROGRAM isn't set")
+  port = settings.port("PORT") else panic("PORT isn't set")
+  command = exec.any_program(program, ["--listen", "127.0.0.1:{port}", "--data", "games/{night}"])
+  :started(server) = exec.start(command, exec.Start { output: :pipe, error: :inherit })
+    else panic("the server didn't start")
+  if Exec.stream(server, :output)?.next() is none { panic("the server didn't start") }
+
+  socket = net.connect("127.0.0.1", port)
+  start = Clock.monotonic()
+  socket.add("ann\nsleep\nquit\n".bytes)
+  var screens = List<u8>()
+  while socket.next() is some(more) { screens.extend(more) }
+  elapsed = Clock.monotonic() - start
+
+  if exec.stop(server, :term, 10s) is not :exited(0) { panic("the server didn't stop cleanly") }
+  if not screens.contains(expected) { panic("the server never sent {expected}") }
+  Console.print("night {night} took {elapsed}")
+  if elapsed >= 1s { panic("a night has to take under a second") }
+}
+
+fn pair(edit rng: Rng) -> Pattern {
+  (west, line) = (rng.below(8), rng.below(9))
+  Pattern.drawn_by((column, row) => row == line and west <= column <= west + 1)
+}
+
+fn main() {
+  // Prune erases a pair of squares, so every reply is empty, and tens of thousands of theories fit.
+  rule: List<Operation> = [:prune, :turn, :slide, :twin, :grow]
+  var rng = random.new(1)
+  pairs = List.filled_by(29, _ => pair(edit rng))
+  time_night(rule, pairs[..28], expected: "no fair question yet")
+  time_night(rule, pairs, expected: "Their question")
+}
