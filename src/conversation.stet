@@ -62,7 +62,10 @@ pub spec fn Conversation.reply_to(self, pattern: Pattern) -> Pattern { apply_all
 
 // Nothing has been said yet, and the rule is as hard as its level says.
 pub fn Conversation.is_fresh(self) -> Bool {
-  @album.is_empty() and @question is none and puzzle.suits_level(@rule, @level)
+  @album.is_empty()
+    and @question is none
+    and puzzle.suits_level(@rule, @level)
+    and puzzle.uses_what_level_adds(@rule, @level)
 }
 
 // A question is always due on the last day, so that the village has a last chance to win.

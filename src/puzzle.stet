@@ -45,6 +45,12 @@ pub fn new_operations(level: Level) -> List<Operation> {
 
 // A level that adds operations adds no steps, so its rule is only harder if it uses one of them.
 pub fn uses_what_level_adds(rule: [Operation], level: Level) -> Bool {
+  claim result == match level {
+    3 => rule.has(:twin) or rule.has(:fall) or rule.has(:box)
+    5 => rule.has(:smallest) or rule.has(:bridge) or rule.has(:prune)
+    else => true
+  }
+
   added = new_operations(level)
   added.is_empty() or rule.any(step => added.has(step))
 }
@@ -92,7 +98,7 @@ pub spec fn replies_differ(one: [Operation], other: [Operation]) -> Bool {
 
 // `revealed` is the last conversation's rule, if there was one.
 pub fn invent_rule(level: Level, edit rng: Rng, revealed: [Operation] = []) -> List<Operation> {
-  claim suits_level(result, level)
+  claim suits_level(result, level) and uses_what_level_adds(result, level)
   claim replies_differ(result, revealed)
 
   operations = vocabulary(level)
