@@ -62,10 +62,17 @@ pub fn Operation.apply(self, before: Pattern) -> Pattern {
 pub fn apply_all(rule: [Operation], start: Pattern) -> Pattern {
   claim never panics
   claim terminates
+  claim result == applied(rule, start)
 
   var current = start
   for operation in rule { current = operation.apply(current) }
   current
+}
+
+// The same, in a form that a proof can follow one step at a time.
+pub spec fn applied(rule: [Operation], start: Pattern) -> Pattern {
+  final = rule.last() else return start
+  final.apply(applied(rule[..rule.size - 1], start))
 }
 
 fn neighbor_count(before: Pattern, column: Coordinate, row: Coordinate) -> Int {

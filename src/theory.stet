@@ -1,11 +1,22 @@
 // Finds all the theories that fit an album. It's never given the rule, so it knows only what the
 // players do.
+part theory_proof
+
 import ./conversation { Page }
-import ./operation { Operation }
+import ./operation { Operation, applied }
 import ./pattern { Pattern }
 import ./puzzle { Level }
 
 pub type Theory = List<Operation>
+
+pub spec fn fits(theory: [Operation], level: Level, album: [Page]) -> Bool {
+  is_made_of(theory, puzzle.difficulty(level).steps, puzzle.vocabulary(level))
+    and every page in album { applied(theory, page.pattern) == page.reply }
+}
+
+spec fn is_made_of(theory: [Operation], steps: Int, operations: [Operation]) -> Bool {
+  theory.size == steps and every step in theory { operations.has(step) }
+}
 
 // The first few steps of theories, grouped by what they make of the album's patterns. The top level
 // has 248,832 theories, which are too many to try one by one on every page. But most beginnings
@@ -13,15 +24,105 @@ pub type Theory = List<Operation>
 type Groups = Map<List<Pattern>, List<Theory>>
 
 pub fn all_that_fit(level: Level, album: [Page]) -> List<Theory> {
+  claim every theory in result { fits(theory, level, album) }
+  claim every theory: Theory {
+    if fits(theory, level, album) { result.has(theory) }
+  }
+
   operations = puzzle.vocabulary(level)
+  last = Int(puzzle.difficulty(level).steps) - 1
   var groups = Groups()
   groups[album.map(page => page.pattern)] = [[]]
-  for _ in 1..puzzle.difficulty(level).steps { groups = add_step(groups, operations) }
+  prove album.map(page => page.pattern) == drawn([], album)
+  for done in 0..last {
+    invariant are_true(groups, done, operations, album)
+    invariant are_complete(groups, done, operations, album)
 
-  // The last step needs no groups, so it can stop at the first page that it gets wrong.
+    longer = add_step(groups, operations, proof_only(done), proof_only(album))
+    proof stays_complete(groups, longer, done, operations, album)
+    groups = longer
+  }
+
+  theories = add_last_step(groups, operations, proof_only(last), album)
+  prove every theory in theories { fits(theory, level, album) } by {
+    fits_by_drawing(theory, album)
+  }
+
+  prove every theory: Theory {
+    if fits(theory, level, album) { theories.has(theory) }
+  } by {
+    fits_by_drawing(theory, album)
+    is_found(theory, groups, theories, last, operations, album)
+  }
+
+  theories
+}
+
+fn add_step(
+  groups: Groups,
+  operations: [Operation],
+  done: ProofOnly<Int>,
+  album: ProofOnly<List<Page>>,
+) -> Groups {
+  proved require are_true(groups, done, operations, album)
+
+  claim are_true(result, done + 1, operations, album)
+  claim every drawings, beginnings in groups {
+    every step in operations { carries(result, drawings, beginnings, step) }
+  }
+
+  var longer = Groups()
+  for drawings, beginnings in groups {
+    invariant are_true(longer, done + 1, operations, album)
+    invariant every key, group in groups {
+      _rest.has(key) or every step in operations { carries(longer, key, group, step) }
+    }
+
+    spec before = longer
+    for at, step in operations {
+      invariant are_true(longer, done + 1, operations, album)
+      invariant includes(longer, before)
+      invariant every earlier in operations[..at] { carries(longer, drawings, beginnings, earlier) }
+
+      proof next_group_is_true(drawings, beginnings, step, done, operations, album)
+      edit group = longer.get_or_insert(drawings.map(drawing => step.apply(drawing)), [])
+      group.append(beginnings.map(beginning => beginning + [step]))
+    }
+  }
+
+  longer
+}
+
+// The last step needs no groups, so it can stop at the first page that it gets wrong.
+fn add_last_step(
+  groups: Groups,
+  operations: [Operation],
+  done: ProofOnly<Int>,
+  album: [Page],
+) -> List<Theory> {
+  proved require are_true(groups, done, operations, album)
+
+  claim is_true_group(replies(album), result, done + 1, operations, album)
+  claim every drawings, beginnings in groups {
+    every step in operations { lists(result, drawings, beginnings, step, album) }
+  }
+
   var theories = List<Theory>()
   for drawings, beginnings in groups {
-    for step in operations {
+    invariant is_true_group(replies(album), theories, done + 1, operations, album)
+    invariant every key, group in groups {
+      _rest.has(key) or every step in operations { lists(theories, key, group, step, album) }
+    }
+
+    spec before = theories
+    for at, step in operations {
+      invariant is_true_group(replies(album), theories, done + 1, operations, album)
+      invariant every theory in before { theories.has(theory) }
+      invariant every earlier in operations[..at] {
+        lists(theories, drawings, beginnings, earlier, album)
+      }
+
+      proof next_group_is_true(drawings, beginnings, step, done, operations, album)
       if gives_replies(step, drawings, album) {
         theories.append(beginnings.map(beginning => beginning + [step]))
       }
@@ -31,20 +132,10 @@ pub fn all_that_fit(level: Level, album: [Page]) -> List<Theory> {
   theories
 }
 
-fn add_step(groups: Groups, operations: [Operation]) -> Groups {
-  var longer = Groups()
-  for drawings, beginnings in groups {
-    for step in operations {
-      edit group = longer.get_or_insert(drawings.map(drawing => step.apply(drawing)), [])
-      group.append(beginnings.map(beginning => beginning + [step]))
-    }
-  }
-
-  longer
-}
-
 fn gives_replies(step: Operation, drawings: [Pattern], album: [Page]) -> Bool {
   require drawings.size == album.size
+
+  claim result == (stepped(drawings, step) == replies(album))
 
   for night, page in album {
     if step.apply(drawings[night]) != page.reply { return false }
