@@ -2,10 +2,10 @@
 // question. The rule leaves this module only when the conversation ends, or to be saved.
 import bytes { Bytes }
 import random { Rng }
-import ./operation { Operation, apply_all }
+import ./operation { Operation, applied, apply_all }
 import ./pattern { Pattern }
 import ./puzzle { Level, top_level }
-import ./theory
+import ./theory { Theory }
 
 // The visitors give up after this many nights, so that no village is stuck on one rule forever.
 pub const max_nights = 30
@@ -59,6 +59,26 @@ pub proof fn album_never_contradicts_itself(conversation: Conversation, first: P
 // Only claims can call these two, so they give nothing away.
 pub spec fn Conversation.secret_rule(self) -> [Operation] { @rule }
 pub spec fn Conversation.reply_to(self, pattern: Pattern) -> Pattern { apply_all(@rule, pattern) }
+
+// Every theory that fits the album gives this answer to the question.
+pub spec fn settles(level: Level, album: [Page], question: Pattern, answer: Pattern) -> Bool {
+  every steps: Theory {
+    if theory.fits(steps, level, album) { applied(steps, question) == answer }
+  }
+}
+
+// A player who has checked a theory against every page, as `try` does, can't miss such a question.
+pub proof fn sound_reasoning_wins(conversation: Conversation, asked: Pattern, guess: Theory) {
+  require settles(conversation.level, conversation.album, asked, conversation.reply_to(asked))
+  require puzzle.suits_level(guess, conversation.level)
+  require every page in conversation.album {
+    apply_all(guess, page.pattern) returns _ and apply_all(guess, page.pattern) == page.reply
+  }
+
+  claim apply_all(guess, asked) == apply_all(conversation.rule, asked)
+
+  prove theory.fits(guess, conversation.level, conversation.album)
+}
 
 // Nothing has been said yet, and the rule is as hard as its level says.
 pub fn Conversation.is_fresh(self) -> Bool {
@@ -121,6 +141,12 @@ pub fn Conversation.pass_night(edit self, mown: Pattern, edit rng: Rng) -> Visit
   // **Fair questions.** Neither an empty field nor a copy of the question is ever the answer.
   claim if @question is some(asked) {
     1 <= @reply_to(asked).size() <= 30 and @reply_to(asked) != asked
+  }
+
+  // **Settled questions.** Before day 30, the album settles a new question. This isn't a claim of
+  // the type, since an older save's question needn't be settled.
+  claim if result is some(visit) and visit.night < 29 and @question is some(asked) {
+    settles(@level, @album, asked, @reply_to(asked))
   }
 
   if @question is none and mown.is_empty() { return none }
@@ -206,6 +232,22 @@ fn choose_question(
   }
 
   claim if result is some(asked) { puzzle.is_good_question(rule, asked) }
+
+  // A question is settled, unless it's day 30 and no candidate is.
+  spec is_last_day = album.size == 29
+  spec has_settled = any question in candidates {
+    may_ask(rule, album, question) and settles(level, album, question, applied(rule, question))
+  }
+
+  claim if result is some(asked) and (has_settled or not is_last_day) {
+    settles(level, album, asked, applied(rule, asked))
+  }
+
+  // The visitors don't keep the village waiting when they have a question to ask.
+  claim if has_settled
+      or (is_last_day and candidates.any(question => may_ask(rule, album, question))) {
+    result is not none
+  }
 
   theories = theory.all_that_fit(level, album)
   for question in candidates {

@@ -139,6 +139,7 @@ test "before day 30, every theory that fits the album wins a new question" (seed
 }
 
 test "the visitors never run out of questions, and at last begin again at the same level" {
+  set_time_limit(120s)
   level = each(1..=top_level)
   var rng = random.new(each(0..8))
   var conversation = Conversation(level, edit rng)

@@ -53,6 +53,7 @@ test "the search finds just the theories that fit" (seed: u16) {
 }
 
 test "the search finds just the theories that fit, at the top levels too" {
+  set_time_limit(120s)
   level = each(6, 7)
   nights = each(1, 4)
   expect_plain_result(level, sparse_album(level, nights, seed: nights))

@@ -1,7 +1,7 @@
 // The village's side of the game: today's field, and the crop that everyone shares.
 import bytes { Bytes }
 import random { Rng }
-import ./conversation { Conversation, Ending, Page, Visit }
+import ./conversation { Conversation, Ending, Page, Visit, settles }
 import ./mower { Stroke }
 import ./pattern { Pattern, Square }
 import ./puzzle { Level }
@@ -129,6 +129,11 @@ pub fn Village.pass_night(edit self, edit rng: Rng) -> Visit? {
 
   claim if result?.ending is some(end) {
     puzzle.replies_differ(@conversation.secret_rule(), end.rule)
+  }
+
+  // **The album settles a new question,** except on day 30.
+  claim if result is some(seen) and seen.night < 29 and @conversation.question is some(next) {
+    settles(@conversation.level, @conversation.album, next, @conversation.reply_to(next))
   }
 
   // **Regrowth.** An experiment is paid for, and an answer isn't.
