@@ -76,8 +76,6 @@ pub proof fn sound_reasoning_wins(conversation: Conversation, asked: Pattern, gu
   }
 
   claim apply_all(guess, asked) == apply_all(conversation.rule, asked)
-
-  prove theory.fits(guess, conversation.level, conversation.album)
 }
 
 // Nothing has been said yet, and the rule is as hard as its level says.

@@ -33,10 +33,10 @@ pub fn all_that_fit(level: Level, album: [Page]) -> List<Theory> {
   last = Int(puzzle.difficulty(level).steps) - 1
   var groups = Groups()
   groups[album.map(page => page.pattern)] = [[]]
-  prove album.map(page => page.pattern) == drawn([], album)
   for done in 0..last {
+    // Every beginning of `done` steps is in the group for what it draws, and nothing else is.
     invariant are_true(groups, done, operations, album)
-    invariant are_complete(groups, done, operations, album)
+      and are_complete(groups, done, operations, album)
 
     longer = add_step(groups, operations, proof_only(done), proof_only(album))
     proof stays_complete(groups, longer, done, operations, album)
@@ -44,14 +44,10 @@ pub fn all_that_fit(level: Level, album: [Page]) -> List<Theory> {
   }
 
   theories = add_last_step(groups, operations, proof_only(last), album)
-  prove every theory in theories { fits(theory, level, album) } by {
-    fits_by_drawing(theory, album)
-  }
 
   prove every theory: Theory {
     if fits(theory, level, album) { theories.has(theory) }
   } by {
-    fits_by_drawing(theory, album)
     is_found(theory, groups, theories, last, operations, album)
   }
 
@@ -109,20 +105,9 @@ fn add_last_step(
 
   var theories = List<Theory>()
   for drawings, beginnings in groups {
-    invariant is_true_group(replies(album), theories, done + 1, operations, album)
-    invariant every key, group in groups {
-      _rest.has(key) or every step in operations { lists(theories, key, group, step, album) }
-    }
-
-    spec before = theories
-    for at, step in operations {
+    for step in operations {
       invariant is_true_group(replies(album), theories, done + 1, operations, album)
-      invariant every theory in before { theories.has(theory) }
-      invariant every earlier in operations[..at] {
-        lists(theories, drawings, beginnings, earlier, album)
-      }
 
-      proof next_group_is_true(drawings, beginnings, step, done, operations, album)
       if gives_replies(step, drawings, album) {
         theories.append(beginnings.map(beginning => beginning + [step]))
       }

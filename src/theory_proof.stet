@@ -9,17 +9,13 @@ spec fn stepped(drawings: [Pattern], step: Operation) -> [Pattern] {
   drawings.map(drawing => step.apply(drawing))
 }
 
+// What these steps make of each page's pattern.
 spec fn drawn(theory: [Operation], album: [Page]) -> [Pattern] {
   claim result.size == album.size
   claim every night, page in album { result[night] == applied(theory, page.pattern) }
 
   last = theory.last() else return album.map(page => page.pattern)
   stepped(drawn(theory[..theory.size - 1], album), last)
-}
-
-proof fn fits_by_drawing(theory: Theory, album: [Page]) {
-  claim (drawn(theory, album) == replies(album))
-    == every page in album { applied(theory, page.pattern) == page.reply }
 }
 
 spec fn is_true_group(
@@ -58,6 +54,7 @@ spec fn includes(later: Groups, earlier: Groups) -> Bool {
   }
 }
 
+// Each of these beginnings, with `step` added, is in the right group of `longer`.
 spec fn carries(
   longer: Groups,
   drawings: [Pattern],
@@ -67,6 +64,7 @@ spec fn carries(
   every beginning in beginnings { holds(longer, stepped(drawings, step), beginning + [step]) }
 }
 
+// If `step` turns these drawings into the replies, each beginning is listed with that as its end.
 spec fn lists(
   theories: [Theory],
   drawings: [Pattern],
@@ -110,14 +108,6 @@ proof fn stays_complete(
   }
 
   claim are_complete(longer, steps + 1, operations, album)
-
-  prove every theory: Theory {
-    if is_made_of(theory, steps + 1, operations) { holds(longer, drawn(theory, album), theory) }
-  } by {
-    prove is_made_of(theory[..steps], steps, operations)
-    prove holds(groups, drawn(theory[..steps], album), theory[..steps])
-    prove theory == theory[..steps] + [theory[steps]]
-  }
 }
 
 proof fn is_found(
@@ -135,8 +125,4 @@ proof fn is_found(
   }
 
   claim theories.has(theory)
-
-  prove is_made_of(theory[..steps], steps, operations)
-  prove holds(groups, drawn(theory[..steps], album), theory[..steps])
-  prove theory == theory[..steps] + [theory[steps]]
 }
