@@ -67,13 +67,17 @@ album settles, they ask another, and you may have to guess.
 - An answer wins exactly when the saved field is the rule's reply to the question.
 - The answer to an open question isn't any picture in that conversation's album. When a question is
   asked, its answer has 1 to 30 squares, and isn't the question itself.
+- Before day 30, any theory that fits the whole album gives the winning answer to a newly asked
+  question. One that was already open in an older save needn't be settled.
+- Given a list of questions to choose from, the visitors pick a settled one if any that meets the
+  other rules is. For day 30, they pick none only if none meets those rules.
 - A conversation ends on a win or on its thirtieth night, and at no other time. The rule that then
   goes in the history is the one that was used. Until then, each night adds one page to the album
   and changes no other.
 - A win raises the level by one, up to the seventh, and nothing else changes it. Each level is set
   to have more steps or more operations than the last, and fewer of neither. A new rule has its
-  level's number of steps, out of its level's operations. It's never the rule that was just
-  revealed, even written another way.
+  level's number of steps, out of its level's operations, and at level 3 or 5 it has one that the
+  level added. It's never the rule that was just revealed, even written another way.
 - An experiment never has more squares than the day's crop, which is always from 6 to 20. The
   village refuses a route only if it leaves the field, or makes an experiment that's larger than the
   crop. So an answer is never refused for want of crop. A refused route changes nothing
@@ -87,8 +91,8 @@ page or judge something else. The server also checks that on each change (`State
 away from the saved game. Two games that differ only in their rule, and so in their answer, give the
 same Sight, and any route gets the same result or refusal in both. Until the conversation ends, a
 night shows nothing more of the rule than its page and the next question.
-- The visitors choose a question to suit their rule, so which one they ask, or that they can't think
-  of one, is a hint. The proof leaves that out, and says nothing of timing.
+- The visitors choose a question to suit their rule, so which one they ask, or that they have no
+  fair one yet, is a hint. The proof leaves that out, and says nothing of timing.
 - It trusts the three short functions in state.stet that pass those values on. A test compares all
   that players are sent under two different rules.
 
@@ -105,6 +109,8 @@ Operations and routes always end, and never panic. Nor do the rules of a night, 
   take those on trust, and tests compare them with plain versions.
 - That the visitors keep finding questions, that a question needs every step, and that no shorter
   rule would do.
+- When a question is due, including that one always is on day 30.
+- That a night takes under a second at level 7, with a long album that rules out very little.
 - Reading commands, the screens, the clock, and the limits on connections.
 - Players who act at once, including those who mow or rake as another's `sleep` or the clock brings
   the night, and that each hears of what happened in its order.
@@ -114,6 +120,7 @@ Operations and routes always end, and never panic. Nor do the rules of a night, 
 ## The code
 All of it is in src/.
 - The game's rules never wait: pattern, operation, puzzle, conversation, mower and village.
+- theory finds the theories that fit an album, and theory_proof shows that it misses none.
 - protocol reads a line, and picture, view and guide write the screens.
 - state saves the village and keeps its rule from the rest, and secrecy has the proofs of that.
 - crew has the players who are connected, and their clock.
