@@ -349,6 +349,7 @@ test "whatever fails, a night happens whole or not at all, and one that was show
       first_news + receive("ann")
     })
 
+    wait(10s)  // A slow save may still be under way, and joining waits for dawn.
     join(["bo"])
     sight = send("bo", "look")
     if sight.contains("day 1 of 30") {
