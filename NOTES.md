@@ -1,7 +1,7 @@
 # Notes
 
 ## Open questions about the spec
-- **Should the greeting also say that a level 3 or 5 rule has a new operation?** Only the dawn that begins the conversation says so. A player may be joining an older save, whose rule needn't have one, and to say it just when it's true would give away part of the rule. The save could instead record which conversations began with that promise.
+None.
 
 ## Rules that must always hold
 1. Within one conversation, the same pattern always gets the same reply.
@@ -16,6 +16,10 @@
 10. Each route counts wholly for one day, and the visitors see the field just as we left it.
 11. Before day 30, any theory that fits the whole album gives the winning answer to a newly asked question.
 12. Every new rule at level 3 or 5 uses an operation that its level added.
+13. The board says that a theory fits exactly when it gives the visitors' reply on every page of this conversation's album.
+14. An accepted `answer` to a settled question wins, if nobody changes the field before night.
+15. What's pinned never changes what the visitors do, and the board shows no more of their rule than the album does.
+16. A pin or unpin that was announced survives a crash, and a theory's number is never reused in its conversation.
 
 ## Other rules that a player would notice
 - Each conversation has its own album. An answer is "already in the album" if it's any picture on any of its pages.
@@ -26,7 +30,8 @@
 - A question is settled if all the theories that fit give it the same answer. A theory is any sequence of exactly the level's number of steps, out of the level's operations, with or without repeats or a new operation. It fits if it gives the visitors' reply on every page, including those of missed questions.
 - When a question is due, the visitors look among 200 for a settled one. If they find none, the day is an ordinary one, the screen says that they have no fair question yet (on day 29 too), and they try again after the next experiment.
 - For day 30, if none of the 200 is settled, they ask one that meets the other rules. If none does, the screen says that there's no time for another question.
-- An older save keeps its rule, its album and any open question. So its rule may have no new operation, its question may not be settled, and if it's already on day 30 it may have no question.
+- Only the dawn that begins a conversation at level 3 or 5 says that its rule has a new operation. The greeting doesn't.
+- An older save keeps its rule, its album, its field and any open question, and has an empty board. So its rule may have no new operation, its question may not be settled, and if it's already on day 30 it may have no question.
 - A rule is passed over if a shorter one gives the same replies to 24 sample patterns.
 - After 30 nights without a win, the visitors reveal their rule and begin another at the same level. The history keeps the last 20 conversations.
 - If nothing is mown and there's no question, nobody comes, nothing grows back and the night isn't counted. An empty field is a wrong answer to a question.
@@ -34,8 +39,14 @@
 - Anyone may rake up anyone's mowing, and mowers don't block each other. Two other players' mowers side by side share a bar, as in `(.|.)`. A route that's refused does nothing at all.
 - A mower that steers to a square goes diagonally first, and then straight.
 - Nobody can go to bed while the field is empty. Driving wakes that player alone. A player's leaving never ends the day, even if all the others are asleep. Nobody can go to bed while the server is stopping.
-- Routes are saved one at a time, in the order that they arrive, and everyone hears of them in that order.
+- Routes, answers, pins and unpins are saved one at a time, in the order that they arrive, and everyone hears of them in that order.
 - The night waits for routes that have arrived, and one that arrives at night is driven after dawn. Joining and looking at the game wait for dawn too. A sleeper's route that arrives before the last `sleep` keeps the day going, unless it's refused.
+- The night also waits for a pin or unpin that has arrived, but that never keeps the day going, and a sleeper who sent it still counts as asleep. `board` and `trace` wait for dawn.
+- A number that arrives at night means the theory that has it when the command is judged, even if a new conversation has begun.
+- Steps that are already pinned are refused even if that theory is ruled out and would make way. A theory that doesn't fit can still take the place of another that doesn't.
+- A theory keeps the name that it was pinned under, after its player leaves. It's written on one line, as "mirror, then grow (ann)", even if that passes 80 columns.
+- The greeting ends with what `look` shows, so it has the line about tonight too.
+- If no pinned theory is still standing when a conversation ends, dawn says nothing of the board.
 - There's a warning when a fifth of an ordinary day is left. The clock stands still while nobody is connected, and a restart keeps the field but gives the day its full time again.
 - A name is 1 to 16 letters or digits, is unique whatever its case, and is free again once its player leaves. A bad or taken name closes the connection.
 - The server takes 200 connections. It closes one that sends a line of over 1,024 bytes, is silent for an hour or falls 256 KB behind. After a burst of 100 lines, it reads ten a second from that connection.
