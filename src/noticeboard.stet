@@ -1,0 +1,69 @@
+// The theories that the village has pinned up. The board is never given the rule, and it keeps no
+// verdicts: they're worked out from the album, so they can't fall behind it.
+import bytes { Bytes }
+import ./conversation { Page }
+import ./operation { apply_all }
+import ./puzzle { Level }
+import ./theory { Theory }
+
+pub const max_pins = 8
+
+pub data Pin { number: Int, steps: Theory, author: Text }
+
+pub type Board {
+  pub readonly pins: List<Pin> = [],
+  pub readonly last_number: Int = 0,  // This outlasts its pin, so that it isn't used again.
+}
+  claim @pins.size <= max_pins
+  claim @last_number >= 0 and every pin in @pins { 1 <= pin.number <= @last_number }
+
+  // The pins are in number order, and no two have the same steps.
+  // allow(slow-guard): a board has at most eight pins.
+  claim every at, pin in @pins {
+    every earlier in @pins[..at] { earlier.number < pin.number and earlier.steps != pin.steps }
+  }
+
+pub Board is Bytes
+
+pub type Refusal = unsuited_to(Level) | already_pinned(number: Int) | full | not_pinned(number: Int)
+
+pub fn Board.new() -> Board { Board {} }
+
+// ## Reading
+
+// Returns the earliest night that the theory gets wrong.
+pub fn Pin.ruled_out_on(self, album: [Page]) -> Int? {
+  index = try album.find_where(page => apply_all(@steps, page.pattern) != page.reply)
+  index + 1
+}
+
+pub fn Pin.fits(self, album: [Page]) -> Bool { @ruled_out_on(album) is none }
+
+// ## Pinning
+
+// `displaced` made way for the new pin.
+pub data Pinning { added: Pin, displaced: Pin? }
+
+pub fn Board.pin(edit self, steps: Theory, author: Str, level: Level, album: [Page]) -> Pinning {
+  if not puzzle.suits_level(steps, level) { fail Refusal.unsuited_to(level) }
+  if @pins.first_where(pin => pin.steps == steps) is some(same) {
+    fail Refusal.already_pinned(same.number)
+  }
+
+  var displaced: Pin? = none
+  if @pins.size == max_pins {
+    at = @pins.find_where(pin => not pin.fits(album)) else fail Refusal.full
+    displaced = @pins.remove(at)
+  }
+
+  @last_number += 1
+  added = Pin { number: @last_number, steps, author }
+  @pins.push(added)
+  Pinning { added, displaced }
+}
+
+pub fn Board.unpin(edit self, number: Int) -> Pin { @pins.remove(@position_of(number)) }
+
+fn Board.position_of(self, number: Int) -> Int {
+  @pins.find_where(pin => pin.number == number) else fail Refusal.not_pinned(number)
+}
