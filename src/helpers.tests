@@ -1,5 +1,6 @@
 import bytes { Bytes }
 import ./conversation { Ending, Page }
+import ./noticeboard { Board }
 import ./operation { Operation }
 import ./pattern { Pattern, Square }
 import ./puzzle { Level }
@@ -19,12 +20,23 @@ pub fn all_theories(level: Level) -> List<List<Operation>> {
   theories
 }
 
+// Ann has pinned these theories of the first level.
+pub fn board_of(theories: [Operation]) -> Board {
+  var board = Board()
+  for step in theories {
+    _ = board.pin([step], "ann", 1, []) catch _ { panic("it was refused") }
+  }
+
+  board
+}
+
 // A Village with every field open, so that a test can choose the rule or forge a change.
 pub data OpenVillage {
   conversation: OpenConversation,
   field: Pattern = Pattern {},
   crop: Int = 20,
   history: List<Ending> = [],
+  board: Board = Board(),
 }
 
 pub data OpenConversation {

@@ -67,3 +67,11 @@ pub fn Board.unpin(edit self, number: Int) -> Pin { @pins.remove(@position_of(nu
 fn Board.position_of(self, number: Int) -> Int {
   @pins.find_where(pin => pin.number == number) else fail Refusal.not_pinned(number)
 }
+
+// ## A check on a saved change
+
+// Tells whether each number that `earlier` had given out is either retired or on the same pin.
+pub fn Board.follows(self, earlier: Board) -> Bool {
+  @last_number >= earlier.last_number
+    and @pins.all(pin => pin.number > earlier.last_number or earlier.pins.has(pin))
+}

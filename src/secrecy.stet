@@ -15,6 +15,7 @@ fn look_alike(one: Village, other: Village) -> Bool {
     and one.field == other.field
     and one.crop == other.crop
     and one.history == other.history
+    and one.board == other.board
 }
 
 pub proof fn looking_shows_no_secret(one: Village, other: Village) {

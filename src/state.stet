@@ -1,10 +1,11 @@
-// What's saved: the village, with its conversation and today's field.
+// What's saved: the village, with its conversation, its board and today's field.
 import random
 import server/rules
 import server/saved_state
 import server/store
 import ./conversation { Visit }
 import ./mower { Stroke }
+import ./noticeboard { Board }
 import ./pattern { Pattern, Square }
 import ./secrecy
 import ./village { Sight, Village }
@@ -25,20 +26,25 @@ pub State is saved_state.Stored {
       (some(_), none) => false
     }
 
-    kept = tx.keeps_rule("a change is the founding, work on the field or one night", is_lawful)
+    kept = tx.keeps_rule("a change is the founding, a day's work or one night", is_lawful)
     proved require kept
   }
 }
 
 fn is_founding(first: Village) -> Bool {
-  first.conversation.level == 1 and first.conversation.is_fresh() and first.history.is_empty()
+  first.conversation.level == 1
+    and first.conversation.is_fresh()
+    and first.history.is_empty()
+    and first.board == Board()
 }
 
-// Nothing changes but the field.
+// Nothing changes but the field, or else the board.
 fn is_days_work(earlier: Village, later: Village) -> Bool {
   later.conversation == earlier.conversation
     and later.crop == earlier.crop
     and later.history == earlier.history
+    and (later.board == earlier.board
+      or (later.field == earlier.field and later.board.follows(earlier.board)))
 }
 
 // The field that was saved gets its reply or its verdict, which goes in the album or the history.
@@ -52,13 +58,16 @@ fn is_night(earlier: Village, later: Village) -> Bool {
       earlier.crop
     }
 
-    return later.history == earlier.history and later.crop == min(regrown, village.max_crop)
+    return later.history == earlier.history
+      and later.board == earlier.board
+      and later.crop == min(regrown, village.max_crop)
   }
 
   ending = later.history.last() else return false
   later.conversation.replaces(earlier.conversation, earlier.field, ending)
     and later.history == earlier.history.last_items(village.max_history - 1) + [ending]
     and later.crop == village.max_crop
+    and later.board == Board()
 }
 
 pub const database = saved_state.Database<State>.new()

@@ -1,6 +1,6 @@
 // The proof shows that no change breaks the rule in `State.rules`. These show that it's strict.
 import ./conversation { Ending, Page }
-import ./helpers { OpenConversation, OpenVillage, mown }
+import ./helpers { OpenConversation, OpenVillage, board_of, mown }
 
 fn allows(before: OpenVillage?, after: OpenVillage?) -> Bool {
   var tx = saved_state.fake_tx("", Moment.epoch())
@@ -48,12 +48,13 @@ test "a village is founded once, at the first level, and is never lost" {
   harder = OpenConversation { level: 2, rule: [:mirror, :turn] }
   expect allows(none, first)
   expect not allows(none, OpenVillage { conversation: harder })
+  expect not allows(none, OpenVillage { ..first, board: board_of([:mirror]) })
   expect not allows(none, OpenVillage { conversation: experiment().conversation })
   expect not allows(experiment(), first)
   expect not allows(first, none)
 }
 
-test "by day, only the field can change" {
+test "by day, the conversation, the crop and the history can't change" {
   before = miss()
   var after = OpenVillage { ..before, field: mown("a1 a2") }
   expect allows(before, after)
@@ -116,5 +117,43 @@ test "an ending is recorded truly, and is followed by a new conversation at the 
     else => after.crop = 19
   }
 
+  expect not allows(before, after)
+}
+
+fn with_pins(game: OpenVillage) -> OpenVillage {
+  OpenVillage { ..game, board: board_of([:mirror, :turn]) }
+}
+
+test "the board can change by day, but not along with the field, or to use a number again" {
+  before = with_pins(miss())
+  var after = copy before
+  _ = after.board.unpin(2)
+  expect allows(before, after) and not allows(after, before)
+  _ = after.board.pin([:grow], "bo", 1, [])
+  expect allows(before, after)
+
+  match each(0..3) {
+    0 => after.field = mown("a1")
+    1 => after.board = board_of([:mirror])
+    else => after.board = board_of([:mirror, :grow])
+  }
+
+  expect not allows(before, after)
+}
+
+test "a night keeps the board, unless it ends the conversation" {
+  before = with_pins(each(experiment(), miss()))
+  var after = after_night(before)
+  expect allows(before, after)
+  _ = after.board.unpin(2)
+  expect not allows(before, after)
+}
+
+test "a new conversation's board is empty, and counts from 1" {
+  before = with_pins(each(win(), last_night()))
+  var after = after_night(before)
+  expect allows(before, after)
+  after.board = board_of([:mirror])
+  _ = after.board.unpin(1)
   expect not allows(before, after)
 }

@@ -1,10 +1,12 @@
-// The village's side of the game: today's field, and the crop that everyone shares.
+// The village's side of the game: today's field, and the crop and the board that everyone shares.
 import bytes { Bytes }
 import random { Rng }
 import ./conversation { Conversation, Ending, Page, Visit, settles }
 import ./mower { Stroke }
+import ./noticeboard { Board, Pin, Pinning }
 import ./pattern { Pattern, Square }
 import ./puzzle { Level }
+import ./theory { Theory }
 
 pub const max_crop = 20
 pub const regrowth = 6
@@ -15,10 +17,14 @@ pub type Village {
   pub readonly field: Pattern = Pattern {},
   pub readonly crop: Int = max_crop,  // how many squares today's experiment may take
   pub readonly history: List<Ending> = [],
+  pub readonly board: Board = Board(),
 }
   // **Shared crop.** An experiment never takes more than there is, and there's always some.
   claim if @conversation.question is none { @field.size() <= @crop }
   claim regrowth <= @crop <= max_crop
+
+  // The album settles a question only for theories of its level.
+  claim every pin in @board.pins { puzzle.suits_level(pin.steps, @conversation.level) }
 
 pub Village is Bytes
 
@@ -33,6 +39,7 @@ pub data Sight {
   field: Pattern,
   crop_left: Int?,
   history: List<Ending>,
+  board: Board,
 }
 
 pub fn Village.new(edit rng: Rng) -> Village { Village { conversation: Conversation(1, edit rng) } }
@@ -53,6 +60,7 @@ pub fn Village.sight(self) -> Sight {
     field: @field,
     crop_left: @crop_left(),
     history: @history,
+    board: @board,
   }
 }
 
@@ -90,6 +98,12 @@ fn Village.set_field(edit self, field: Pattern) {
   if @crop_left() is some(left) and needed > left { fail Refusal.short_of_crop(needed, left) }
   @field = field
 }
+
+pub fn Village.pin(edit self, steps: Theory, author: Str) -> Pinning {
+  @board.pin(steps, author, @conversation.level, @conversation.album)
+}
+
+pub fn Village.unpin(edit self, number: Int) -> Pin { @board.unpin(number) }
 
 // Nothing grows back on a night when the visitors stay away, or waiting would give endless crop.
 pub fn Village.pass_night(edit self, edit rng: Rng) -> Visit? {
@@ -148,15 +162,16 @@ pub fn Village.pass_night(edit self, edit rng: Rng) -> Visit? {
       }
   }
 
-  var conversation = @conversation, history = @history
+  var conversation = @conversation, history = @history, board = @board
   visit = try conversation.pass_night(@field, edit rng)
 
   var crop = if @crop_left() is some(left) { min(left + regrowth, max_crop) } else { @crop }
   if visit.ending is some(ending) {
     history = history.last_items(max_history - 1) + [ending]
     crop = max_crop
+    board = Board()
   }
 
-  self = Village { conversation, crop, history }
+  self = Village { conversation, crop, history, board }
   visit
 }

@@ -70,3 +70,16 @@ test "a new conversation has a full crop, and the history keeps the latest twent
     expect village.crop == 20 and village.history.size == min(ended, 20)
   }
 }
+
+test "the board lasts as long as its conversation" {
+  var village = new_village()
+  pinned = village.pin([:turn], "ann").added
+  for _ in 0..conversation.max_nights {
+    expect village.sight().board.pins == [pinned]
+    village.work("mow a1")
+    village.sleep()
+  }
+
+  expect village.board.pins.is_empty()
+  expect village.pin([:turn], "bo").added.number == 1
+}
