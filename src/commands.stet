@@ -2,10 +2,11 @@
 import error
 import shared_state
 import server/listener
-import ./crew { SharedCrew }
+import ./crew { Job, SharedCrew }
 import ./guide
 import ./mower { Stroke }
 import ./nights
+import ./noticeboard
 import ./protocol { Command }
 import ./state
 import ./view
@@ -25,6 +26,9 @@ pub fn run(name: Str, command: Command) -> Text? {
       sight = current_sight()
       view.trial(theory, sight.album, sight.question)
     }
+    :pin(steps) => post_notice(name, () => view.pin_news(state.pin(steps, name)))
+    :unpin(number) => post_notice(name, () => view.unpin_news(name, state.unpin(number)))
+    :board => view.board(current_sight())
     :help => guide.help
     :who => shared_state.read(SharedCrew, everyone => everyone.roll_call())
     :say(words) => {
@@ -72,12 +76,10 @@ fn sleep(name: Str) -> Text? {
 }
 
 fn drive(name: Str, route: [Stroke]) -> Text {
-  // A route belongs wholly to one day. None begins at night, and the night waits for the rest.
-  nights.wait_for_dawn()
-  start = shared_state.change(SharedCrew, (everyone, _) => everyone.begin_route(name))
-  wait_for_earlier_routes(name)
+  wait_for_turn(name, :route)
+  start = shared_state.read(SharedCrew, everyone => everyone.mower_of(name))
   (end, before, sight) = state.drive(start, route) catch e {
-    shared_state.change(SharedCrew, (everyone, tx) => everyone.end_route(edit tx, name, none))
+    shared_state.change(SharedCrew, (everyone, tx) => everyone.end_turn(edit tx, name, none))
     match e {
       Refusal(reason) => return view.refusal(reason)
       error.Error(failure) => {
@@ -89,16 +91,41 @@ fn drive(name: Str, route: [Stroke]) -> Text {
 
   news = view.work_news(name, before, sight)
   shared_state.change(SharedCrew, (everyone, tx) => {
-    everyone.end_route(edit tx, name, end)
+    everyone.end_turn(edit tx, name, end)
     if news is some(line) { everyone.tell_others(edit tx, name, line) }
   })
 
   look(name, sight)
 }
 
-// Routes take turns, since the store may finish several in any order and jumble their news.
-fn wait_for_earlier_routes(name: Str) {
-  _ = crew.route_ended.wait_until(forever, () => {
-    shared_state.read(SharedCrew, everyone => everyone.is_first_driver(name))
+// `save` changes the board, and returns the news once that's on disk.
+fn post_notice(name: Str, save: fn() -> Text fails noticeboard.Refusal | error.Error) -> Text? {
+  wait_for_turn(name, :notice)
+  news = save() catch e {
+    shared_state.change(SharedCrew, (everyone, tx) => everyone.end_turn(edit tx, name, none))
+    match e {
+      noticeboard.Refusal(reason) => return view.board_refusal(reason)
+      error.Error(failure) => {
+        Log.line("can't save the board: {failure}")
+        return "The server had trouble saving that. Look at the board, and try again."
+      }
+    }
+  }
+
+  shared_state.change(SharedCrew, (everyone, tx) => {
+    everyone.end_turn(edit tx, name, none)
+    everyone.tell_everyone(edit tx, news)
+  })
+
+  none
+}
+
+// Changes take turns, since the store may finish several in any order and jumble their news. Each
+// belongs wholly to one day: none gets in line at night, and the night waits for the rest.
+fn wait_for_turn(name: Str, job: Job) {
+  nights.wait_for_dawn()
+  shared_state.change(SharedCrew, (everyone, _) => everyone.get_in_line(name, job))
+  _ = crew.turn_ended.wait_until(forever, () => {
+    shared_state.read(SharedCrew, everyone => everyone.is_first_in_line(name))
   })
 }

@@ -7,24 +7,29 @@ import ./pattern { Square }
 const max_outbox_size = 256 << 10  // A player who falls further behind than this is disconnected.
 pub const news_added = tasks.Notify.new()
 pub const sky_changed = tasks.Notify.new()
-pub const route_ended = tasks.Notify.new()
+pub const turn_ended = tasks.Notify.new()
 
 // What a player has yet to be sent. If `is_last` is set, their connection ends after that.
 pub data Outbox { text: Text = "", is_last: Bool = false }
 
 data Player { mower: Square = pattern.center, is_asleep: Bool = false, outbox: Outbox = Outbox {} }
 
+// An answer counts as a route. A notice is a pin or an unpin, which never wakes its player.
+pub type Job = route | notice
+
+data Turn { name: Text, job: Job }
+
 pub type Sky =
   | paused(left: Duration)  // Nobody is in the field.
   | day(until: MonotonicTime)
   | evening(until: MonotonicTime)  // The players have been warned.
-  | night  // This lasts only while the last routes and the visit are being saved.
+  | night  // This lasts only while the last turns and the visit are being saved.
 
 pub shared port SharedCrew = SharedState<Crew>
 
 pub type Crew {
   players: Table<Text, Player> = Table(),
-  drivers: List<Text> = [],  // The first one's route is being saved, and the rest are in line.
+  turns: List<Turn> = [],  // The first one is being saved, and the rest are in line.
   day_length: Duration,
   is_night_wanted: Bool = false,  // Someone has gone to bed since a player last left.
   pub readonly sky: Sky,
@@ -54,9 +59,9 @@ pub fn Crew.join(edit self, edit tx: Tx, name: Str, now: MonotonicTime) -> Bool 
 
 pub fn Crew.leave(edit self, edit tx: Tx, name: Str, now: MonotonicTime) {
   @players.remove(name)
-  @drivers.retain(driver => driver != name)
+  @turns.retain(turn => turn.name != name)
   @is_night_wanted = false
-  tx.wake_all(route_ended)
+  tx.wake_all(turn_ended)
   @tell_everyone(edit tx, "* {name} goes home.")
   if @sky is :night { return }
   @pause_if_deserted(edit tx, now)
@@ -74,29 +79,6 @@ pub fn Crew.mower_of(self, name: Str) -> Square { @players.at(name).mower }
 
 pub fn Crew.mowers(self) -> List<Square> { @players.keys().map(name => @mower_of(name)) }
 
-// Puts the player in line to drive, and returns where their mower starts from.
-pub fn Crew.begin_route(edit self, name: Str) -> Square {
-  @drivers.push(name)
-  @mower_of(name)
-}
-
-pub fn Crew.is_first_driver(self, name: Str) -> Bool { @drivers.find(name) == 0 }
-
-// `end` is none if the route wasn't driven, and then a sleeper stays in bed.
-pub fn Crew.end_route(edit self, edit tx: Tx, name: Str, end: Square?) {
-  @drivers.retain(driver => driver != name)
-  if end is some(square) {
-    edit player = @players.at_to_edit(name)
-    player.mower = square
-    player.is_asleep = false
-  }
-
-  tx.wake_all(route_ended)
-  @bring_night_if_all_asleep(edit tx)
-}
-
-pub fn Crew.is_anyone_driving(self) -> Bool { not @drivers.is_empty() }
-
 pub fn Crew.roll_call(self) -> Text {
   lines = @players.keys().sorted().map(name => {
     player = @players.at(name)
@@ -104,6 +86,31 @@ pub fn Crew.roll_call(self) -> Text {
   })
 
   lines.join("\n")
+}
+
+// ## Taking turns to change the village
+
+pub fn Crew.get_in_line(edit self, name: Str, job: Job) { @turns.push(Turn { name, job }) }
+
+pub fn Crew.is_first_in_line(self, name: Str) -> Bool { @turns.first()?.name == name }
+
+// `end` is where the mower stopped. If no route was driven, it's none, and a sleeper stays in bed.
+pub fn Crew.end_turn(edit self, edit tx: Tx, name: Str, end: Square?) {
+  @turns.retain(turn => turn.name != name)
+  if end is some(square) {
+    edit player = @players.at_to_edit(name)
+    player.mower = square
+    player.is_asleep = false
+  }
+
+  tx.wake_all(turn_ended)
+  @bring_night_if_all_asleep(edit tx)
+}
+
+pub fn Crew.is_anyone_in_line(self) -> Bool { not @turns.is_empty() }
+
+fn Crew.drivers(self) -> List<Text> {
+  @turns.filter(turn => turn.job is :route).map(turn => turn.name)
 }
 
 // ## The time of day
@@ -157,14 +164,15 @@ pub fn Crew.tick(edit self, edit tx: Tx, now: MonotonicTime) {
 pub fn Crew.sleep(edit self, edit tx: Tx, name: Str) {
   @players.at_to_edit(name).is_asleep = true
   @is_night_wanted = true
-  asleep = @players.count((other, player) => player.is_asleep and not @drivers.has(other))
+  drivers = @drivers()
+  asleep = @players.count((other, player) => player.is_asleep and not drivers.has(other))
   @tell_everyone(edit tx, "* {name} goes to bed ({asleep} of {@players.size()} asleep).")
   @bring_night_if_all_asleep(edit tx)
 }
 
 // A sleeper whose route is being saved may be about to wake, so that has to end first.
 fn Crew.bring_night_if_all_asleep(edit self, edit tx: Tx) {
-  if @is_night_wanted and @is_everyone_asleep() and not @is_anyone_driving() {
+  if @is_night_wanted and @is_everyone_asleep() and @drivers().is_empty() {
     @set_sky(edit tx, :night)
   }
 }

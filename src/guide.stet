@@ -24,6 +24,9 @@ pub const help = """
   album, album 3     show this conversation's nights, or one of them
   ops, ops outline   list the operations that the rule may use, or show one
   try mirror grow    test a theory against the album; it costs nothing
+  pin mirror grow    put a theory on the village's board, which holds eight
+  unpin 2            take theory 2 off the board
+  board              list the pinned theories, and whether each fits the album
   history            list earlier conversations and their rules
   say hello          talk to the village
   who                list the players

@@ -4,11 +4,12 @@ import sim
 import tasks
 import server/rules
 import server/scenarios {
-  checkpoint, close, move_clock, power_loss, send_sigterm, set_disk_fault, start, wait, write_bytes,
+  checkpoint, close, kill, move_clock, power_loss, send_sigterm, set_disk_fault, start, wait,
+  write_bytes,
 }
 import server/store
 import ./conversation { Page }
-import ./helpers { OpenConversation, OpenVillage, all_theories, mown }
+import ./helpers { OpenConversation, OpenVillage, all_theories, board_of, mown }
 import ./operation { Operation, apply_all }
 import ./pattern { Pattern }
 import ./puzzle
@@ -382,7 +383,7 @@ test "of the first level's operations, a good experiment leaves just one that fi
 
 test "every screen fits in 80 columns" {
   with_server(() => {
-    var screens = send("ann", "ann\nhelp\nops\nops slide")
+    var screens = send("ann", "ann\nhelp\nops\nops slide\nboard\npin box\npin turn\npin grow")
     screens += send("ann", "mow b1\nsleep\nlook\ntry box\n".repeat(4))
     for line in screens.lines() { expect line.size <= 80 }
   })
@@ -678,6 +679,7 @@ OpenState is saved_state.Stored {
 }
 
 fn save_game(game: Village) {
+  if Env.get("HAS_CRASHED") is not none { return }  // The game goes on from where it was.
   saves = saved_state.Database<OpenState>.new()
   with saved_state.Store = saves.open_in("data") {
     saves.change(rules.no_caller(), (saved, _) => saved.village = game)
@@ -859,6 +861,191 @@ test "an answer may fill the field, however little crop there is" {
     expect send("ann", route).count("#") == 81 + 3  // The question has three.
     expect receive("bo") == "* ann mows 81 squares. An answer costs no crop.\n"
   })
+}
+
+// ## The board
+
+// Returns what the player is sent in reply, without any older news.
+fn ask(player: Str, line: Str) -> Text {
+  _ = receive(player)
+  send(player, line)
+}
+
+// Returns what Bo sees at dawn.
+fn sleep_together() -> Text { mow_together([]) }
+
+fn crash_and_rejoin() {
+  kill()
+  for player in ["ann", "bo"] { close(player) }
+  start(["HAS_CRASHED=1"])
+  join(["ann", "bo"])
+}
+
+// The rule is mirror. This ends on day 3.
+fn rule_out_turn_and_largest() {
+  join(["ann", "bo"])
+  expect send("ann", "board") == "The board is empty. Add a theory like this:\n  pin mirror\n"
+  expect send("ann", "pin mirror") == "* ann pins theory 1: mirror.\n"
+  expect send("bo", "pin turn") == "* ann pins theory 1: mirror.\n* bo pins theory 2: turn.\n"
+  _ = send("ann", "pin largest")
+  expect ask("bo", "board") == "1. mirror (ann): fits\n2. turn (bo): fits\n3. largest (ann): fits\n"
+
+  _ = send("ann", "mow e5\nmow e1")
+  _ = sleep_together()
+  _ = send("ann", "mow c3 c6 e6")
+  _ = sleep_together()
+}
+
+const board_on_day_3 = """
+  1. mirror (ann): fits
+  2. turn (bo): ruled out on night 1
+  3. largest (ann): ruled out on night 2
+
+  """
+
+test "the board says which night ruled out each theory" {
+  with_game(first_day(1, [:mirror]), () => {
+    rule_out_turn_and_largest()
+    expect send("bo", "board") == board_on_day_3
+  })
+}
+
+test "a refusal at the board says why, changes nothing and isn't news" {
+  unsuited = """
+    A pinned theory needs the level's number of steps, out of its operations.
+    At level 1, their rule has 1 step, out of:
+      mirror turn slide outline largest grow
+    """
+  with_game(first_day(1, [:mirror]), () => {
+    rule_out_turn_and_largest()
+    expect ask("ann", "pin MIRROR") == "That's already on the board, as theory 1.\n"
+    expect send("ann", "pin box") == "{unsuited}\n"
+    expect send("ann", "pin mirror grow") == "{unsuited}\n"
+    expect send("ann", "unpin 4") == "There's no theory 4 on the board.\n"
+    expect send("bo", "board") == board_on_day_3
+    expect send("bo", "pin grow") == "* bo pins theory 4: grow.\n"
+  })
+}
+
+test "pins, unpins and used numbers survive a crash" {
+  with_game(first_day(1, [:mirror]), () => {
+    rule_out_turn_and_largest()
+    _ = receive("ann")
+    news = "* bo unpins theory 3: largest.\n* bo pins theory 4: largest.\n"
+    expect send("bo", "unpin 3\npin largest") == news and receive("ann") == news
+
+    crash_and_rejoin()
+    expect send("ann", "board") == board_on_day_3.replace("3. largest (ann)", "4. largest (bo)")
+    _ = send("ann", "unpin 4")
+    crash_and_rejoin()
+    expect send("ann", "pin slide") == "* ann pins theory 5: slide.\n"
+    expect not send("ann", "board").contains("largest")
+  })
+}
+
+test "a ninth theory is refused until a night has ruled one out" {
+  with_game(first_day(2, [:mirror, :grow]), () => {
+    join(["ann", "bo"])
+    expect send("ann", "pin mirror grow") == "* ann pins theory 1: mirror, then grow.\n"
+    _ = send("ann", "pin grow mirror\npin turn grow")
+    for step in Operation.all[..5] { _ = send("ann", "pin slide {step.name}") }
+    expect send("ann", "pin turn turn").starts_with("The board is full, and all 8 theories fit.")
+
+    _ = send("ann", "mow c3 c6 e6")
+    _ = sleep_together()
+    news = """
+      * ann pins theory 9: turn, then turn.
+      * Theory 3 is ruled out, and makes way: turn, then grow (ann).
+
+      """
+    expect ask("ann", "pin turn turn") == news and receive("bo") == news
+  })
+}
+
+test "a pin or unpin that can't be saved isn't announced, and doesn't hold up the next" {
+  line = each("pin turn", "unpin 1")
+  with_game(OpenVillage { ..first_day(1, [:mirror]), board: board_of([:mirror]) }, () => {
+    join(["ann", "bo"])
+    set_disk_fault(:full)
+    expect send("ann", line).starts_with("The server had trouble saving that.")
+    expect send("bo", "board") == "1. mirror (ann): fits\n"
+    set_disk_fault(:ok)
+    expect send("bo", line).starts_with("* bo ")
+  })
+}
+
+test "whatever fails, a pin or unpin that was announced is kept" {
+  with_server(() => {
+    join(["ann", "bo"])
+    _ = send("ann", "pin mirror")
+    (anns, bos) =
+      simulate(() => tasks.all(() => send("ann", "pin turn"), () => send("bo", "unpin 1")))
+
+    power_loss()
+    start([])
+    join(["cy"])
+    board = send("cy", "board")
+    if (anns + bos).contains("* ann pins theory 2") { expect board.contains("2. turn (ann)") }
+    if (anns + bos).contains("* bo unpins theory 1") { expect not board.contains("1. mirror") }
+  })
+}
+
+test "players who pin at once get a number each, in order, and only one gets the same steps" {
+  with_server(() => {
+    players = ["ann", "bo", "cy", "di"]
+    join(players + ["ed"])
+    set_disk_fault(:slow(200ms))
+    replies = simulate(only: [], () => {
+      tasks.map_index(4, at => send(players[at], "pin {Operation.all[at % 3].name}"))
+    })
+
+    wait(3s)
+    expect figures(receive("ed"), " pins theory ") == [1, 2, 3]
+    expect (replies + players.map(player => receive(player))).join("").count("already on") == 1
+  })
+}
+
+test "a sleeper's pin or unpin doesn't keep the day going, and is told on its side of the night" {
+  line = each("pin turn", "unpin 1")
+  lead = each(-200ms, 0s, 200ms)
+  with_server(() => {
+    join(["ann", "bo"])
+    _ = send("ann", "mow a1\nsleep\npin mirror")
+    expect ask("bo", "who").starts_with("ann is in bed.")
+    (dusk, dawn) = race_with_sleep(line, lead).cut_text("Night 1\n")
+    expect dusk.contains("(2 of 2 asleep)")
+    expect dawn?.contains("pins theory") == not dusk.contains("pins theory")
+    if lead != 0s { expect dusk.contains("pins theory") == (lead > 0s) }
+  })
+}
+
+test "a pin or unpin that arrives during a winning night is judged by the next conversation" {
+  (line, reply) = each(
+    ("pin turn", "A pinned theory needs the level's number of steps"),
+    ("pin mirror grow", "* ann pins theory 1: mirror, then grow."),
+    ("unpin 1", "There's no theory 1 on the board."),
+    ("board", "The board is empty."),
+  )
+  with_game(
+    OpenVillage { ..question_on_day(4), field: mown("i2"), board: board_of([:mirror]) },
+    () => {
+      join(["ann", "bo"])
+      expect send_at_night(line).starts_with(reply)
+    },
+  )
+}
+
+// Ann's line arrives while the night is being saved. Returns what she's sent after the dawn's news.
+fn send_at_night(line: Str) -> Text {
+  _ = send("ann", "sleep")
+  set_disk_fault(:slow(500ms))
+  _ = write_bytes("bo", "sleep\n", 100ms)
+  early = send("ann", line)
+  wait(3s)
+  set_disk_fault(:ok)
+  screens = early + receive("ann")
+  countdown = screens.cut_text("The visitors come in ").1 else panic("there was no dawn")
+  countdown.cut('\n').1 else panic("the line has no end")
 }
 
 // ## The secret

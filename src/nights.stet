@@ -29,8 +29,8 @@ fn sky() -> Sky { shared_state.read(SharedCrew, everyone => everyone.sky) }
 
 // Nobody hears about a night until it's on disk.
 fn pass_night() {
-  _ = crew.route_ended.wait_until(forever, () => {
-    not shared_state.read(SharedCrew, everyone => everyone.is_anyone_driving())
+  _ = crew.turn_ended.wait_until(forever, () => {
+    not shared_state.read(SharedCrew, everyone => everyone.is_anyone_in_line())
   })
 
   // This is the background task, where a panic that isn't isolated would stop the server.

@@ -14,6 +14,9 @@ pub type Command =
   | operations
   | demonstrate(Operation)
   | try_theory(List<Operation>)
+  | pin(List<Operation>)
+  | unpin(number: Int)
+  | board
   | help
   | who
   | say(Text)
@@ -64,7 +67,10 @@ pub fn parse(line: [u8]) -> Command {
     "album" => :album(rest.to_int() else fail Mistake.usage("album, or album 3"))
     "history" => alone(:history, first_word, rest)
     "ops" => if rest.is_empty() { :operations } else { :demonstrate(parse_operation(rest)) }
-    "try" => :try_theory(parse_theory(rest))
+    "try" => :try_theory(parse_theory("try", rest))
+    "pin" => :pin(parse_theory("pin", rest))
+    "unpin" => :unpin(rest.to_int() else fail Mistake.usage("unpin 2"))
+    "board" => alone(:board, first_word, rest)
     "help" | "?" => :help
     "who" => alone(:who, first_word, rest)
     "say" => if rest.is_empty() { fail Mistake.usage("say hello") } else { :say(rest) }
@@ -83,10 +89,10 @@ fn parse_operation(word: Str) -> Operation {
 }
 
 // Reads "mirror grow", or "mirror, then grow" as the game itself writes it.
-fn parse_theory(text: Str) -> List<Operation> {
+fn parse_theory(command: Str, text: Str) -> List<Operation> {
   spaced = text.replace(",", " ")
   names = spaced.words().filter(word => not word.equals_no_case_ascii("then"))
-  if names.is_empty() { fail Mistake.usage("try mirror grow") }
+  if names.is_empty() { fail Mistake.usage("{command} mirror grow") }
   names.map(name => parse_operation(name))
 }
 

@@ -2,6 +2,9 @@ expect parse("try Mirror, then grow") == :try_theory([:mirror, :grow])
 expect parse("TRY MIRROR, THEN GROW") == :try_theory([:mirror, :grow])
 expect parse("try then") fails :usage(_)
 expect parse("try mirror spin") fails :unknown_operation("spin")
+expect parse("pin mirror, then grow") == :pin([:mirror, :grow])
+expect parse("pin") fails :usage("pin mirror grow")
+expect parse("unpin 1 2") fails :usage(_)
 expect parse("ops outline") == :demonstrate(:outline)
 expect parse(" album  3 ") == :album(3)
 expect parse("album last") fails :usage(_)
@@ -24,6 +27,9 @@ test "a command means the same whichever of its letters are capitals" (capitals:
     "ops",
     "ops outline",
     "try mirror, then grow",
+    "pin mirror, then grow",
+    "unpin 2",
+    "board",
     "help",
     "who",
     "quit",

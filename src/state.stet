@@ -5,9 +5,10 @@ import server/saved_state
 import server/store
 import ./conversation { Visit }
 import ./mower { Stroke }
-import ./noticeboard { Board }
+import ./noticeboard { Board, Pin, Pinning }
 import ./pattern { Pattern, Square }
 import ./secrecy
+import ./theory { Theory }
 import ./village { Sight, Village }
 
 // There's no village until the first start, because its first rule is chosen at random.
@@ -99,6 +100,10 @@ pub fn drive(start: Square, route: [Stroke]) -> (Square, Pattern, Sight) {
     (end, before, village.sight())
   })
 }
+
+pub fn pin(steps: Theory, author: Str) -> Pinning { change(village => village.pin(steps, author)) }
+
+pub fn unpin(number: Int) -> Pin { change(village => village.unpin(number)) }
 
 pub fn pass_night() -> (Visit?, Sight) {
   fresh = fresh_rng()

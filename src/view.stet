@@ -1,5 +1,6 @@
 // What players are shown of the game.
 import ./conversation { Ending, Page, Visit, max_nights }
+import ./noticeboard { Pin, Pinning, max_pins }
 import ./operation { Operation, apply_all }
 import ./pattern { Pattern, Square }
 import ./picture { Panel, side_by_side }
@@ -177,4 +178,43 @@ pub fn trial(theory: [Operation], pages: [Page], question: Pattern?) -> Text {
   asked = question else return verdict
   guess = Panel { title: "Your theory", pattern: apply_all(theory, asked) }
   "{verdict}\n{side_by_side(question_panels(asked) + [guess])}"
+}
+
+// ## The board
+
+pub fn board(sight: Sight) -> Text {
+  if sight.board.pins.is_empty() {
+    example = puzzle.vocabulary(sight.level).first_items(puzzle.difficulty(sight.level).steps)
+    return "The board is empty. Add a theory like this:\n  pin {example.map(step => step.name).join(" ")}"
+  }
+
+  lines = sight.board.pins.map(pin => "{pin.number}. {credit(pin)}: {standing(pin, sight.album)}")
+  lines.join("\n")
+}
+
+fn credit(pin: Pin) -> Text { "{describe_rule(pin.steps)} ({pin.author})" }
+
+fn standing(pin: Pin, pages: [Page]) -> Text {
+  night = pin.ruled_out_on(pages) else return "fits"
+  "ruled out on night {night}"
+}
+
+pub fn pin_news(pinning: Pinning) -> Text {
+  added = pinning.added
+  news = "* {added.author} pins theory {added.number}: {describe_rule(added.steps)}."
+  displaced = pinning.displaced else return news
+  "{news}\n* Theory {displaced.number} is ruled out, and makes way: {credit(displaced)}."
+}
+
+pub fn unpin_news(name: Str, pin: Pin) -> Text {
+  "* {name} unpins theory {pin.number}: {describe_rule(pin.steps)}."
+}
+
+pub fn board_refusal(reason: noticeboard.Refusal) -> Text {
+  match reason {
+    :unsuited_to(level) => "A pinned theory needs the level's number of steps, out of its operations.\n{describe_level(level)}"
+    :already_pinned(number) => "That's already on the board, as theory {number}."
+    :full => "The board is full, and all {max_pins} theories fit. Unpin one, or rule one out."
+    :not_pinned(number) => "There's no theory {number} on the board."
+  }
 }
