@@ -890,9 +890,13 @@ fn rule_out_turn_and_largest() {
   _ = send("ann", "pin largest")
   expect ask("bo", "board") == "1. mirror (ann): fits\n2. turn (bo): fits\n3. largest (ann): fits\n"
 
-  _ = send("ann", "mow e5\nmow e1")
+  expect send("ann", "mow e5").contains("\nTonight won't tell our theories apart.\n")
+  for line in ["mow e1", "look", "board"] {
+    expect send("ann", line).contains("\nTonight tells these apart: 1 3 | 2\n")
+  }
+
   _ = sleep_together()
-  _ = send("ann", "mow c3 c6 e6")
+  expect send("ann", "mow c3 c6 e6").contains("\nTonight tells these apart: 1 | 3\n")
   _ = sleep_together()
 }
 

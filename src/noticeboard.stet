@@ -3,6 +3,7 @@
 import bytes { Bytes }
 import ./conversation { Page }
 import ./operation { apply_all }
+import ./pattern { Pattern }
 import ./puzzle { Level }
 import ./theory { Theory }
 
@@ -38,6 +39,13 @@ pub fn Pin.ruled_out_on(self, album: [Page]) -> Int? {
 }
 
 pub fn Pin.fits(self, album: [Page]) -> Bool { @ruled_out_on(album) is none }
+
+pub fn Board.fitting(self, album: [Page]) -> List<Pin> { @pins.filter(pin => pin.fits(album)) }
+
+// Groups the pins by their reply to `field`. The groups, and the pins in each, keep their order.
+pub fn group_by_reply(pins: [Pin], field: Pattern) -> List<List<Pin>> {
+  pins.group_by(pin => apply_all(pin.steps, field)).values()
+}
 
 // ## Pinning
 

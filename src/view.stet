@@ -13,7 +13,7 @@ const max_listed_squares = 10
 
 pub fn field(sight: Sight, own_mower: Square, mowers: [Square]) -> Text {
   today = Panel { title: "Today's field", pattern: sight.field, own_mower, mowers }
-  "{side_by_side(question_panels(sight.question) + [today])}\n{status(sight)}"
+  with_forecast("{side_by_side(question_panels(sight.question) + [today])}\n{status(sight)}", sight)
 }
 
 fn question_panels(question: Pattern?) -> List<Panel> {
@@ -189,7 +189,24 @@ pub fn board(sight: Sight) -> Text {
   }
 
   lines = sight.board.pins.map(pin => "{pin.number}. {credit(pin)}: {standing(pin, sight.album)}")
-  lines.join("\n")
+  with_forecast(lines.join("\n"), sight)
+}
+
+fn with_forecast(screen: Str, sight: Sight) -> Text {
+  line = forecast(sight) else return screen
+  "{screen}\n{line}"
+}
+
+// Says which of the theories that still fit would reply differently to today's experiment.
+fn forecast(sight: Sight) -> Text? {
+  if sight.question is not none or sight.field.is_empty() { return none }
+  fitting = sight.board.fitting(sight.album)
+  if fitting.size < 2 { return none }
+
+  groups = noticeboard.group_by_reply(fitting, sight.field)
+  if groups.size == 1 { return "Tonight won't tell our theories apart." }
+  lists = groups.map(group => group.map(pin => "{pin.number}").join(" "))
+  "Tonight tells these apart: {lists.join(" | ")}"
 }
 
 fn credit(pin: Pin) -> Text { "{describe_rule(pin.steps)} ({pin.author})" }

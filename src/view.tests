@@ -1,5 +1,5 @@
 import random
-import ./helpers { OpenConversation, OpenVillage, mown, square }
+import ./helpers { OpenConversation, OpenVillage, board_of, mown, square }
 import ./mower
 
 const mirrored: List<Page> = [
@@ -53,4 +53,24 @@ test "on any day, what the screen says of the next question comes true" {
       or (nights == 1 and said.contains("no fair question yet"))
     none => expect said.contains("no time for another question")
   }
+}
+
+// Only grow is ruled out. Mirror and turn agree on a1, and mirror and largest on e1.
+fn pinned_sight(field: Str) -> Sight {
+  conversation = OpenConversation { level: 1, rule: [:mirror], album: mirrored[..1] }
+  board = board_of([:grow, :turn, :largest, :mirror])
+  OpenVillage { conversation, field: mown(field), board }.close().sight()
+}
+
+test "tonight's groups leave out what's ruled out, and go by their first number" {
+  expect forecast(pinned_sight("a1")) == "Tonight tells these apart: 2 4 | 3"
+  expect forecast(pinned_sight("e1")) == "Tonight tells these apart: 2 | 3 4"
+  expect forecast(pinned_sight("b1")) == "Tonight tells these apart: 2 | 3 | 4"
+  expect forecast(pinned_sight("e5")) == "Tonight won't tell our theories apart."
+}
+
+test "nothing is said of tonight without an experiment and two theories that fit" {
+  expect forecast(pinned_sight("")) is none
+  expect forecast(Sight { ..pinned_sight("a1"), question: mown("b1") }) is none
+  expect forecast(Sight { ..pinned_sight("a1"), album: mirrored }) is none
 }
