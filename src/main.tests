@@ -895,9 +895,9 @@ fn rule_out_turn_and_largest() {
     expect send("ann", line).contains("\nTonight tells these apart: 1 3 | 2\n")
   }
 
-  _ = sleep_together()
+  expect sleep_together().contains("\nRuled out: 2.\n")
   expect send("ann", "mow c3 c6 e6").contains("\nTonight tells these apart: 1 | 3\n")
-  _ = sleep_together()
+  expect sleep_together().contains("\nRuled out: 3.\n")
 }
 
 const board_on_day_3 = """
@@ -963,6 +963,50 @@ test "a ninth theory is refused until a night has ruled one out" {
 
       """
     expect ask("ann", "pin turn turn") == news and receive("bo") == news
+  })
+}
+
+// The rule is mirror. Every theory but grow fits the album, and turn also answers the question.
+fn unsettled_question(day: Int) -> OpenVillage {
+  album = List.filled(day - 1, Page { pattern: mown("e5"), reply: mown("e5") })
+  conversation = OpenConversation { level: 1, rule: [:mirror], album, question: mown("b2") }
+  OpenVillage { conversation, board: board_of([:turn, :largest, :grow, :mirror]) }
+}
+
+test "a missed question rules theories out" {
+  var game = unsettled_question(4)
+  game.conversation.question = mown("b1")
+  with_game(game, () => {
+    join(["ann"])
+    dawn = dawn_after("mow b1")
+    expect dawn.contains("hoped to see.\nRuled out: 1, 2.\n") and not dawn.contains("standing")
+    expect send("ann", "board").contains("2. largest (ann): ruled out on night 4\n")
+  })
+}
+
+test "the last dawn credits the theories that fit its page too, whether or not we won" {
+  (day, route) = each((4, "mow h2"), (30, "mow h2"), (30, "mow b2"))
+  credits = """
+    Their rule was: mirror.
+    Still standing: turn (ann).
+    Still standing: mirror (ann).
+
+    A new conversation begins.
+    """
+  with_game(unsettled_question(day), () => {
+    join(["ann"])
+    dawn = dawn_after(route)
+    expect dawn.contains(credits) and not dawn.contains("Ruled out")
+    expect send("ann", "board").starts_with("The board is empty.")
+  })
+}
+
+test "the last dawn doesn't credit a theory that fits only its page" {
+  var game = OpenVillage { ..question_on_day(4), board: board_of([:turn]) }
+  game.conversation.question = mown("b2")
+  with_game(game, () => {
+    join(["ann"])
+    expect dawn_after("mow h2").contains("Their rule was: mirror.\n\nA new conversation begins.")
   })
 }
 

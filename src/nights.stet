@@ -35,8 +35,8 @@ fn pass_night() {
 
   // This is the background task, where a panic that isn't isolated would stop the server.
   news = tasks.isolated(() => {
-    (visit, sight) = state.pass_night()
-    view.dawn(visit, sight)
+    (visit, dusk, sight) = state.pass_night()
+    view.dawn(visit, dusk, sight)
   }) catch failure {
     Log.line("can't save the night: {failure}")
     "* The server had trouble saving the night, so the day starts over."

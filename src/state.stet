@@ -105,12 +105,14 @@ pub fn pin(steps: Theory, author: Str) -> Pinning { change(village => village.pi
 
 pub fn unpin(number: Int) -> Pin { change(village => village.unpin(number)) }
 
-pub fn pass_night() -> (Visit?, Sight) {
+// Returns the visit, and what there was to see before it and after it.
+pub fn pass_night() -> (Visit?, Sight, Sight) {
   fresh = fresh_rng()
   change(village => {
     var rng = copy fresh
+    dusk = village.sight()
     visit = village.pass_night(edit rng)
-    (visit, village.sight())
+    (visit, dusk, village.sight())
   })
 }
 

@@ -66,7 +66,7 @@ fn list_squares(squares: [Square]) -> Text {
 
 // ## The night
 
-pub fn dawn(night: Visit?, sight: Sight) -> Text {
+pub fn dawn(night: Visit?, dusk: Sight, sight: Sight) -> Text {
   claim never panics
 
   visit = night else return "* Nothing was mown, and nobody came. The day starts over."
@@ -77,10 +77,19 @@ pub fn dawn(night: Visit?, sight: Sight) -> Text {
 
   if visit.ending is some(ending) {
     parts.push(farewell(ending))
-    parts.push("A new conversation begins. {describe_level(sight.level)}")
+    for pin in dusk.board.fitting(dusk.album + [visit.page]) {
+      parts.push("Still standing: {credit(pin)}.")
+    }
+
+    parts.push("\nA new conversation begins. {describe_level(sight.level)}")
     if new_rule_promise(sight.level) is some(promise) { parts.push(promise) }
-  } else if visit.page.attempt is not none {
-    parts.push("That wasn't it. Patiently, they've drawn what they hoped to see.")
+  } else {
+    if visit.page.attempt is not none {
+      parts.push("That wasn't it. Patiently, they've drawn what they hoped to see.")
+    }
+
+    fallen = sight.board.pins.filter(pin => pin.ruled_out_on(sight.album) == visit.night)
+    if not fallen.is_empty() { parts.push("Ruled out: {numbers(fallen).join(", ")}.") }
   }
 
   if sight.question is not none {
@@ -119,7 +128,7 @@ fn farewell(ending: Ending) -> Text {
     "After {max_nights} nights, the visitors change the subject."
   }
 
-  "{outcome}\nTheir rule was: {describe_rule(ending.rule)}.\n"
+  "{outcome}\nTheir rule was: {describe_rule(ending.rule)}."
 }
 
 fn describe_rule(rule: [Operation]) -> Text { rule.map(step => step.name).join(", then ") }
@@ -205,9 +214,11 @@ fn forecast(sight: Sight) -> Text? {
 
   groups = noticeboard.group_by_reply(fitting, sight.field)
   if groups.size == 1 { return "Tonight won't tell our theories apart." }
-  lists = groups.map(group => group.map(pin => "{pin.number}").join(" "))
+  lists = groups.map(group => numbers(group).join(" "))
   "Tonight tells these apart: {lists.join(" | ")}"
 }
+
+fn numbers(pins: [Pin]) -> List<Text> { pins.map(pin => "{pin.number}") }
 
 fn credit(pin: Pin) -> Text { "{describe_rule(pin.steps)} ({pin.author})" }
 
