@@ -29,6 +29,7 @@ pub fn run(name: Str, command: Command) -> Text? {
     :pin(steps) => post_notice(name, () => view.pin_news(state.pin(steps, name)))
     :unpin(number) => post_notice(name, () => view.unpin_news(name, state.unpin(number)))
     :board => view.board(current_sight())
+    :trace_theory(number, night) => view.trace_theory(current_sight(), number, night)
     :help => guide.help
     :who => shared_state.read(SharedCrew, everyone => everyone.roll_call())
     :say(words) => {

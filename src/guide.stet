@@ -27,6 +27,8 @@ pub const help = """
   pin mirror grow    put a theory on the village's board, which holds eight
   unpin 2            take theory 2 off the board
   board              list the pinned theories, and whether each fits the album
+  trace 2            draw theory 2's steps on the question, or on today's field
+  trace 2 5          draw its steps on night 5's pattern, and then their reply
   history            list earlier conversations and their rules
   say hello          talk to the village
   who                list the players

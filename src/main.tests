@@ -926,6 +926,11 @@ test "a refusal at the board says why, changes nothing and isn't news" {
     expect send("ann", "pin box") == "{unsuited}\n"
     expect send("ann", "pin mirror grow") == "{unsuited}\n"
     expect send("ann", "unpin 4") == "There's no theory 4 on the board.\n"
+    expect send("ann", "trace 4") == "There's no theory 4 on the board.\n"
+    for night in [3, 0, Int.min_value()] {
+      expect send("ann", "trace 1 {night}") == "The album runs from night 1 to night 2.\n"
+    }
+
     expect send("bo", "board") == board_on_day_3
     expect send("bo", "pin grow") == "* bo pins theory 4: grow.\n"
   })
@@ -963,6 +968,44 @@ test "a ninth theory is refused until a night has ruled one out" {
 
       """
     expect ask("ann", "pin turn turn") == news and receive("bo") == news
+  })
+}
+
+// Returns the titles above each row of pictures.
+fn read_titles(screen: Str) -> List<Text> {
+  lines = screen.lines()
+  var titles = List<Text>()
+  for at, line in lines {
+    if line.contains("a b c d e f g h i") { titles.push(lines[at - 1].words().list().join(" ")) }
+  }
+
+  titles
+}
+
+test "a trace draws each step for the asker alone, even of a theory that's ruled out" {
+  steps = ["b2", "c2", "c1 b2 c2 d2 c3"].map(names => mown(names))
+  with_game(first_day(2, [:mirror, :grow]), () => {
+    join(["ann", "bo"])
+    _ = send("ann", "pin slide grow\nmow b2")
+    today = ask("bo", "trace 1")
+    expect read_pictures(today) == steps and read_titles(today) == ["Today's field slide grow"]
+    expect send("ann", "trace 1 1") == "This conversation's album is still empty.\n"
+
+    expect sleep_together().contains("Ruled out: 1.")
+    night = ask("ann", "trace 1 1")
+    expect read_pictures(night) == steps + [mown("h1 g2 h2 i2 h3")]
+    expect read_titles(night) == ["We mowed slide grow", "They replied"]
+    expect receive("bo") == ""
+  })
+}
+
+test "a trace starts from a question and not from our answer, while it's open and once it's missed" {
+  with_game(OpenVillage { ..question_on_day(4), board: board_of([:slide]) }, () => {
+    join(["ann"])
+    _ = send("ann", "mow e5")
+    expect read_pictures(send("ann", "trace 1")) == [mown("a2"), mown("b2")]
+    _ = send("ann", "sleep")
+    expect read_pictures(send("ann", "trace 1 4")) == [mown("a2"), mown("b2"), mown("i2")]
   })
 }
 

@@ -32,6 +32,8 @@ pub fn Board.new() -> Board { Board {} }
 
 // ## Reading
 
+pub fn Board.get(self, number: Int) -> read Pin? { @pins.first_where(pin => pin.number == number) }
+
 // Returns the earliest night that the theory gets wrong.
 pub fn Pin.ruled_out_on(self, album: [Page]) -> Int? {
   index = try album.find_where(page => apply_all(@steps, page.pattern) != page.reply)

@@ -2,6 +2,7 @@
 import ./pattern { Coordinate, Pattern, Square, side }
 
 const panel_width = 25
+const max_abreast = 3
 
 pub data Panel {
   title: Text,
@@ -17,6 +18,10 @@ pub fn side_by_side(panels: [Panel]) -> Text {
   })
 
   rows.join("\n")
+}
+
+pub fn in_rows(panels: [Panel]) -> Text {
+  panels.chunks(max_abreast).map(row => side_by_side(row)).join("\n\n")
 }
 
 fn Panel.lines(self) -> List<Text> {

@@ -17,6 +17,7 @@ pub type Command =
   | pin(List<Operation>)
   | unpin(number: Int)
   | board
+  | trace_theory(number: Int, night: Int?)
   | help
   | who
   | say(Text)
@@ -71,6 +72,7 @@ pub fn parse(line: [u8]) -> Command {
     "pin" => :pin(parse_theory("pin", rest))
     "unpin" => :unpin(rest.to_int() else fail Mistake.usage("unpin 2"))
     "board" => alone(:board, first_word, rest)
+    "trace" => parse_trace(rest) else fail Mistake.usage("trace 2, or trace 2 5")
     "help" | "?" => :help
     "who" => alone(:who, first_word, rest)
     "say" => if rest.is_empty() { fail Mistake.usage("say hello") } else { :say(rest) }
@@ -94,6 +96,14 @@ fn parse_theory(command: Str, text: Str) -> List<Operation> {
   names = spaced.words().filter(word => not word.equals_no_case_ascii("then"))
   if names.is_empty() { fail Mistake.usage("{command} mirror grow") }
   names.map(name => parse_operation(name))
+}
+
+fn parse_trace(text: Str) -> Command? {
+  match text.words().list() {
+    [number] => :trace_theory(try number.to_int(), none)
+    [number, night] => :trace_theory(try number.to_int(), try night.to_int())
+    else => none
+  }
 }
 
 // Reads strokes, such as "mow c3 east 2 f6 rake d3".

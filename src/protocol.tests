@@ -5,6 +5,9 @@ expect parse("try mirror spin") fails :unknown_operation("spin")
 expect parse("pin mirror, then grow") == :pin([:mirror, :grow])
 expect parse("pin") fails :usage("pin mirror grow")
 expect parse("unpin 1 2") fails :usage(_)
+expect parse("trace 2") == :trace_theory(2, none)
+expect parse("trace 2  5") == :trace_theory(2, 5)
+expect parse(each("trace", "trace mirror", "trace 2 last", "trace 2 5 6")) fails :usage(_)
 expect parse("ops outline") == :demonstrate(:outline)
 expect parse(" album  3 ") == :album(3)
 expect parse("album last") fails :usage(_)
@@ -30,6 +33,7 @@ test "a command means the same whichever of its letters are capitals" (capitals:
     "pin mirror, then grow",
     "unpin 2",
     "board",
+    "trace 2 5",
     "help",
     "who",
     "quit",

@@ -150,11 +150,16 @@ fn new_rule_promise(level: Level) -> Text? {
 
 // Shows one night, or all of them.
 pub fn album(pages: [Page], night: Int?) -> Text {
-  if pages.is_empty() { return "This conversation's album is still empty." }
+  if pages.is_empty() { return album_extent(pages) }
   number = night
     else return List.filled_by(pages.size, index => page(index + 1, pages[index])).join("\n\n")
-  if not (1 <= number <= pages.size) { return "The album runs from night 1 to night {pages.size}." }
+  if not (1 <= number <= pages.size) { return album_extent(pages) }
   page(number, pages[number - 1])
+}
+
+fn album_extent(pages: [Page]) -> Text {
+  if pages.is_empty() { return "This conversation's album is still empty." }
+  "The album runs from night 1 to night {pages.size}."
 }
 
 pub fn history(endings: [Ending]) -> Text {
@@ -225,6 +230,31 @@ fn credit(pin: Pin) -> Text { "{describe_rule(pin.steps)} ({pin.author})" }
 fn standing(pin: Pin, pages: [Page]) -> Text {
   night = pin.ruled_out_on(pages) else return "fits"
   "ruled out on night {night}"
+}
+
+// Draws a theory's steps on a night's pattern. With no night, it uses the question or the field.
+pub fn trace_theory(sight: Sight, number: Int, night: Int?) -> Text {
+  pin = sight.board.get(number) else return board_refusal(:not_pinned(number))
+  panels = if night is some(chosen) {
+    if not (1 <= chosen <= sight.album.size) { return album_extent(sight.album) }
+    exchange = exchange_panels(sight.album[chosen - 1])
+    step_panels(exchange[0], pin.steps) + [exchange[1]]
+  } else {
+    today = Panel { title: "Today's field", pattern: sight.field }
+    step_panels(question_panels(sight.question).first() else today, pin.steps)
+  }
+
+  "Theory {number}: {describe_rule(pin.steps)}.\n{picture.in_rows(panels)}"
+}
+
+fn step_panels(start: Panel, steps: [Operation]) -> List<Panel> {
+  var panels: List<Panel> = [start], drawing = start.pattern
+  for step in steps {
+    drawing = step.apply(drawing)
+    panels.push(Panel { title: step.name, pattern: drawing })
+  }
+
+  panels
 }
 
 pub fn pin_news(pinning: Pinning) -> Text {
