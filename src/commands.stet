@@ -4,9 +4,9 @@ import shared_state
 import server/listener
 import ./crew { Job, SharedCrew }
 import ./guide
-import ./mower { Stroke }
 import ./nights
 import ./noticeboard
+import ./pattern { Pattern, Square }
 import ./protocol { Command }
 import ./state
 import ./view
@@ -15,7 +15,8 @@ import ./village { Refusal, Sight }
 // Returns the reply, or none if the player only gets the same news as everyone else.
 pub fn run(name: Str, command: Command) -> Text? {
   match command {
-    :drive(route) => drive(name, route)
+    :drive(route) => drive(name, start => state.drive(start, route))
+    :answer(number) => drive(name, start => state.answer(start, number))
     :look => look(name, current_sight())
     :sleep => sleep(name)
     :album(night) => view.album(current_sight().album, night)
@@ -76,13 +77,18 @@ fn sleep(name: Str) -> Text? {
   none
 }
 
-fn drive(name: Str, route: [Stroke]) -> Text {
+// `save` works on the field from where the mower is, and returns what `state.drive` does.
+fn drive(
+  name: Str,
+  save: fn(Square) -> (Square, Pattern, Sight) fails Refusal | noticeboard.Refusal | error.Error,
+) -> Text {
   wait_for_turn(name, :route)
   start = shared_state.read(SharedCrew, everyone => everyone.mower_of(name))
-  (end, before, sight) = state.drive(start, route) catch e {
+  (end, before, sight) = save(start) catch e {
     shared_state.change(SharedCrew, (everyone, tx) => everyone.end_turn(edit tx, name, none))
     match e {
       Refusal(reason) => return view.refusal(reason)
+      noticeboard.Refusal(reason) => return view.board_refusal(reason)
       error.Error(failure) => {
         Log.line("can't save the field: {failure}")
         return "The server had trouble saving that. Look at the field, and try again."

@@ -8,7 +8,7 @@ import server/scenarios {
   write_bytes,
 }
 import server/store
-import ./conversation { Page }
+import ./conversation { Ending, Page }
 import ./helpers { OpenConversation, OpenVillage, all_theories, board_of, mown }
 import ./operation { Operation, apply_all }
 import ./pattern { Pattern }
@@ -926,6 +926,7 @@ test "a refusal at the board says why, changes nothing and isn't news" {
     expect send("ann", "pin box") == "{unsuited}\n"
     expect send("ann", "pin mirror grow") == "{unsuited}\n"
     expect send("ann", "unpin 4") == "There's no theory 4 on the board.\n"
+    expect send("ann", "answer 1") == "There's no question to answer.\n"
     expect send("ann", "trace 4") == "There's no theory 4 on the board.\n"
     for night in [3, 0, Int.min_value()] {
       expect send("ann", "trace 1 {night}") == "The album runs from night 1 to night 2.\n"
@@ -1139,6 +1140,149 @@ fn send_at_night(line: Str) -> Text {
   countdown.cut('\n').1 else panic("the line has no end")
 }
 
+// ## Answering from the board
+
+const mirrored_question = mown("f1 g1 h1 f7 g7 h7 g8")
+
+// This has the album of `rule_out_turn_and_largest`, a night later.
+fn question_on_day_4() -> OpenVillage {
+  patterns = ["e1 e5", "c3 c4 c5 c6 d6 e6", "a1"].map(names => mown(names))
+  album = patterns.map(pattern => Page { pattern, reply: Operation.mirror.apply(pattern) })
+  question = mown("b1 c1 d1 b7 c7 d7 c8")
+  conversation = OpenConversation { level: 1, rule: [:mirror], album, question }
+  OpenVillage { conversation, field: mown("a9 h1"), board: board_of([:mirror, :turn]) }
+}
+
+test "an answer mows and rakes as one route, which wakes its player and leaves her mower" {
+  with_game(question_on_day_4(), () => {
+    join(["ann", "bo"])
+    _ = send("ann", "drive c2\nsleep")
+    _ = receive("bo")
+    expect send("ann", "answer 2") == "Theory 2 was ruled out on night 1.\n"
+    expect send("ann", "answer 3") == "There's no theory 3 on the board.\n"
+    expect send("bo", "who").starts_with("ann is in bed.") and todays_field() == mown("a9 h1")
+
+    expect read_pictures(send("ann", "answer 1")).last() == mirrored_question
+    expect receive("bo") == "* ann mows f1 g1 f7 g7 h7 g8 and rakes a9. An answer costs no crop.\n"
+    expect send("bo", "who").starts_with("ann is at c2.") and todays_field() == mirrored_question
+
+    dawn = sleep_together()
+    expect dawn.contains("You understood them!") and dawn.contains("Level 2, day 1")
+    expect dawn.contains("\nStill standing: mirror (ann).\n") and dawn.count("Still standing") == 1
+    expect send("bo", "board").starts_with("The board is empty.")
+    expect send("bo", "pin mirror grow") == "* bo pins theory 1: mirror, then grow.\n"
+  })
+}
+
+test "an answer that someone changes is missed, and its theory still fits" {
+  with_game(question_on_day_4(), () => {
+    join(["ann", "bo"])
+    _ = send("ann", "sleep\nanswer 1")
+    _ = send("bo", "rake g8")
+    dawn = sleep_together()
+    expect dawn.contains("That wasn't it.") and not dawn.contains("Ruled out")
+    expect send("bo", "board").starts_with("1. mirror (ann): fits\n")
+  })
+}
+
+test "an answer that arrives during a missed night 29 is for day 30's question" {
+  game = OpenVillage { ..question_on_day(29), field: mown("a1"), board: board_of([:mirror]) }
+  with_game(game, () => {
+    join(["ann", "bo"])
+    [question, field] = read_pictures(send_at_night("answer 1")) else panic("it was refused")
+    expect question != mown("a2") and field == Operation.mirror.apply(question)
+    expect read_pictures(ask("bo", "album 29")).last() == mown("a1")
+    expect sleep_together().contains("You understood them!")
+  })
+}
+
+test "an answer that arrives during a winning night is refused" {
+  game = OpenVillage { ..question_on_day(29), field: mown("i2"), board: board_of([:mirror]) }
+  with_game(game, () => {
+    join(["ann", "bo"])
+    expect send_at_night("answer 1") == "There's no question to answer.\n"
+    expect todays_field() == mown("")
+  })
+}
+
+test "a sleeper who answers as the last player lies down keeps the day going, or is too late" {
+  lead = each(-200ms, 0s, 200ms)
+  with_game(question_on_day_4(), () => {
+    join(["ann", "bo"])
+    _ = send("ann", "sleep")
+    news = race_with_sleep("answer 1", lead)
+    if lead != 0s { expect news.contains("Night 4") == (lead < 0s) }
+
+    if news.contains("Night 4") {
+      expect read_pictures(news).last() == mown("a9 h1") and todays_field() == mown("")
+    } else {
+      expect send("bo", "who").starts_with("ann is at e5.") and todays_field() == mirrored_question
+    }
+  })
+}
+
+test "an answer, a route and an unpin that arrive together happen in the order of their news" {
+  with_game(question_on_day_4(), () => {
+    join(["ann", "bo", "cy", "di"])
+    set_disk_fault(:slow(200ms))
+    _ = simulate(only: [], () => {
+      tasks.all(
+        () => send("ann", "answer 1"),
+        () => send("cy", "mow e5"),
+        () => send("di", "unpin 1"),
+      )
+    })
+
+    wait(3s)
+    (earlier, later) = receive("bo").cut_text("* ann mows")
+    expect earlier.contains("* di unpins") == (later is none)
+    var expected = if later is none { mown("a9 h1") } else { mirrored_question }
+    expected.set(pattern.center, (later else earlier).contains("* cy mows e5."))
+    expect todays_field() == expected
+  })
+}
+
+// This is how a game was saved before there was a board.
+data OlderVillage {
+  conversation: OpenConversation,
+  field: Pattern,
+  crop: Int = 20,
+  history: List<Ending> = [],
+}
+
+data OlderState is store.Tables { village: OlderVillage? = none }
+
+OlderState is saved_state.Stored {
+  fn rules(_before: OlderState, _after: OlderState, edit _tx: saved_state.Tx) {}
+}
+
+fn save_older_game(game: OlderVillage) {
+  saves = saved_state.Database<OlderState>.new()
+  with saved_state.Store = saves.open_in("data") {
+    saves.change(rules.no_caller(), (saved, _) => saved.village = game)
+    saves.close()
+  }
+}
+
+test "a game that was saved without a board opens with an empty one, and can be won from it" {
+  game = OlderVillage { conversation: question_on_day_4().conversation, field: mown("g1 h1") }
+  scenarios.run(
+    () => {
+      save_older_game(game) catch failure { panic("can't save the game: {failure}") }
+      main()
+    },
+    settings: ["--listen", "127.0.0.1:8090"],
+    () => {
+      join(["ann"])
+      pages = game.conversation.album.flat_map(page => [page.pattern, page.reply])
+      expect read_pictures(send("ann", "album")) == pages
+      expect read_pictures(send("ann", "look")) == [mown("b1 c1 d1 b7 c7 d7 c8"), game.field]
+      expect send("ann", "board").starts_with("The board is empty.")
+      expect dawn_after("pin mirror\nanswer 1").contains("You understood them!")
+    },
+  )
+}
+
 // ## The secret
 
 // The game's rule is `step`, and it has one night and an open question.
@@ -1148,13 +1292,19 @@ fn open_question(step: Operation) -> OpenVillage {
   OpenVillage { conversation: OpenConversation { level: 1, rule: [step], album, question } }
 }
 
-// Returns all that Ann and Bo are sent, and the log, while they try everything short of answering.
+// Returns all that Ann and Bo are sent, and the log, while they try everything short of a night.
 fn pry(step: Operation) -> Text {
   var lines: List<Text> = [
     "look", "album", "album 1", "album 2", "history", "ops", "help", "who", "say hi", "dance",
     "sleep", "mow north 8", "mow i1 i2 mow g7", "look", "rake i1 i2 rake g7", "mow a1 a2", "sleep",
   ]
   for other in Operation.all { lines += ["try {other.name}", "ops {other.name}"] }
+  for at, other in Operation.all[..7] {
+    number = at + 1
+    lines += ["pin {other.name}", "trace {number}", "trace {number} 1", "answer {number}", "board"]
+  }
+
+  lines += ["unpin 1", "sleep"]
 
   var screens = ""
   with_game(open_question(step), () => {
@@ -1171,6 +1321,7 @@ fn pry(step: Operation) -> Text {
 test "two rules that fit the album can't be told apart, even by mowing either one's answer" {
   screens = pry(:mirror)
   expect screens.contains("Their question") and screens.contains("trouble saving the night")
+  expect screens.contains("1. mirror (ann): fits") and screens.contains("5. largest (ann): fits")
   expect screens == pry(:largest)
 }
 

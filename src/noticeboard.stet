@@ -26,7 +26,13 @@ pub type Board {
 
 pub Board is Bytes
 
-pub type Refusal = unsuited_to(Level) | already_pinned(number: Int) | full | not_pinned(number: Int)
+pub type Refusal =
+  | unsuited_to(Level)
+  | already_pinned(number: Int)
+  | full
+  | not_pinned(number: Int)
+  | no_question
+  | ruled_out(number: Int, night: Int)
 
 pub fn Board.new() -> Board { Board {} }
 
@@ -47,6 +53,14 @@ pub fn Board.fitting(self, album: [Page]) -> List<Pin> { @pins.filter(pin => pin
 // Groups the pins by their reply to `field`. The groups, and the pins in each, keep their order.
 pub fn group_by_reply(pins: [Pin], field: Pattern) -> List<List<Pin>> {
   pins.group_by(pin => apply_all(pin.steps, field)).values()
+}
+
+// Returns a fitting theory's reply to the question.
+pub fn Board.answer(self, number: Int, question: Pattern?, album: [Page]) -> Pattern {
+  asked = question else fail Refusal.no_question
+  pin = @get(number) else fail Refusal.not_pinned(number)
+  if pin.ruled_out_on(album) is some(night) { fail Refusal.ruled_out(number, night) }
+  apply_all(pin.steps, asked)
 }
 
 // ## Pinning

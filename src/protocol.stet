@@ -18,6 +18,7 @@ pub type Command =
   | unpin(number: Int)
   | board
   | trace_theory(number: Int, night: Int?)
+  | answer(number: Int)
   | help
   | who
   | say(Text)
@@ -73,6 +74,7 @@ pub fn parse(line: [u8]) -> Command {
     "unpin" => :unpin(rest.to_int() else fail Mistake.usage("unpin 2"))
     "board" => alone(:board, first_word, rest)
     "trace" => parse_trace(rest) else fail Mistake.usage("trace 2, or trace 2 5")
+    "answer" => :answer(rest.to_int() else fail Mistake.usage("answer 1"))
     "help" | "?" => :help
     "who" => alone(:who, first_word, rest)
     "say" => if rest.is_empty() { fail Mistake.usage("say hello") } else { :say(rest) }

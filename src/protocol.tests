@@ -8,6 +8,8 @@ expect parse("unpin 1 2") fails :usage(_)
 expect parse("trace 2") == :trace_theory(2, none)
 expect parse("trace 2  5") == :trace_theory(2, 5)
 expect parse(each("trace", "trace mirror", "trace 2 last", "trace 2 5 6")) fails :usage(_)
+expect parse("answer 1") == :answer(1)
+expect parse("answer") fails :usage(_)
 expect parse("ops outline") == :demonstrate(:outline)
 expect parse(" album  3 ") == :album(3)
 expect parse("album last") fails :usage(_)
@@ -34,6 +36,7 @@ test "a command means the same whichever of its letters are capitals" (capitals:
     "unpin 2",
     "board",
     "trace 2 5",
+    "answer 1",
     "help",
     "who",
     "quit",

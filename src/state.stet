@@ -101,6 +101,15 @@ pub fn drive(start: Square, route: [Stroke]) -> (Square, Pattern, Sight) {
   })
 }
 
+// Returns the same as `drive`, for a mower that stays put.
+pub fn answer(start: Square, number: Int) -> (Square, Pattern, Sight) {
+  change(village => {
+    before = village.field
+    village.answer(number)
+    (start, before, village.sight())
+  })
+}
+
 pub fn pin(steps: Theory, author: Str) -> Pinning { change(village => village.pin(steps, author)) }
 
 pub fn unpin(number: Int) -> Pin { change(village => village.unpin(number)) }

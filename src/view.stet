@@ -274,5 +274,7 @@ pub fn board_refusal(reason: noticeboard.Refusal) -> Text {
     :already_pinned(number) => "That's already on the board, as theory {number}."
     :full => "The board is full, and all {max_pins} theories fit. Unpin one, or rule one out."
     :not_pinned(number) => "There's no theory {number} on the board."
+    :no_question => "There's no question to answer."
+    :ruled_out(number, night) => "Theory {number} was ruled out on night {night}."
   }
 }

@@ -105,6 +105,11 @@ pub fn Village.pin(edit self, steps: Theory, author: Str) -> Pinning {
 
 pub fn Village.unpin(edit self, number: Int) -> Pin { @board.unpin(number) }
 
+// Mows and rakes the field into a pinned theory's reply to the question, which costs no crop.
+pub fn Village.answer(edit self, number: Int) {
+  @field = @board.answer(number, @conversation.question, @conversation.album)
+}
+
 // Nothing grows back on a night when the visitors stay away, or waiting would give endless crop.
 pub fn Village.pass_night(edit self, edit rng: Rng) -> Visit? {
   claim never panics
