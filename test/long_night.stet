@@ -1,5 +1,5 @@
-// Times the built server's nights at level 7, with a long album that rules out very little.
-// The test runner sets PROGRAM and PORT.
+// Times the built server's nights at level 7, with a long album that rules out very little, and
+// with a full board. The test runner sets PROGRAM and PORT.
 import exec
 import net
 import random { Rng }
@@ -46,7 +46,8 @@ fn save_game(folder: Path, rule: [Operation], patterns: [Pattern]) {
   }
 }
 
-fn time_night(rule: [Operation], patterns: [Pattern], expected: Str) {
+// The time includes `errands`, which are lines to send before going to bed.
+fn time_night(rule: [Operation], patterns: [Pattern], expected: Str, errands: Str = "") {
   night = patterns.size
   save_game("games/{night}", rule, patterns)
   program = Env.get("PROGRAM") else panic("PROGRAM isn't set")
@@ -58,7 +59,7 @@ fn time_night(rule: [Operation], patterns: [Pattern], expected: Str) {
 
   socket = net.connect("127.0.0.1", port)
   start = Clock.monotonic()
-  socket.add("ann\nsleep\nquit\n".bytes)
+  socket.add("ann\n{errands}sleep\nquit\n".bytes)
   var screens = List<u8>()
   while socket.next() is some(more) { screens.extend(more) }
   elapsed = Clock.monotonic() - start
@@ -74,6 +75,21 @@ fn pair(edit rng: Rng) -> Pattern {
   Pattern.drawn_by((column, row) => row == line and west <= column <= west + 1)
 }
 
+// Box fills the field from a diagonal, and finding the shapes in a full field is the costliest
+// step. All eight theories fit, so each is worked out on every page.
+fn time_full_board() {
+  var errands = ""
+  for third in ["box", "largest"] {
+    for fourth in ["box", "largest"] {
+      for fifth in ["box", "largest"] { errands += "pin box box {third} {fourth} {fifth}\n" }
+    }
+  }
+
+  errands += "pin box box box box smallest\nboard\nlook\nmow a1\ntrace 8 29\nunpin 1\n"
+  diagonals = List.filled(30, Pattern.drawn_by((column, row) => column == row))
+  time_night(List.filled(5, Operation.box), diagonals, expected: "Still standing", errands: errands)
+}
+
 fn main() {
   // Prune erases a pair of squares, so every reply is empty, and tens of thousands of theories fit.
   rule: List<Operation> = [:prune, :turn, :slide, :twin, :grow]
@@ -81,4 +97,5 @@ fn main() {
   pairs = List.filled_by(29, _ => pair(edit rng))
   time_night(rule, pairs[..28], expected: "no fair question yet")
   time_night(rule, pairs, expected: "Their question")
+  time_full_board()
 }

@@ -31,8 +31,9 @@ fn join(socket: net.Conn, name: Str) {
 // Sends the costliest form of each command, on lines of about the greatest length.
 fn play(socket: net.Conn) {
   route = "mow{" a1 i1".repeat(170)}"
-  theory = "try{" box".repeat(255)}"
-  socket.add("{route}\n{theory}\nsay {"x".repeat(1_020)}\nalbum\nwho\nsleep\n".bytes)
+  theory = " box".repeat(255)
+  socket.add("pin{theory}\npin mirror\nboard\ntrace 1 29\nanswer 1\nunpin 1\n".bytes)
+  socket.add("{route}\ntry{theory}\nsay {"x".repeat(1_020)}\nalbum\nwho\nsleep\n".bytes)
   wait_for(socket, "the visitors change the subject")
 }
 
