@@ -42,6 +42,13 @@ pub fn Board.get(self, number: Int) -> read Pin? { @pins.first_where(pin => pin.
 
 // Returns the earliest night that the theory gets wrong.
 pub fn Pin.ruled_out_on(self, album: [Page]) -> Int? {
+  claim (result is none) == every page in album { apply_all(@steps, page.pattern) == page.reply }
+  claim if result is some(night) {
+    1 <= night <= album.size
+      and apply_all(@steps, album[night - 1].pattern) != album[night - 1].reply
+      and every page in album[..night - 1] { apply_all(@steps, page.pattern) == page.reply }
+  }
+
   index = try album.find_where(page => apply_all(@steps, page.pattern) != page.reply)
   index + 1
 }
@@ -69,6 +76,30 @@ pub fn Board.answer(self, number: Int, question: Pattern?, album: [Page]) -> Pat
 pub data Pinning { added: Pin, displaced: Pin? }
 
 pub fn Board.pin(edit self, steps: Theory, author: Str, level: Level, album: [Page]) -> Pinning {
+  spec before = old @pins
+  spec has_room = before.size < 8 or before.any(pin => not pin.fits(album))
+  claim succeeds
+    == (puzzle.suits_level(steps, level) and has_room and before.all(pin => pin.steps != steps))
+  claim if fails { self == old self }
+  claim if succeeds {
+    result.added == Pin { number: @last_number, steps, author }
+      and @last_number == old @last_number + 1
+      and @pins.last() == result.added
+  }
+
+  claim every pin in @pins { before.has(pin) or pin.number > old @last_number }
+
+  // No theory is lost without our hearing of it, and never one that fits.
+  claim if succeeds {
+    every pin in before { @pins.has(pin) or result.displaced == pin }
+  }
+
+  claim if succeeds and result.displaced is some(lost) {
+    before.size == 8
+      and not lost.fits(album)
+      and every pin in before { pin.number >= lost.number or pin.fits(album) }
+  }
+
   if not puzzle.suits_level(steps, level) { fail Refusal.unsuited_to(level) }
   if @pins.first_where(pin => pin.steps == steps) is some(same) {
     fail Refusal.already_pinned(same.number)
@@ -86,7 +117,14 @@ pub fn Board.pin(edit self, steps: Theory, author: Str, level: Level, album: [Pa
   Pinning { added, displaced }
 }
 
-pub fn Board.unpin(edit self, number: Int) -> Pin { @pins.remove(@position_of(number)) }
+pub fn Board.unpin(edit self, number: Int) -> Pin {
+  claim succeeds == (old @pins).any(pin => pin.number == number)
+  claim if fails { self == old self }
+  claim @last_number == old @last_number and every pin in @pins { (old @pins).has(pin) }
+  claim every pin in old @pins { @pins.has(pin) == (pin.number != number) }
+
+  @pins.remove(@position_of(number))
+}
 
 fn Board.position_of(self, number: Int) -> Int {
   @pins.find_where(pin => pin.number == number) else fail Refusal.not_pinned(number)

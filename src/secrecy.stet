@@ -2,7 +2,9 @@
 // calls this code.
 import random { Rng }
 import ./mower { Stroke }
+import ./noticeboard { Pin, Pinning }
 import ./pattern { Square }
+import ./theory { Theory }
 import ./village { Refusal, Village }
 
 // The two may differ in their rules, and so in the answer to their question. This doesn't call
@@ -42,6 +44,36 @@ pub fn driving_shows_no_secret(
   if not look_alike(one, other) { return true }
   first = try_route(edit one, start, route)
   second = try_route(edit other, start, route)
+  first == second and look_alike(one, other)
+}
+
+pub type BoardUse = pin(Theory, author: Text) | unpin(number: Int) | answer(number: Int)
+
+type BoardOutcome = pinned(Pinning) | unpinned(Pin) | answered | refused(noticeboard.Refusal)
+
+fn try_board(edit village: Village, use: BoardUse) -> BoardOutcome {
+  {
+    match use {
+      :pin(steps, author) => BoardOutcome.pinned(village.pin(steps, author))
+      :unpin(number) => BoardOutcome.unpinned(village.unpin(number))
+      :answer(number) => {
+        village.answer(number)
+        BoardOutcome.answered
+      }
+    }
+  } catch refusal {
+    :refused(refusal)
+  }
+}
+
+// So a theory that fits is treated the same whether or not it's the rule.
+pub fn the_board_shows_no_secret(edit one: Village, edit other: Village, use: BoardUse) -> Bool
+    fails nothing {
+  claim result
+
+  if not look_alike(one, other) { return true }
+  first = try_board(edit one, use)
+  second = try_board(edit other, use)
   first == second and look_alike(one, other)
 }
 

@@ -228,6 +228,9 @@ fn numbers(pins: [Pin]) -> List<Text> { pins.map(pin => "{pin.number}") }
 fn credit(pin: Pin) -> Text { "{describe_rule(pin.steps)} ({pin.author})" }
 
 fn standing(pin: Pin, pages: [Page]) -> Text {
+  claim (result == "fits")
+    == every shown in pages { apply_all(pin.steps, shown.pattern) == shown.reply }
+
   night = pin.ruled_out_on(pages) else return "fits"
   "ruled out on night {night}"
 }

@@ -7,6 +7,7 @@ import ./noticeboard { Board, Pin, Pinning }
 import ./pattern { Pattern, Square }
 import ./puzzle { Level }
 import ./theory { Theory }
+import ./operation
 
 pub const max_crop = 20
 pub const regrowth = 6
@@ -107,6 +108,22 @@ pub fn Village.unpin(edit self, number: Int) -> Pin { @board.unpin(number) }
 
 // Mows and rakes the field into a pinned theory's reply to the question, which costs no crop.
 pub fn Village.answer(edit self, number: Int) {
+  spec album = old @conversation.album
+  spec is_fitting = (old @board).pins.any(pin => pin.number == number and pin.fits(album))
+  claim succeeds == (old @conversation.question is not none and is_fitting)
+  claim self == if succeeds { Village { ..old self, field: @field } } else { old self }
+  claim if succeeds and @conversation.question is some(asked) {
+    every pin in @board.pins {
+      if pin.number == number { @field == operation.apply_all(pin.steps, asked) }
+    }
+  }
+
+  claim if succeeds
+      and @conversation.question is some(asked)
+      and settles(@conversation.level, album, asked, @conversation.reply_to(asked)) {
+    @field == @conversation.reply_to(asked)
+  }
+
   @field = @board.answer(number, @conversation.question, @conversation.album)
 }
 
@@ -179,4 +196,46 @@ pub fn Village.pass_night(edit self, edit rng: Rng) -> Visit? {
 
   self = Village { conversation, crop, history, board }
   visit
+}
+
+// ## Proofs about the board
+// Nothing calls this code.
+
+// The rule itself is never ruled out, so it never makes way, and `answer` never turns it down.
+pub proof fn the_rule_always_fits(village: Village, pin: Pin) {
+  require pin.steps == village.conversation.secret_rule()
+
+  claim pin.fits(village.sight().album)
+}
+
+// Returns whether we win. It fails if the answer is refused.
+pub fn a_settled_answer_wins(edit village: Village, number: Int, edit rng: Rng) -> Bool {
+  spec before = old village.conversation
+  claim if succeeds
+      and before.question is some(asked)
+      and settles(before.level, before.album, asked, before.reply_to(asked)) {
+    result
+  }
+
+  village.answer(number)
+  village.pass_night(edit rng)?.ending?.was_won == true
+}
+
+// Given the same random numbers, two villages that differ only in their boards have the same night.
+pub fn the_visitors_ignore_the_board(edit one: Village, edit other: Village, rng: Rng) -> Bool
+    fails nothing {
+  claim result
+
+  if not differ_only_in_board(one, other) { return true }
+  var first_rng = copy rng, second_rng = copy rng
+  first = one.pass_night(edit first_rng)
+  second = other.pass_night(edit second_rng)
+  first == second and differ_only_in_board(one, other)
+}
+
+fn differ_only_in_board(one: Village, other: Village) -> Bool {
+  one.conversation == other.conversation
+    and one.field == other.field
+    and one.crop == other.crop
+    and one.history == other.history
 }
