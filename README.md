@@ -46,6 +46,14 @@ If they have no fair question yet, show them something different.
 many experiments were still due, and even straight after a miss. If they can't find one that the
 album settles, they ask another, and you may have to guess.
 
+**Think together on the board.** Anyone can pin a theory, or unpin anyone's. While you mow an
+experiment, a line such as "Tonight tells these apart: 1 3 | 2" groups the pinned theories that fit
+by their reply to it, and dawn says which were ruled out. The board holds eight. When it's full, the
+lowest-numbered theory that's ruled out makes way, and if all eight fit, the pin is refused.
+`answer` mows a fitting theory's reply for you. It counts as one route, so anyone may still change
+the field before night. When a conversation ends, dawn credits the theories that are still standing,
+and the board is cleared.
+
 | Type | To |
 |-|-|
 | `look` | see the field |
@@ -57,6 +65,11 @@ album settles, they ask another, and you may have to guess.
 | `album`, `album 3` | see this conversation's nights, or one of them |
 | `ops`, `ops outline` | list the operations that the rule may use, or see one at work |
 | `try mirror grow` | test a theory against the album and, if it fits, apply it to the question |
+| `pin mirror grow`, `unpin 2` | put a theory on the board, whether or not it fits, or take one off |
+| `board` | list the pinned theories, and whether each fits or which night ruled it out |
+| `trace 2` | see theory 2 at work, step by step, on the question or else on today's field |
+| `trace 2 5` | see it at work on night 5's pattern or question, and then the visitors' reply |
+| `answer 2` | make the field exactly theory 2's reply to the question |
 | `history` | list earlier conversations and their rules |
 | `say hello`, `who`, `help`, `quit` | do what you'd expect |
 
@@ -83,17 +96,31 @@ album settles, they ask another, and you may have to guess.
   crop. So an answer is never refused for want of crop. A refused route changes nothing
   in the village.
 
+**The board**
+- A theory's verdict is "fits" exactly when it gives the reply on every page of the album, so the
+  rule itself always fits. The night that rules one out is the earliest that it gets wrong.
+- `answer` is accepted exactly when there's a question and that theory is pinned and fits. It makes
+  the field that theory's reply, and changes nothing else in the village. If the question is
+  settled, a night on that field wins.
+- A pin is refused exactly when it doesn't suit the level, its steps are already pinned, or eight
+  theories fit. It can only displace the lowest-numbered theory that's ruled out, from a full board.
+  An unpin removes just its own theory. A refused pin, unpin or answer changes nothing.
+- Given the same random numbers, two games that differ only in their boards get the same reply, the
+  same verdict, the same next question and the same next rule.
+
 **Every saved change,** including any that's added later, is the village's founding, work on the
-field alone, or one night on the field as it was saved. So none can swap the conversation, drop a
-page or judge something else. The server also checks that on each change (`State.rules`).
+field alone or the board alone, or one night on the field as it was saved. So none can swap the
+conversation, drop a page or judge something else. None uses a theory's number again within a
+conversation, and a night keeps the board unless it ends the conversation, which empties it. The
+server also checks that on each change (`State.rules`).
 
 **The secret.** Screens are drawn from a `Sight`, and the limits in package.stet keep their code
 away from the saved game. Two games that differ only in their rule, and so in their answer, give the
-same Sight, and any route gets the same result or refusal in both. Until the conversation ends, a
-night shows nothing more of the rule than its page and the next question.
+same Sight, and any route, pin, unpin or `answer` gets the same result or refusal in both. Until the
+conversation ends, a night shows nothing more of the rule than its page and the next question.
 - The visitors choose a question to suit their rule, so which one they ask, or that they have no
   fair one yet, is a hint. The proof leaves that out, and says nothing of timing.
-- It trusts the three short functions in state.stet that pass those values on. A test compares all
+- It trusts the six short functions in state.stet that pass those values on. A test compares all
   that players are sent under two different rules.
 
 **Panics.** No index or sum in src/ can go out of range, short of a count that passes 2^63.
@@ -112,14 +139,19 @@ Operations and routes always end, and never panic. Nor do the rules of a night, 
 - When a question is due, including that one always is on day 30.
 - That a night takes under a second at level 7, with a long album that rules out very little.
 - Reading commands, the screens, the clock, and the limits on connections.
+- How the board's verdicts are listed, which theories tonight tells apart, which ones dawn names,
+  and what `trace` draws.
+- That `answer` takes its turn and wakes its player as a route does, and that a pin wakes nobody.
 - Players who act at once, including those who mow or rake as another's `sleep` or the clock brings
-  the night, and that each hears of what happened in its order.
+  the night, or who pin or answer at night, and that each hears of what happened in its order.
 - That a shutdown doesn't end the day of a player who is awake.
-- That mowing or a night which was shown survives a crash.
+- That mowing, a pin, an unpin or a night which was shown survives a crash.
+- That a game which was saved before there was a board still opens.
 
 ## The code
 All of it is in src/.
-- The game's rules never wait: pattern, operation, puzzle, conversation, mower and village.
+- The game's rules never wait: pattern, operation, puzzle, conversation, mower, noticeboard and
+  village.
 - theory finds the theories that fit an album, and theory_proof shows that it misses none.
 - protocol reads a line, and picture, view and guide write the screens.
 - state saves the village and keeps its rule from the rest, and secrecy has the proofs of that.
