@@ -4,10 +4,10 @@ import random { Rng }
 import ./conversation { Conversation, Ending, Page, Visit, settles }
 import ./mower { Stroke }
 import ./noticeboard { Board, Pin, Pinning }
+import ./operation { apply_all }
 import ./pattern { Pattern, Square }
 import ./puzzle { Level }
 import ./theory { Theory }
-import ./operation
 
 pub const max_crop = 20
 pub const regrowth = 6
@@ -114,7 +114,7 @@ pub fn Village.answer(edit self, number: Int) {
   claim self == if succeeds { Village { ..old self, field: @field } } else { old self }
   claim if succeeds and @conversation.question is some(asked) {
     every pin in @board.pins {
-      if pin.number == number { @field == operation.apply_all(pin.steps, asked) }
+      if pin.number == number { @field == apply_all(pin.steps, asked) }
     }
   }
 
