@@ -31,7 +31,8 @@ pub type Conversation {
   rule: List<Operation>,
   pub readonly album: List<Page> = [],
   pub readonly question: Pattern? = none,
-  pub readonly experiments_left: Size,  // before the next question, if the days allow
+  pub readonly experiments_left: Size,      // before the next question, if the days allow
+  pub readonly postponed: Pattern? = none,  // what was put off, until an answer is judged
 }
   // **Consistency.** Every reply in the album follows the one rule.
   claim every page in @album { page.reply == apply_all(@rule, page.pattern) }
@@ -82,6 +83,7 @@ pub proof fn sound_reasoning_wins(conversation: Conversation, asked: Pattern, gu
 pub fn Conversation.is_fresh(self) -> Bool {
   @album.is_empty()
     and @question is none
+    and @postponed is none
     and puzzle.suits_level(@rule, @level)
     and puzzle.uses_what_level_adds(@rule, @level)
 }
@@ -97,6 +99,18 @@ pub fn Conversation.new(level: Level, edit rng: Rng, revealed: [Operation] = [])
 
   rule = puzzle.invent_rule(level, edit rng, revealed)
   Conversation { level, rule, experiments_left: Int(puzzle.difficulty(level).steps) + 2 }
+}
+
+// Why a question can't be put off.
+pub type Objection = no_question | last_day | twice_running | short_of_crop(mown: Int, crop: Int)
+
+pub fn Conversation.put_question_off(edit self) {
+  asked = @question else fail Objection.no_question
+  if @album.size + 1 == max_nights { fail Objection.last_day }
+  if @postponed is not none { fail Objection.twice_running }
+  @postponed = asked
+  @question = none
+  @experiments_left = 1
 }
 
 // Shows the visitors what was mown. Returns none if they stay away, which they do if there's
@@ -161,7 +175,10 @@ pub fn Conversation.pass_night(edit self, mown: Pattern, edit rng: Rng) -> Visit
 
   @record(page)
   if @experiments_before_question() == 0 {
-    candidates = List.filled_by(max_question_tries, _ => puzzle.doodle(edit rng))
+    var candidates = List.filled_by(max_question_tries, _ => puzzle.doodle(edit rng))
+
+    // It's only a first choice, since tonight's page may have given its answer away.
+    if @postponed is some(studied) { candidates.insert(0, studied) }
     @question = choose_question(@level, @rule, @album, candidates)
   }
 
@@ -169,7 +186,20 @@ pub fn Conversation.pass_night(edit self, mown: Pattern, edit rng: Rng) -> Visit
 }
 
 // ## Checks on a saved change
-// These two say what a night may do, without the helpers that `pass_night` does it with.
+// These say what a change may do, without the helpers that it's done with.
+
+// Tells whether this is `earlier` with its question put off, at a time when the visitors will wait.
+pub fn Conversation.postpones(self, earlier: Conversation) -> Bool {
+  earlier.question is not none
+    and earlier.postponed is none
+    and earlier.album.size < max_nights - 1
+    and self == Conversation {
+      ..earlier,
+      question: none,
+      experiments_left: 1,
+      postponed: earlier.question,
+    }
+}
 
 // Tells whether this is `earlier`, one night on, after the village mowed `mown` and didn't win.
 pub fn Conversation.continues(self, earlier: Conversation, mown: Pattern) -> Bool {
@@ -183,6 +213,7 @@ pub fn Conversation.continues(self, earlier: Conversation, mown: Pattern) -> Boo
   is_true_page
     and @rule == earlier.rule
     and @level == earlier.level
+    and @postponed == (if earlier.question is none { earlier.postponed } else { none })
     and @album[..@album.size - 1] == earlier.album
 }
 
@@ -210,6 +241,7 @@ fn Conversation.record(edit self, page: Page) {
 
   if @question is not none {
     @experiments_left = experiments_after_miss
+    @postponed = none
   } else if @experiments_left > 0 {
     @experiments_left -= 1
   }

@@ -45,6 +45,7 @@ pub data OpenConversation {
   album: List<Page> = [],
   question: Pattern? = none,
   experiments_left: Size = 0,
+  postponed: Pattern? = none,
 }
 
 pub OpenVillage is Bytes

@@ -1242,9 +1242,23 @@ test "an answer, a route and an unpin that arrive together happen in the order o
   })
 }
 
+// This is how a conversation was saved before a question could be put off.
+data OlderConversation {
+  level: puzzle.Level,
+  rule: List<Operation>,
+  album: List<Page> = [],
+  question: Pattern? = none,
+  experiments_left: Size = 0,
+}
+
+fn OlderConversation.of(newer: OpenConversation) -> OlderConversation {
+  OpenConversation { level, rule, album, question, experiments_left, .. } = newer
+  OlderConversation { level, rule, album, question, experiments_left }
+}
+
 // This is how a game was saved before there was a board.
 data OlderVillage {
-  conversation: OpenConversation,
+  conversation: OlderConversation,
   field: Pattern,
   crop: Int = 20,
   history: List<Ending> = [],
@@ -1265,7 +1279,8 @@ fn save_older_game(game: OlderVillage) {
 }
 
 test "a game that was saved without a board opens with an empty one, and can be won from it" {
-  game = OlderVillage { conversation: question_on_day_4().conversation, field: mown("g1 h1") }
+  conversation = OlderConversation.of(question_on_day_4().conversation)
+  game = OlderVillage { conversation, field: mown("g1 h1") }
   scenarios.run(
     () => {
       save_older_game(game) catch failure { panic("can't save the game: {failure}") }

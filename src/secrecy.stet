@@ -14,6 +14,7 @@ fn look_alike(one: Village, other: Village) -> Bool {
     and one.conversation.album == other.conversation.album
     and one.conversation.question == other.conversation.question
     and one.conversation.experiments_left == other.conversation.experiments_left
+    and one.conversation.postponed == other.conversation.postponed
     and one.field == other.field
     and one.crop == other.crop
     and one.history == other.history

@@ -23,11 +23,15 @@ pub State is saved_state.Stored {
     is_lawful = match (before.village, after.village) {
       (none, none) => true
       (none, some(first)) => is_founding(first)
-      (some(earlier), some(later)) => is_days_work(earlier, later) or is_night(earlier, later)
+      (some(earlier), some(later)) =>
+        is_days_work(earlier, later) or is_postponement(earlier, later) or is_night(earlier, later)
       (some(_), none) => false
     }
 
-    kept = tx.keeps_rule("a change is the founding, a day's work or one night", is_lawful)
+    kept = tx.keeps_rule(
+      "a change is the founding, a day's work, a postponement or one night",
+      is_lawful,
+    )
     proved require kept
   }
 }
@@ -46,6 +50,15 @@ fn is_days_work(earlier: Village, later: Village) -> Bool {
     and later.history == earlier.history
     and (later.board == earlier.board
       or (later.field == earlier.field and later.board.follows(earlier.board)))
+}
+
+// Nothing changes but that the question is put off.
+fn is_postponement(earlier: Village, later: Village) -> Bool {
+  later.conversation.postpones(earlier.conversation)
+    and later.field == earlier.field
+    and later.crop == earlier.crop
+    and later.history == earlier.history
+    and later.board == earlier.board
 }
 
 // The field that was saved gets its reply or its verdict, which goes in the album or the history.

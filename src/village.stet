@@ -1,7 +1,7 @@
 // The village's side of the game: today's field, and the crop and the board that everyone shares.
 import bytes { Bytes }
 import random { Rng }
-import ./conversation { Conversation, Ending, Page, Visit, settles }
+import ./conversation { Conversation, Ending, Objection, Page, Visit, settles }
 import ./mower { Stroke }
 import ./noticeboard { Board, Pin, Pinning }
 import ./operation { apply_all }
@@ -125,6 +125,14 @@ pub fn Village.answer(edit self, number: Int) {
   }
 
   @field = @board.answer(number, @conversation.question, @conversation.album)
+}
+
+// What's mown becomes today's experiment, so the crop has to cover it.
+pub fn Village.put_question_off(edit self) {
+  var conversation = @conversation
+  conversation.put_question_off()
+  if @field.size() > @crop { fail Objection.short_of_crop(@field.size(), @crop) }
+  @conversation = conversation
 }
 
 // Nothing grows back on a night when the visitors stay away, or waiting would give endless crop.

@@ -59,6 +59,23 @@ test "an answer takes nothing from the crop" {
   expect village.crop_left() == 6
 }
 
+test "a question can't be put off until the crop covers what's mown" {
+  var village = new_village()
+  for route in ["mow a1 i1 i9 f9", "mow a1 f1", "mow a2 f2"] {
+    village.work(route)
+    village.sleep()
+  }
+
+  village.work("mow a3 g3")
+  before = village
+  expect village.put_question_off() fails :short_of_crop(7, 6)
+  expect village == before
+
+  village.work("rake g3")
+  village.put_question_off()
+  expect village.crop_left() == 0
+}
+
 test "a new conversation has a full crop, and the history keeps the latest twenty" {
   var village = new_village()
   for ended in 1..=21 {
