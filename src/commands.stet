@@ -2,6 +2,7 @@
 import error
 import shared_state
 import server/listener
+import ./conversation { Objection }
 import ./crew { Job, SharedCrew }
 import ./guide
 import ./nights
@@ -17,6 +18,10 @@ pub fn run(name: Str, command: Command) -> Text? {
   match command {
     :drive(route) => drive(name, start => state.drive(start, route))
     :answer(number) => drive(name, start => state.answer(start, number))
+    :later => announce(name, :route, () => {
+      state.put_question_off()
+      view.later_news(name)
+    })
     :look => look(name, current_sight())
     :sleep => sleep(name)
     :album(night) => view.album(current_sight().album, night)
@@ -27,8 +32,8 @@ pub fn run(name: Str, command: Command) -> Text? {
       sight = current_sight()
       view.trial(theory, sight.album, sight.question)
     }
-    :pin(steps) => post_notice(name, () => view.pin_news(state.pin(steps, name)))
-    :unpin(number) => post_notice(name, () => view.unpin_news(name, state.unpin(number)))
+    :pin(steps) => announce(name, :notice, () => view.pin_news(state.pin(steps, name)))
+    :unpin(number) => announce(name, :notice, () => view.unpin_news(name, state.unpin(number)))
     :board => view.board(current_sight())
     :trace_theory(number, night) => view.trace_theory(current_sight(), number, night)
     :help => guide.help
@@ -105,22 +110,29 @@ fn drive(
   look(name, sight)
 }
 
-// `save` changes the board, and returns the news once that's on disk.
-fn post_notice(name: Str, save: fn() -> Text fails noticeboard.Refusal | error.Error) -> Text? {
-  wait_for_turn(name, :notice)
+// `save` changes the village, and returns the news for everyone once that's on disk.
+fn announce(
+  name: Str,
+  job: Job,
+  save: fn() -> Text fails noticeboard.Refusal | Objection | error.Error,
+) -> Text? {
+  wait_for_turn(name, job)
   news = save() catch e {
     shared_state.change(SharedCrew, (everyone, tx) => everyone.end_turn(edit tx, name, none))
     match e {
       noticeboard.Refusal(reason) => return view.board_refusal(reason)
+      Objection(reason) => return view.objection(reason)
       error.Error(failure) => {
-        Log.line("can't save the board: {failure}")
-        return "The server had trouble saving that. Look at the board, and try again."
+        subject = if job is :route { "field" } else { "board" }
+        Log.line("can't save the {subject}: {failure}")
+        return "The server had trouble saving that. Look at the {subject}, and try again."
       }
     }
   }
 
   shared_state.change(SharedCrew, (everyone, tx) => {
-    everyone.end_turn(edit tx, name, none)
+    end = if job is :route { some(everyone.mower_of(name)) } else { none }
+    everyone.end_turn(edit tx, name, end)
     everyone.tell_everyone(edit tx, news)
   })
 

@@ -102,7 +102,7 @@ pub fn Conversation.new(level: Level, edit rng: Rng, revealed: [Operation] = [])
 }
 
 // Why a question can't be put off.
-pub type Objection = no_question | last_day | twice_running | short_of_crop(mown: Int, crop: Int)
+pub type Objection = no_question | last_day | twice_running | short_of_crop(mown: Size, crop: Size)
 
 pub fn Conversation.put_question_off(edit self) {
   asked = @question else fail Objection.no_question

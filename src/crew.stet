@@ -14,7 +14,7 @@ pub data Outbox { text: Text = "", is_last: Bool = false }
 
 data Player { mower: Square = pattern.center, is_asleep: Bool = false, outbox: Outbox = Outbox {} }
 
-// An answer counts as a route. A notice is a pin or an unpin, which never wakes its player.
+// `answer` and `later` count as routes. A notice is a pin or an unpin, which wakes nobody.
 pub type Job = route | notice
 
 data Turn { name: Text, job: Job }

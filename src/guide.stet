@@ -30,6 +30,7 @@ pub const help = """
   trace 2            draw theory 2's steps on the question, or on today's field
   trace 2 5          draw its steps on night 5's pattern, and then their reply
   answer 2           make the field theory 2's reply to the question
+  later              put the question off for one experiment; not twice running
   history            list earlier conversations and their rules
   say hello          talk to the village
   who                list the players

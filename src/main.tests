@@ -1298,6 +1298,140 @@ test "a game that was saved without a board opens with an empty one, and can be 
   )
 }
 
+// ## Putting a question off
+
+const studied_question = mown("b1 c1 d1 b7 c7 d7 c8")
+const later_news = "* ann puts the question off for one more experiment.\n"
+const nothing_to_put_off = "There's no question to put off.\n"
+const not_twice = "The visitors won't wait twice running.\n"
+const one_more_experiment = "They'll ask a question after 1 more experiment."
+
+// Mirror is pinned as theory 1, and the field is empty.
+fn studying_on_day(day: Int) -> OpenVillage {
+  var game = OpenVillage { ..question_on_day(day), board: board_of([:mirror]) }
+  game.conversation.question = studied_question
+  game
+}
+
+fn join_and_put_off() {
+  join(["ann", "bo"])
+  expect send("ann", "later") == later_news and receive("bo") == later_news
+}
+
+// Returns what Bo sees at dawn.
+fn night_after(route: Str) -> Text {
+  _ = send("ann", route)
+  sleep_together()
+}
+
+fn expect_question_back(dawn: Str, day: Int) {
+  expect read_pictures(dawn).last() == studied_question
+  expect dawn.contains("day {day} of 30. An answer costs no crop.")
+  expect dawn.ends_with("The visitors come in 10:00.\n")
+}
+
+test "a question that's put off is back after one experiment, and can be won" {
+  with_game(studying_on_day(4), () => {
+    join_and_put_off()
+    sight = send("ann", "look")
+    expect read_titles(sight) == ["Today's field"]
+    expect sight.contains("Level 1, day 4 of 30. Crop left: 20.\n{one_more_experiment}\n")
+    expect figures(send("ann", "album"), "Night ") == [1, 2, 3]
+    expect send("ann", "answer 1") == "There's no question to answer.\n"
+    expect send("ann", "later") == nothing_to_put_off
+
+    dawn = night_after("mow a1 a9")
+    expect read_pictures(dawn)[1] == mown("i1 i2 i3 i4 i5 i6 i7 i8 i9")
+    expect_question_back(dawn, 5)
+    expect ask("ann", "later") == not_twice
+    expect night_after("answer 1").contains("You understood them!")
+  })
+}
+
+test "later wakes its player alone, and keeps her mower, the field and the clock" {
+  with_game(OpenVillage { ..studying_on_day(4), field: mown("a9 h1") }, () => {
+    nightfall = Clock.monotonic() + 10m
+    join(["ann", "bo", "cy"])
+    _ = send("ann", "drive c2\nsleep") + send("cy", "sleep")
+    wait(1m)
+    expect ask("ann", "later") == later_news
+    expect ask("bo", "who") == "ann is at c2.\nbo is at e5.\ncy is in bed.\n"
+
+    wait(nightfall - Clock.monotonic() - 8m + 500ms)
+    expect send("ann", "look")
+      .ends_with("Crop left: 18.\n{one_more_experiment}\nThe visitors come in 8:00.\n")
+
+    expect_question_back(sleep_together(), 5)
+    page = send("bo", "album 4")
+    expect read_titles(page) == ["We mowed They replied"]
+    expect read_pictures(page) == [mown("a9 h1"), mown("i9 b1")]
+  })
+}
+
+test "once an answer has been missed, the next question can be put off" {
+  with_game(studying_on_day(4), () => {
+    join_and_put_off()
+    _ = night_after("mow a1 a9")
+    expect night_after("mow a1")
+      .contains("day 6 of 30. Crop left: 17.\nThey'll ask a question after 2 more experiments.")
+    _ = night_after("mow a1")
+    expect night_after("mow a1").contains("Their question")
+    expect ask("ann", "later") == later_news
+  })
+}
+
+test "if nothing is mown, nobody comes and the question stays put off" {
+  with_game(studying_on_day(4), () => {
+    join_and_put_off()
+    wait(10m)
+    expect receive("bo")
+      .ends_with("nobody came. The day starts over.\nThe visitors come in 5:00.\n")
+    expect send("bo", "look").contains("day 4 of 30. Crop left: 20.\n{one_more_experiment}")
+    expect_question_back(night_after("mow a1 a9"), 5)
+  })
+}
+
+const too_late = "It's day 30, so there's no time for another experiment.\n"
+
+test "a question that's put off on day 29 is back on day 30" {
+  with_game(studying_on_day(29), () => {
+    join_and_put_off()
+    expect_question_back(night_after("mow a1"), 30)
+    expect ask("ann", "later") == too_late
+  })
+}
+
+test "a later that's refused says why, changes nothing, wakes nobody and isn't news" {
+  (game, refusal) = each(
+    (first_day(1, [:mirror]), nothing_to_put_off),
+    (studying_on_day(30), too_late),
+    (
+      OpenVillage { ..studying_on_day(4), crop: 6 },
+      "An experiment can take 6 crop, and 7 squares are mown. Rake 1 first.\n",
+    ),
+  )
+  with_game(game, () => {
+    join(["ann", "bo"])
+    _ = send("ann", "mow a1 a7\nsleep")
+    before = ask("bo", "who\nlook")
+    expect send("ann", "later") == refusal
+    after = send("bo", "who\nlook")
+    expect after.cut_text("come in").0 == before.cut_text("come in").0
+  })
+}
+
+test "an answer that's put off is an experiment, and a different question follows it" {
+  with_game(studying_on_day(4), () => {
+    join(["ann", "bo"])
+    dawn = night_after("answer 1\nlater")
+    [experiment, _, question] = read_pictures(dawn) else panic("there's no question")
+    expect read_titles(dawn) == ["We mowed They replied", "Their question"]
+    expect experiment == mirrored_question and question != studied_question
+    expect ask("ann", "later") == not_twice
+    expect night_after("answer 1").contains("You understood them!")
+  })
+}
+
 // ## The secret
 
 // The game's rule is `step`, and it has one night and an open question.
@@ -1319,7 +1453,7 @@ fn pry(step: Operation) -> Text {
     lines += ["pin {other.name}", "trace {number}", "trace {number} 1", "answer {number}", "board"]
   }
 
-  lines += ["unpin 1", "sleep"]
+  lines += ["unpin 1", "later", "later", "look", "board", "sleep"]
 
   var screens = ""
   with_game(open_question(step), () => {

@@ -10,6 +10,8 @@ expect parse("trace 2  5") == :trace_theory(2, 5)
 expect parse(each("trace", "trace mirror", "trace 2 last", "trace 2 5 6")) fails :usage(_)
 expect parse("answer 1") == :answer(1)
 expect parse("answer") fails :usage(_)
+expect parse("later") == :later
+expect parse("later on") fails :usage("later")
 expect parse("ops outline") == :demonstrate(:outline)
 expect parse(" album  3 ") == :album(3)
 expect parse("album last") fails :usage(_)
@@ -37,6 +39,7 @@ test "a command means the same whichever of its letters are capitals" (capitals:
     "board",
     "trace 2 5",
     "answer 1",
+    "later",
     "help",
     "who",
     "quit",

@@ -127,6 +127,8 @@ pub fn pin(steps: Theory, author: Str) -> Pinning { change(village => village.pi
 
 pub fn unpin(number: Int) -> Pin { change(village => village.unpin(number)) }
 
+pub fn put_question_off() { change(village => village.put_question_off()) }
+
 // Returns the visit, and what there was to see before it and after it.
 pub fn pass_night() -> (Visit?, Sight, Sight) {
   fresh = fresh_rng()

@@ -1,5 +1,5 @@
 // What players are shown of the game.
-import ./conversation { Ending, Page, Visit, max_nights }
+import ./conversation { Ending, Objection, Page, Visit, max_nights }
 import ./noticeboard { Pin, Pinning, max_pins }
 import ./operation { Operation, apply_all }
 import ./pattern { Pattern, Square }
@@ -62,6 +62,17 @@ pub fn work_news(name: Str, before: Pattern, sight: Sight) -> Text? {
 fn list_squares(squares: [Square]) -> Text {
   if squares.size > max_listed_squares { return "{squares.size} squares" }
   squares.map(square => "{square}").join(" ")
+}
+
+pub fn later_news(name: Str) -> Text { "* {name} puts the question off for one more experiment." }
+
+pub fn objection(reason: Objection) -> Text {
+  match reason {
+    :no_question => "There's no question to put off."
+    :last_day => "It's day {max_nights}, so there's no time for another experiment."
+    :twice_running => "The visitors won't wait twice running."
+    :short_of_crop(mown, covered) => "An experiment can take {covered} crop, and {mown} squares are mown. Rake {mown - covered} first."
+  }
 }
 
 // ## The night
