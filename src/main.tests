@@ -10,6 +10,7 @@ import server/scenarios {
 import server/store
 import ./conversation { Ending, Page }
 import ./helpers { OpenConversation, OpenVillage, all_theories, board_of, mown }
+import ./noticeboard { Board }
 import ./operation { Operation, apply_all }
 import ./pattern { Pattern }
 import ./puzzle
@@ -1430,6 +1431,156 @@ test "an answer that's put off is an experiment, and a different question follow
     expect ask("ann", "later") == not_twice
     expect night_after("answer 1").contains("You understood them!")
   })
+}
+
+test "a later survives a crash, and a restart doesn't give us another" {
+  with_game(studying_on_day(4), () => {
+    join_and_put_off()
+    crash_and_rejoin()
+    expect send("ann", "look").contains("day 4 of 30. Crop left: 20.\n{one_more_experiment}")
+    expect send("ann", "later") == nothing_to_put_off
+    expect_question_back(night_after("mow a1 a9"), 5)
+    crash_and_rejoin()
+    expect send("ann", "later") == not_twice
+  })
+}
+
+test "a later that can't be saved isn't announced, and isn't used up" {
+  with_game(studying_on_day(4), () => {
+    join(["ann", "bo"])
+    set_disk_fault(:full)
+    expect send("ann", "later")
+      == "The server had trouble saving that. Look at the field, and try again.\n"
+    set_disk_fault(:ok)
+    expect send("ann", "later") == later_news and receive("bo") == later_news
+  })
+}
+
+test "whatever fails as two players put a question off, one that was announced is kept" {
+  with_server(() => {
+    join(["ann"])
+    expect send("ann", "mow b1\nsleep\n".repeat(3)).contains("Their question")
+    join(["bo"])
+    replies = simulate(() => tasks.map(["ann", "bo"], player => send(player, "later")))
+
+    power_loss()
+    start([])
+    sight = send("cy", "cy")
+    expect sight.contains("day 4 of 30")
+    for reply in replies {
+      announcements = reply.count("puts the question off")
+      expect announcements == 0 or (announcements == 1 and sight.contains(one_more_experiment))
+    }
+  })
+}
+
+test "a later that arrives at night puts off the question that dawn shows" {
+  with_game(first_day(1, [:mirror]), () => {
+    join(["ann", "bo"])
+    for _ in 1..=2 { _ = night_after("mow c3 c6 e6") }
+    _ = send("ann", "mow c3 c6 e6")
+    expect send_at_night("later") == later_news
+    news = receive("bo")
+    expect news.contains("Their question") and news.ends_with("come in 10:00.\n{later_news}")
+  })
+}
+
+test "a later that arrives while an answer is judged is too late to stop it" {
+  (day, field, refusal) = each(
+    (4, mirrored_question, nothing_to_put_off),
+    (4, mown("a1"), nothing_to_put_off),
+    (29, mown("a1"), too_late),
+  )
+  with_game(OpenVillage { ..studying_on_day(day), field }, () => {
+    join(["ann", "bo"])
+    expect send_at_night("later") == refusal
+  })
+}
+
+test "a sleeper who types later as the last player lies down keeps the day going, or is too late" {
+  lead = each(-200ms, 0s, 200ms)
+  with_game(studying_on_day(4), () => {
+    join(["ann", "bo"])
+    _ = send("ann", "mow a1\nsleep")
+    news = race_with_sleep("later", lead)
+    was_in_time = news.contains(later_news)
+    if lead != 0s { expect was_in_time == (lead > 0s) }
+    expect news.contains("That wasn't it.") == not was_in_time
+    expect send("bo", "look").contains("day 4 of 30") == was_in_time
+  })
+}
+
+test "a later that races the clock makes the night an experiment only if it's announced first" {
+  lead = each(-200ms, 0s, 200ms)
+  with_game(OpenVillage { ..studying_on_day(4), field: mown("a1") }, () => {
+    nightfall = Clock.monotonic() + 10m
+    join(["ann", "bo"])
+    wait(nightfall - Clock.monotonic() - 2s)
+    set_disk_fault(:slow(500ms))
+    _ = simulate(only: [], () => send_after(nightfall - lead - Clock.monotonic(), "ann", "later"))
+    wait(3s)
+
+    (dusk, dawn) = receive("bo").cut_text("Night 4\n")
+    if lead != 0s { expect dusk.contains(later_news) == (lead > 0s) }
+    expect dawn?.contains("We mowed") == dusk.contains(later_news)
+    expect dawn?.contains(later_news) == false
+  })
+}
+
+test "of a later and a route that's larger than the crop, only the first to arrive is accepted" {
+  with_game(OpenVillage { ..studying_on_day(4), crop: 6 }, () => {
+    join(["ann", "bo", "cy"])
+    set_disk_fault(:slow(200ms))
+    _ = simulate(
+      only: [],
+      () => tasks.all(() => send("ann", "later"), () => send("cy", "mow a1 a7")),
+    )
+    wait(3s)
+    news = receive("bo")
+    expect news == later_news
+      or news == "* cy mows a1 a2 a3 a4 a5 a6 a7. An answer costs no crop.\n"
+    expect todays_field().is_empty() == (news == later_news)
+  })
+}
+
+// This is how a game was saved once it had a board, but before a question could be put off.
+data VillageBeforeLater {
+  conversation: OlderConversation,
+  field: Pattern = Pattern {},
+  crop: Int = 20,
+  history: List<Ending> = [],
+  board: Board = Board(),
+}
+
+data StateBeforeLater is store.Tables { village: VillageBeforeLater? = none }
+
+StateBeforeLater is saved_state.Stored {
+  fn rules(_before: StateBeforeLater, _after: StateBeforeLater, edit _tx: saved_state.Tx) {}
+}
+
+fn save_game_before_later(game: VillageBeforeLater) {
+  saves = saved_state.Database<StateBeforeLater>.new()
+  with saved_state.Store = saves.open_in("data") {
+    saves.change(rules.no_caller(), (saved, _) => saved.village = game)
+    saves.close()
+  }
+}
+
+test "a question that's open in an older save can be put off, and the board is kept" {
+  conversation = OlderConversation.of(studying_on_day(4).conversation)
+  game = VillageBeforeLater { conversation, board: board_of([:mirror, :turn]) }
+  board = "1. mirror (ann): fits\n2. turn (ann): ruled out on night 1\n"
+  scenarios.run(
+    () => {
+      save_game_before_later(game) catch failure { panic("can't save the game: {failure}") }
+      main()
+    },
+    settings: ["--listen", "127.0.0.1:8090"],
+    () => {
+      expect read_pictures(send("ann", "ann")) == [studied_question, mown("")]
+      expect send("ann", "board\nlater\nboard") == "{board}{later_news}{board}"
+    },
+  )
 }
 
 // ## The secret
