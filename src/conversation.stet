@@ -161,6 +161,18 @@ pub fn Conversation.pass_night(edit self, mown: Pattern, edit rng: Rng) -> Visit
     settles(@level, @album, asked, @reply_to(asked))
   }
 
+  // **Study isn't wasted.** After an experiment, a question that was put off is back if it's fair.
+  claim if result is some(visit)
+      and visit.ending is none
+      and old @question is none
+      and old @postponed is some(studied) {
+    if may_ask(@rule, @album, studied)
+        and settles(@level, @album, studied, @reply_to(studied))
+        and old @experiments_left <= 1 {
+      @question == studied
+    }
+  }
+
   if @question is none and mown.is_empty() { return none }
 
   night = @album.size + 1
@@ -277,6 +289,12 @@ fn choose_question(
   claim if has_settled
       or (is_last_day and candidates.any(question => may_ask(rule, album, question))) {
     result is not none
+  }
+
+  claim if candidates.first() is some(first)
+      and may_ask(rule, album, first)
+      and settles(level, album, first, applied(rule, first)) {
+    result == first
   }
 
   theories = theory.all_that_fit(level, album)

@@ -1,6 +1,7 @@
 // Proves that what state.stet gives out shows no more of the rule than the album does. Nothing
 // calls this code.
 import random { Rng }
+import ./conversation { Objection }
 import ./mower { Stroke }
 import ./noticeboard { Pin, Pinning }
 import ./pattern { Square }
@@ -75,6 +76,21 @@ pub fn the_board_shows_no_secret(edit one: Village, edit other: Village, use: Bo
   if not look_alike(one, other) { return true }
   first = try_board(edit one, use)
   second = try_board(edit other, use)
+  first == second and look_alike(one, other)
+}
+
+fn try_later(edit village: Village) -> Objection? {
+  village.put_question_off() catch objection { return objection }
+  none
+}
+
+// So `later` can't tell us whether what's mown is the answer.
+pub fn later_shows_no_secret(edit one: Village, edit other: Village) -> Bool fails nothing {
+  claim result
+
+  if not look_alike(one, other) { return true }
+  first = try_later(edit one)
+  second = try_later(edit other)
   first == second and look_alike(one, other)
 }
 

@@ -129,6 +129,25 @@ pub fn Village.answer(edit self, number: Int) {
 
 // What's mown becomes today's experiment, so the crop has to cover it.
 pub fn Village.put_question_off(edit self) {
+  spec before = old @conversation
+  claim succeeds
+    == (before.question is not none
+      and before.album.size < 29
+      and before.postponed is none
+      and (old @field).size() <= old @crop)
+  claim self
+    == if succeeds { Village { ..old self, conversation: @conversation } } else { old self }
+  claim if succeeds {
+    @conversation.question is none
+      and @conversation.postponed == before.question
+      and @conversation.experiments_before_question() == 1
+  }
+
+  // **Never a miss.** It costs no night, and shows no answer.
+  claim @conversation.album == before.album
+    and @conversation.level == before.level
+    and @conversation.secret_rule() == before.secret_rule()
+
   var conversation = @conversation
   conversation.put_question_off()
   if @field.size() > @crop { fail Objection.short_of_crop(@field.size(), @crop) }
