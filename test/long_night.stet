@@ -35,10 +35,11 @@ State is saved_state.Stored {
 }
 
 // The last of the patterns is left in the field, for tonight.
-fn save_game(folder: Path, rule: [Operation], patterns: [Pattern]) {
+fn save_game(folder: Path, rule: [Operation], patterns: [Pattern], question: Pattern?) {
   last = patterns.size - 1
   album = patterns[..last].map(pattern => Page { pattern, reply: apply_all(rule, pattern) })
-  game = Village { conversation: Conversation { level: 7, rule, album }, field: patterns[last] }
+  conversation = Conversation { level: 7, rule, album, question }
+  game = Village { conversation, field: patterns[last] }
   saves = saved_state.Database<State>.new()
   with saved_state.Store = saves.open_in(folder) {
     saves.change(rules.no_caller(), (saved, _) => saved.village = game)
@@ -47,9 +48,15 @@ fn save_game(folder: Path, rule: [Operation], patterns: [Pattern]) {
 }
 
 // The time includes `errands`, which are lines to send before going to bed.
-fn time_night(rule: [Operation], patterns: [Pattern], expected: Str, errands: Str = "") {
+fn time_night(
+  rule: [Operation],
+  patterns: [Pattern],
+  expected: Str,
+  errands: Str = "",
+  question: Pattern? = none,
+) {
   night = patterns.size
-  save_game("games/{night}", rule, patterns)
+  save_game("games/{night}", rule, patterns, question)
   program = Env.get("PROGRAM") else panic("PROGRAM isn't set")
   port = settings.port("PORT") else panic("PORT isn't set")
   command = exec.any_program(program, ["--listen", "127.0.0.1:{port}", "--data", "games/{night}"])
@@ -97,5 +104,15 @@ fn main() {
   pairs = List.filled_by(29, _ => pair(edit rng))
   time_night(rule, pairs[..28], expected: "no fair question yet")
   time_night(rule, pairs, expected: "Their question")
+
+  // An older save's question, which this album doesn't settle, leaves all 200 others to be tried.
+  block = Pattern.drawn_by((column, row) => 2 <= column <= 4 and 1 <= row <= 3)
+  time_night(
+    rule,
+    pairs[..27],
+    expected: "no fair question yet",
+    errands: "later\n",
+    question: block,
+  )
   time_full_board()
 }

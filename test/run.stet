@@ -32,7 +32,7 @@ fn join(socket: net.Conn, name: Str) {
 fn play(socket: net.Conn) {
   route = "mow{" a1 i1".repeat(170)}"
   theory = " box".repeat(255)
-  socket.add("pin{theory}\npin mirror\nboard\ntrace 1 29\nanswer 1\nunpin 1\n".bytes)
+  socket.add("pin{theory}\npin mirror\nboard\ntrace 1 29\nanswer 1\nlater\nunpin 1\n".bytes)
   socket.add("{route}\ntry{theory}\nsay {"x".repeat(1_020)}\nalbum\nwho\nsleep\n".bytes)
   wait_for(socket, "the visitors change the subject")
 }
