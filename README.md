@@ -42,6 +42,12 @@ added: twin, fall or box at level 3, and smallest, bridge or prune at level 5.
 The visitors only ask a question if every theory that fits the whole album gives it the same answer.
 If they have no fair question yet, show them something different.
 
+**If you need one more experiment, type `later`.** Today becomes an ordinary experiment day, with the
+field and the clock as they were, so first rake up any squares that the crop won't cover. The same
+question is back at the dawn after the experiment, unless that puts its answer in the album, as
+mowing the question or its answer would. The visitors then look for another. They won't wait again
+until they've judged an answer, and never on day 30.
+
 **Day 30 is the last chance, and the one exception.** The visitors leave a question for it, however
 many experiments were still due, and even straight after a miss. If they can't find one that the
 album settles, they ask another, and you may have to guess.
@@ -70,6 +76,7 @@ and the board is cleared.
 | `trace 2` | see theory 2 at work, step by step, on the question or else on today's field |
 | `trace 2 5` | see it at work on night 5's pattern or question, and then the visitors' reply |
 | `answer 2` | make the field exactly theory 2's reply to the question |
+| `later` | put the question off for one more experiment |
 | `history` | list earlier conversations and their rules |
 | `say hello`, `who`, `help`, `quit` | do what you'd expect |
 
@@ -108,16 +115,27 @@ and the board is cleared.
 - Given the same random numbers, two games that differ only in their boards get the same reply, the
   same verdict, the same next question and the same next rule.
 
+**Putting a question off**
+- `later` is accepted exactly when there's a question, it's before day 30, the crop covers what's
+  mown, and none has been accepted since the conversation began or an answer was last judged. A
+  refused one changes nothing in the village.
+- It's never a miss. It leaves the rule, the level, the album, the board, the field and the crop as
+  they were, with a question due after one experiment.
+- After that experiment, the same question is back if it's settled and meets the other rules for a
+  question. One that comes back counts as newly asked in all that's proved above.
+
 **Every saved change,** including any that's added later, is the village's founding, work on the
-field alone or the board alone, or one night on the field as it was saved. So none can swap the
-conversation, drop a page or judge something else. None uses a theory's number again within a
-conversation, and a night keeps the board unless it ends the conversation, which empties it. The
+field alone or the board alone, a question's being put off, or one night on the field as it was
+saved. So none can swap the conversation, drop a page or judge something else. None uses a theory's
+number again within a conversation, and a night keeps the board unless it ends the conversation,
+which empties it. None forgets a `later` until an answer is judged or the conversation ends. The
 server also checks that on each change (`State.rules`).
 
 **The secret.** Screens are drawn from a `Sight`, and the limits in package.stet keep their code
 away from the saved game. Two games that differ only in their rule, and so in their answer, give the
-same Sight, and any route, pin, unpin or `answer` gets the same result or refusal in both. Until the
-conversation ends, a night shows nothing more of the rule than its page and the next question.
+same Sight, and any route, pin, unpin, `answer` or `later` gets the same result or refusal in both.
+Until the conversation ends, a night shows nothing more of the rule than its page and the next
+question.
 - The visitors choose a question to suit their rule, so which one they ask, or that they have no
   fair one yet, is a hint. The proof leaves that out, and says nothing of timing.
 - It trusts the six short functions in state.stet that pass those values on. A test compares all
@@ -141,12 +159,14 @@ Operations and routes always end, and never panic. Nor do the rules of a night, 
 - Reading commands, the screens, the clock, and the limits on connections.
 - How the board's verdicts are listed, which theories tonight tells apart, which ones dawn names,
   and what `trace` draws.
-- That `answer` takes its turn and wakes its player as a route does, and that a pin wakes nobody.
+- That `answer` and `later` take their turns and wake their player as a route does, that `later`
+  leaves the clock alone, and that a pin wakes nobody.
 - Players who act at once, including those who mow or rake as another's `sleep` or the clock brings
-  the night, or who pin or answer at night, and that each hears of what happened in its order.
+  the night, or who pin, answer or type `later` at night, and that each hears of what happened in
+  its order.
 - That a shutdown doesn't end the day of a player who is awake.
-- That mowing, a pin, an unpin or a night which was shown survives a crash.
-- That a game which was saved before there was a board still opens.
+- That mowing, a pin, an unpin, a `later` or a night which was shown survives a crash.
+- That a game which was saved before there was a board, or a `later`, still opens.
 
 ## The code
 All of it is in src/.
