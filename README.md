@@ -138,7 +138,7 @@ Until the conversation ends, a night shows nothing more of the rule than its pag
 question.
 - The visitors choose a question to suit their rule, so which one they ask, or that they have no
   fair one yet, is a hint. The proof leaves that out, and says nothing of timing.
-- It trusts the six short functions in state.stet that pass those values on. A test compares all
+- It trusts the seven short functions in state.stet that pass those values on. A test compares all
   that players are sent under two different rules.
 
 **Panics.** No index or sum in src/ can go out of range, short of a count that passes 2^63.
