@@ -81,16 +81,23 @@ and the board is cleared.
 | `say hello`, `who`, `help`, `quit` | do what you'd expect |
 
 ## What's proved
+The proofs are about the game's rules and what's saved. That a typed line reaches the right rule,
+and that the screen shows the result, is only tested. A command that the rules accept can still fail
+if it can't be saved, and its player is then told.
+
 **The game**
 - A conversation's rule never changes, and every experiment gets that rule's reply. So the album
   never has two different replies to one pattern.
 - An answer wins exactly when the saved field is the rule's reply to the question.
 - The answer to an open question isn't any picture in that conversation's album. When a question is
   asked, its answer has 1 to 30 squares, and isn't the question itself.
-- Before day 30, any theory that fits the whole album gives the winning answer to a newly asked
-  question. One that was already open in an older save needn't be settled.
-- Given a list of questions to choose from, the visitors pick a settled one if any that meets the
-  other rules is. For day 30, they pick none only if none meets those rules.
+- Before day 30, a question is *settled* when it's asked: any theory that fits the whole album gives
+  the winning answer. That covers only theories with the level's number of steps, out of its
+  operations. `try` takes others too, and one of those can fit and still miss. A question that was
+  already open in an older save needn't be settled.
+- If any question that the visitors think of is both allowed and settled, they choose such a one.
+  For day 30, they choose a question if any is allowed. The proofs use the visitors' own check of
+  what's allowed, so it's only tested that this lets enough questions through.
 - A conversation ends on a win or on its thirtieth night, and at no other time. The rule that then
   goes in the history is the one that was used. Until then, each night adds one page to the album
   and changes no other.
@@ -121,15 +128,16 @@ and the board is cleared.
   refused one changes nothing in the village.
 - It's never a miss. It leaves the rule, the level, the album, the board, the field and the crop as
   they were, with a question due after one experiment.
-- After that experiment, the same question is back if it's settled and meets the other rules for a
-  question. One that comes back counts as newly asked in all that's proved above.
+- After that experiment, the same question is back if it's settled and still allowed. All that's
+  proved of a new question holds for one that comes back.
 
-**Every saved change,** including any that's added later, is the village's founding, work on the
-field alone or the board alone, a question's being put off, or one night on the field as it was
-saved. So none can swap the conversation, drop a page or judge something else. None uses a theory's
-number again within a conversation, and a night keeps the board unless it ends the conversation,
-which empties it. None forgets a `later` until an answer is judged or the conversation ends. The
-server also checks that on each change (`State.rules`).
+**Every saved change** does just one thing: it founds the village, changes the field, changes the
+board, puts a question off, or passes one night on the field as it was saved. Any new code has to
+prove the same, and the server also checks it on each change (`State.rules`).
+- No change swaps the conversation before it ends, drops one of its pages or judges another field.
+- A theory's number isn't used again within a conversation.
+- A night keeps the board, unless it ends the conversation. Then the board is emptied.
+- A `later` is remembered until an answer is judged or the conversation ends.
 
 **The secret.** Screens are drawn from a `Sight`, and the limits in package.stet keep their code
 away from the saved game. Two games that differ only in their rule, and so in their answer, give the
@@ -138,11 +146,11 @@ Until the conversation ends, a night shows nothing more of the rule than its pag
 question.
 - The visitors choose a question to suit their rule, so which one they ask, or that they have no
   fair one yet, is a hint. The proof leaves that out, and says nothing of timing.
-- It trusts the seven short functions in state.stet that pass those values on. A test compares all
-  that players are sent under two different rules.
+- The proof trusts the seven short functions in state.stet that pass those values on. A test
+  compares what players are sent under two different rules, during one question day.
 
 **Panics.** No index or sum in src/ can go out of range, short of a count that passes 2^63.
-Operations and routes always end, and never panic. Nor do the rules of a night, or its screen.
+Operations and routes always end. They never panic, and nor do the rules of a night or its screen.
 - Two things are assumed, and checked as the server runs: that the village has been founded, and
   that a player whose name is looked up is in the field. In the clock's task, a failure of either
   could stop the server, as could a panic inside the libraries or running out of memory.
