@@ -864,6 +864,35 @@ test "an answer may fill the field, however little crop there is" {
   })
 }
 
+// ## Trying a theory
+
+test "try draws no answer for steps that fit the album but not the level" {
+  unsuited = """
+    That fits every night so far, but it can't be their rule.
+    At level 1, their rule has 1 step, out of:
+      mirror turn slide outline largest grow
+
+    """
+  patterns = ["c3 c4 c5 c6 d6 e6", "c3", "c3"].map(names => mown(names))
+  (day, question) = each((4, some(mown("a3 a4 b5 b7 f8 g8 g9"))), (2, none))
+  album = patterns[..day - 1].map(pattern => Page { pattern, reply: pattern })
+  conversation = OpenConversation { level: 1, rule: [:largest], album, question }
+  with_game(OpenVillage { conversation }, () => {
+    join(["ann"])
+    expect send("ann", "try mirror mirror") == unsuited
+    expect send("ann", "try smallest") == unsuited
+
+    fitting = send("ann", "try largest")
+    expect fitting.starts_with("That fits every night so far, though other theories might too.\n")
+    expect read_pictures(fitting).last() == question.map(_ => mown("a3 a4 b5 f8 g8 g9"))
+
+    wrong = send("ann", "try mirror grow")
+    nights = if day == 4 { "3 nights" } else { "1 night" }
+    expect wrong.starts_with("That fits 0 of {nights}. It goes wrong on night 1:\n")
+    expect read_titles(wrong) == ["We mowed They replied Your theory"]
+  })
+}
+
 // ## The board
 
 // Returns what the player is sent in reply, without any older news.
