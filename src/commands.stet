@@ -28,10 +28,7 @@ pub fn run(name: Str, command: Command) -> Text? {
     :history => view.history(current_sight().history)
     :operations => guide.operations(current_sight().level)
     :demonstrate(step) => guide.demonstration(step)
-    :try_theory(theory) => {
-      sight = current_sight()
-      view.trial(theory, sight.album, sight.question)
-    }
+    :try_theory(steps) => view.trial(steps, current_sight())
     :pin(steps) => announce(name, :notice, () => view.pin_news(state.pin(steps, name)))
     :unpin(number) => announce(name, :notice, () => view.unpin_news(name, state.unpin(number)))
     :board => view.board(current_sight())

@@ -5,6 +5,7 @@ import ./operation { Operation, apply_all }
 import ./pattern { Pattern, Square }
 import ./picture { Panel, side_by_side }
 import ./puzzle { Level }
+import ./theory { Theory }
 import ./village { Refusal, Sight }
 
 const max_listed_squares = 10
@@ -185,24 +186,51 @@ pub fn history(endings: [Ending]) -> Text {
 
 // ## Theories
 
+// What `try` makes of some steps. There's an `answer` only while there's a question.
+type Verdict = untested | wrong(index: Int) | unsuited | fits(answer: Pattern?)
+
 // This uses only what the players can see, so it gives nothing away.
-pub fn trial(theory: [Operation], pages: [Page], question: Pattern?) -> Text {
-  if pages.is_empty() {
-    return "There's nothing in the album to test that against yet."
+fn verdict(steps: Theory, sight: Sight) -> Verdict {
+  spec fits_album = not sight.album.is_empty()
+    and every shown in sight.album { apply_all(steps, shown.pattern) == shown.reply }
+  claim (result is :fits(_)) == (fits_album and puzzle.suits_level(steps, sight.level))
+  claim (result is :unsuited) == (fits_album and not puzzle.suits_level(steps, sight.level))
+
+  // Any answer that's drawn to a settled question is the right one.
+  claim if result is :fits(answer) and sight.question is some(asked) {
+    every right: Pattern {
+      if conversation.settles(sight.level, sight.album, asked, right) { answer == right }
+    }
   }
 
-  fits = pages.map(shown => apply_all(theory, shown.pattern) == shown.reply)
-  if fits.find(false) is some(index) {
-    guess = Panel { title: "Your theory", pattern: apply_all(theory, pages[index].pattern) }
-    score = "{fits.count(it => it)} of {pages.size.with_noun("night", "nights")}"
-    picture = side_by_side(exchange_panels(pages[index]) + [guess])
-    return "That fits {score}. It goes wrong on night {index + 1}:\n{picture}"
+  if sight.album.is_empty() { return :untested }
+  if sight.album.find_where(shown => apply_all(steps, shown.pattern) != shown.reply)
+      is some(index) {
+    return :wrong(index)
   }
 
-  verdict = "That fits every night so far, though other theories might too."
-  asked = question else return verdict
-  guess = Panel { title: "Your theory", pattern: apply_all(theory, asked) }
-  "{verdict}\n{side_by_side(question_panels(asked) + [guess])}"
+  :fits(sight.question.map(asked => apply_all(steps, asked)))
+}
+
+pub fn trial(steps: Theory, sight: Sight) -> Text {
+  match verdict(steps, sight) {
+    :untested => "There's nothing in the album to test that against yet."
+    :wrong(index) => {
+      pages = sight.album
+      guess = Panel { title: "Your theory", pattern: apply_all(steps, pages[index].pattern) }
+      fitting = pages.count(shown => apply_all(steps, shown.pattern) == shown.reply)
+      score = "{fitting} of {pages.size.with_noun("night", "nights")}"
+      picture = side_by_side(exchange_panels(pages[index]) + [guess])
+      "That fits {score}. It goes wrong on night {index + 1}:\n{picture}"
+    }
+    :unsuited =>
+      "That fits every night so far, but it can't be their rule.\n{describe_level(sight.level)}"
+    :fits(answer) => {
+      approval = "That fits every night so far, though other theories might too."
+      guess = Panel { title: "Your theory", pattern: answer else return approval }
+      "{approval}\n{side_by_side(question_panels(sight.question) + [guess])}"
+    }
+  }
 }
 
 // ## The board

@@ -7,6 +7,11 @@ const mirrored: List<Page> = [
   Page { pattern: mown("b1"), reply: mown("h1") },
 ]
 
+fn mirrored_sight(question: Pattern?) -> Sight {
+  conversation = OpenConversation { level: 1, rule: [:mirror], album: mirrored, question }
+  OpenVillage { conversation }.close().sight()
+}
+
 test "a wrong theory is shown beside the first night that it doesn't fit" {
   start = """
     That fits 1 of 2 nights. It goes wrong on night 2:
@@ -15,11 +20,11 @@ test "a wrong theory is shown beside the first night that it doesn't fit" {
     1  . # . . . . . . .     1  . . . . . . . # .     1  . . . . . . . . .
     2  . . . . . . . . .     2  . . . . . . . . .     2  . . . . . . . . #
     """
-  expect trial([:turn], mirrored, none).starts_with(start)
+  expect trial([:turn], mirrored_sight(none)).starts_with(start)
 }
 
 test "a theory that fits is applied to the question" {
-  lines = trial([:mirror], mirrored, mown("a1 c1")).lines().map(line => copy line)
+  lines = trial([:mirror], mirrored_sight(mown("a1 c1"))).lines().map(line => copy line)
   expect lines[0].starts_with("That fits every night so far")
   expect lines[3] == "1  # . # . . . . . .     1  . . . . . . # . #"
 }
