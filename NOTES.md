@@ -1,9 +1,5 @@
 # Notes
 
-## Open questions about the spec
-- What should `later` do when more is mown than the crop covers? The ticket says that what's mown stays mown, but that experiment would break rule 4. For now `later` is refused, and says how much to rake.
-- Should `later` be refused after an accepted `answer`? For now it isn't. Rules 2 and 14 are read as being about a question that's still open at night, and the squares become an experiment like any others.
-
 ## Rules that must always hold
 1. Within one conversation, the same pattern always gets the same reply.
 2. Our answer is judged by its squares alone. It wins if they're exactly right, and only then.
@@ -23,6 +19,7 @@
 16. A pin or unpin that was announced survives a crash, and a theory's number is never reused in its conversation.
 17. Putting a question off is never a miss. It adds no page, and leaves the rule, the album and the board as they were.
 18. A `later` that was announced survives a crash. Another is refused until the visitors have judged an answer or the conversation has ended, even after a restart.
+19. Any answer that `try` draws to a settled question wins.
 
 ## Other rules that a player would notice
 - Each conversation has its own album. An answer is "already in the album" if it's any picture on any of its pages.
@@ -31,6 +28,7 @@
 - The first question is due after two more experiments than the rule has steps. The next is due two experiments after a miss, or one after a `later`. One is always due on day 30, even straight after a miss, and the screen's count allows for that.
 - A question's answer has 1 to 30 squares, isn't the question itself, and changes if any step of the rule is left out. So a question may hint at the rule.
 - A question is settled if all the theories that fit give it the same answer. A theory is any sequence of exactly the level's number of steps, out of the level's operations, with or without repeats or a new operation. It fits if it gives the visitors' reply on every page, including those of missed questions.
+- While the album is empty, `try` says that there's nothing to test against, whatever the steps.
 - When a question is due, the visitors look among 200 for a settled one. If they find none, the day is an ordinary one, the screen says that they have no fair question yet (on day 29 too), and they try again after the next experiment.
 - For day 30, if none of the 200 is settled, they ask one that meets the other rules. If none does, the screen says that there's no time for another question.
 - A question that was put off is looked at before the 200, and has to meet the same rules. So it's passed over if an experiment has put its answer in the album. An older save's is also passed over while it isn't settled, unless it's day 30 and no other is. It stays the first choice until a question is asked, and a different question doesn't give us another `later`.

@@ -40,7 +40,8 @@ added: twin, fall or box at level 3, and smallest, bridge or prune at level 5.
 
 **The album settles the answer.** A theory is the level's number of steps, out of its operations.
 The visitors only ask a question if every theory that fits the whole album gives it the same answer.
-If they have no fair question yet, show them something different.
+If they have no fair question yet, show them something different. `try` takes any steps, but if they
+fit the album and aren't a theory of this level, it says so and draws no answer.
 
 **If you need one more experiment, type `later`.** Today becomes an ordinary experiment day, with the
 field and the clock as they were, so first rake up any squares that the crop won't cover. The same
@@ -93,8 +94,9 @@ if it can't be saved, and its player is then told.
   asked, its answer has 1 to 30 squares, and isn't the question itself.
 - Before day 30, a question is *settled* when it's asked: any theory that fits the whole album gives
   the winning answer. That covers only theories with the level's number of steps, out of its
-  operations. `try` takes others too, and one of those can fit and still miss. A question that was
-  already open in an older save needn't be settled.
+  operations. A question that was already open in an older save needn't be settled.
+- Once the album has a page, `try` approves of exactly the theories of the level that fit it. So any
+  answer that it works out for a settled question is the right one.
 - If any question that the visitors think of is both allowed and settled, they choose such a one.
   For day 30, they choose a question if any is allowed. The proofs use the visitors' own check of
   what's allowed, so it's only tested that this lets enough questions through.

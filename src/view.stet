@@ -209,6 +209,7 @@ fn verdict(steps: Theory, sight: Sight) -> Verdict {
     return :wrong(index)
   }
 
+  if not puzzle.suits_level(steps, sight.level) { return :unsuited }
   :fits(sight.question.map(asked => apply_all(steps, asked)))
 }
 
