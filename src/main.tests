@@ -1612,6 +1612,35 @@ test "a question that's open in an older save can be put off, and the board is k
   )
 }
 
+// ## Joining an empty village
+
+const evening_warning = "* Lights are gathering over the hill. The visitors come in 1:00.\n"
+
+fn wait_until(time: MonotonicTime) { wait(time - Clock.monotonic()) }
+
+test "a newcomer to an empty village gets the day's full time, and the next player doesn't" {
+  (farewell, minutes) = each(("quit", 10), ("later\nquit", 5))
+  with_game(studying_on_day(4), () => {
+    dawn = Clock.monotonic()
+    join(["ann"])
+    _ = send("ann", "mow f1")
+    wait_until(dawn + 10m - 1s)
+    expect send("ann", farewell).starts_with(evening_warning)
+
+    joined = Clock.monotonic()
+    greeting = send("bo", "bo")
+    expect read_pictures(greeting).last() == mown("f1")
+    expect greeting.ends_with("The visitors come in {minutes}:00.\n")
+    wait_until(joined + 2m + 500ms)
+    expect send("cy", "cy").ends_with("The visitors come in {minutes - 2}:00.\n")
+
+    wait_until(joined + 1m * (minutes - 1) - 1s)
+    expect receive("bo") == "* cy drives in.\n" and receive("cy") == ""
+    wait(1s)
+    expect receive("bo") == evening_warning and receive("cy") == evening_warning
+  })
+}
+
 // ## The secret
 
 // The game's rule is `step`, and it has one night and an open question.
