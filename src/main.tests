@@ -1641,6 +1641,43 @@ test "a newcomer to an empty village gets the day's full time, and the next play
   })
 }
 
+type Departure = quits | hangs_up | puts_off_and_quits | server_crashes
+
+// One player has the village to herself for this long, which may take in a night or two.
+data Stay { seconds: Int where 0 <= it <= 700, departure: Departure }
+
+type Stays = List<Stay> where it.size <= 3
+
+test "however the village was left empty, the next player gets a whole day and a warning" (
+  stays: Stays,
+) {
+  with_game(each(first_day(1, [:mirror]), studying_on_day(4)), () => {
+    for stay in stays {
+      _ = send("ann", "ann\nmow b1")
+      wait(1s * stay.seconds)
+      match stay.departure {
+        :quits => _ = ask("ann", "quit")
+        :hangs_up => {}
+        :puts_off_and_quits => _ = ask("ann", "later\nquit")
+        :server_crashes => {
+          kill()
+          start(["HAS_CRASHED=1"])
+        }
+      }
+
+      close("ann")
+      wait(1s)
+    }
+
+    joined = Clock.monotonic()
+    day = if send("bo", "bo\nmow a1").contains("Their question") { 10m } else { 5m }
+    wait_until(joined + day - 1s)
+    expect receive("bo") == evening_warning
+    wait(2s)
+    expect receive("bo").contains("Night falls")
+  })
+}
+
 // ## The secret
 
 // The game's rule is `step`, and it has one night and an open question.
