@@ -50,7 +50,7 @@
 - A theory keeps the name that it was pinned under, after its player leaves. It's written on one line, as "mirror, then grow (ann)", even if that passes 80 columns.
 - The greeting ends with what `look` shows, so it has the line about tonight too.
 - If no pinned theory is still standing when a conversation ends, dawn says nothing of the board.
-- There's a warning when a fifth of an ordinary day is left. The clock stands still while nobody is connected, and a restart keeps the field but gives the day its full time again, which after a `later` is an ordinary day's.
+- There's a warning when a fifth of an ordinary day is left. The clock stands still while nobody is connected. The full time that the next player gets, after a restart too, is an ordinary day's if the question has been put off.
 - A name is 1 to 16 letters or digits, is unique whatever its case, and is free again once its player leaves. A bad or taken name closes the connection.
 - The server takes 200 connections. It closes one that sends a line of over 1,024 bytes, is silent for an hour or falls 256 KB behind. After a burst of 100 lines, it reads ten a second from that connection.
 - Players are trusted. The limit on lines is for each connection, and there's none for an address.

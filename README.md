@@ -29,6 +29,9 @@ or as soon as everyone has gone to bed. After `mow c3 c6 e6` and `sleep`, you mi
     8  . . . . . . . . .     8  . . . . . . . . .
     9  . . . . . . . . .     9  . . . . . . . . .
 
+Whoever joins an empty village finds the field as it was left, and gets the day's full time again.
+Joining other players leaves the clock alone.
+
 **The crop is shared.** A conversation starts with 20 squares to spend. Only 6 grow back after each
 experiment, up to 20.
 

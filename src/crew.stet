@@ -20,7 +20,7 @@ pub type Job = route | notice
 data Turn { name: Text, job: Job }
 
 pub type Sky =
-  | paused(left: Duration)  // Nobody is in the field.
+  | paused  // Nobody is in the field.
   | day(until: MonotonicTime)
   | evening(until: MonotonicTime)  // The players have been warned.
   | night  // This lasts only while the last turns and the visit are being saved.
@@ -32,7 +32,7 @@ pub type Crew {
   turns: List<Turn> = [],  // The first one is being saved, and the rest are in line.
   day_length: Duration,
   is_night_wanted: Bool = false,  // Someone has gone to bed since a player last left.
-  pub readonly sky: Sky,
+  pub readonly sky: Sky = :paused,
 }
 
 fn Crew.visit_tables(edit self, edit visitor: Visitor) { @players.visit(edit visitor) }
@@ -41,30 +41,35 @@ fn Crew.visit_tables(edit self, edit visitor: Visitor) { @players.visit(edit vis
 // allowed. The prover can't tell that a table has each of the keys that it has just listed.
 fn no_such_player() -> never { panic("the name came from the table") }
 
-pub fn new(day_length: Duration, has_question: Bool) -> SharedState<Crew> {
-  sky = Sky.paused(time_allowed(day_length, has_question))
-  shared_state.new(Crew { day_length, sky }, Crew.visit_tables)
+pub fn new(day_length: Duration) -> SharedState<Crew> {
+  shared_state.new(Crew { day_length }, Crew.visit_tables)
 }
 
 // ## Coming and going
 
 // Returns false if the name is taken.
-pub fn Crew.join(edit self, edit tx: Tx, name: Str, now: MonotonicTime) -> Bool {
+pub fn Crew.join(
+  edit self,
+  edit tx: Tx,
+  name: Str,
+  now: MonotonicTime,
+  has_question: Bool,
+) -> Bool {
   if @players.any((other, _) => other.equals_no_case_ascii(name)) { return false }
   @tell_everyone(edit tx, "* {name} drives in.")
   @players.put(name, Player {})
-  if @sky is :paused(left) { @set_sky(edit tx, :day(now + left)) }
+  if @sky is :paused { @start_clock(edit tx, now, has_question) }
   true
 }
 
-pub fn Crew.leave(edit self, edit tx: Tx, name: Str, now: MonotonicTime) {
+pub fn Crew.leave(edit self, edit tx: Tx, name: Str) {
   @players.remove(name)
   @turns.retain(turn => turn.name != name)
   @is_night_wanted = false
   tx.wake_all(turn_ended)
   @tell_everyone(edit tx, "* {name} goes home.")
   if @sky is :night { return }
-  @pause_if_deserted(edit tx, now)
+  @pause_if_deserted(edit tx)
 
   // Leaving doesn't end the day, or a dropped connection or a shutdown could hand in half an
   // answer.
@@ -115,8 +120,9 @@ fn Crew.drivers(self) -> List<Text> {
 
 // ## The time of day
 
-fn time_allowed(day_length: Duration, has_question: Bool) -> Duration {
-  if has_question { day_length * 2 } else { day_length }
+fn Crew.start_clock(edit self, edit tx: Tx, now: MonotonicTime, has_question: Bool) {
+  allowed = if has_question { @day_length * 2 } else { @day_length }
+  @set_sky(edit tx, :day(now + allowed))
 }
 
 fn Crew.evening_length(self) -> Duration { @day_length / 5 }
@@ -128,7 +134,7 @@ fn Crew.set_sky(edit self, edit tx: Tx, sky: Sky) {
 
 fn Crew.time_left(self, now: MonotonicTime) -> Duration {
   match @sky {
-    :paused(left) => left
+    :paused => forever
     :day(until) | :evening(until) => max(until - now, 0s)
     :night => 0s
   }
@@ -141,7 +147,7 @@ pub fn Crew.countdown(self, now: MonotonicTime) -> Text {
 
 pub fn Crew.time_to_next_tick(self, now: MonotonicTime) -> Duration {
   match @sky {
-    :paused(_) => forever
+    :paused => forever
     :day(_) => max(@time_left(now) - @evening_length(), 0s)
     :evening(_) | :night => @time_left(now)
   }
@@ -157,7 +163,7 @@ pub fn Crew.tick(edit self, edit tx: Tx, now: MonotonicTime) {
       @tell_everyone(edit tx, "* Lights are gathering over the hill. {@countdown(now)}")
     }
     :evening(_) => @set_sky(edit tx, :night)
-    :paused(_) | :night => {}
+    :paused | :night => {}
   }
 }
 
@@ -179,8 +185,8 @@ fn Crew.bring_night_if_all_asleep(edit self, edit tx: Tx) {
 
 fn Crew.is_everyone_asleep(self) -> Bool { not @players.any((_, player) => not player.is_asleep) }
 
-fn Crew.pause_if_deserted(edit self, edit tx: Tx, now: MonotonicTime) {
-  if @players.is_empty() { @set_sky(edit tx, :paused(@time_left(now))) }
+fn Crew.pause_if_deserted(edit self, edit tx: Tx) {
+  if @players.is_empty() { @set_sky(edit tx, :paused) }
 }
 
 pub fn Crew.begin_day(edit self, edit tx: Tx, now: MonotonicTime, has_question: Bool) {
@@ -191,9 +197,9 @@ pub fn Crew.begin_day(edit self, edit tx: Tx, now: MonotonicTime, has_question: 
     player.is_asleep = false
   }
 
-  @set_sky(edit tx, :day(now + time_allowed(@day_length, has_question)))
+  @start_clock(edit tx, now, has_question)
   @tell_everyone(edit tx, @countdown(now))
-  @pause_if_deserted(edit tx, now)
+  @pause_if_deserted(edit tx)
 }
 
 // ## News

@@ -27,10 +27,7 @@ fn main() {
   data: Path = options.data?.path() else "data"
   with saved_state.Store = database.open_in(data) {
     state.found_village_if_new()
-    has_question = state.current().question is not none
-    with SharedCrew = crew.new(options.day, has_question) {
-      database.upkeep().run(() => serve(options.listen))
-    }
+    with SharedCrew = crew.new(options.day) { database.upkeep().run(() => serve(options.listen)) }
   }
 }
 

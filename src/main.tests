@@ -263,7 +263,7 @@ test "the day ends by itself after a warning, and stands still while the field i
     wait(9m)
 
     join(["bo"])
-    wait(55s)
+    wait(3m + 55s)
     expect receive("bo") == ""
     wait(1m)
     expect receive("bo") == "* Lights are gathering over the hill. The visitors come in 1:00.\n"

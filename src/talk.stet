@@ -8,6 +8,7 @@ import ./commands
 import ./crew { SharedCrew }
 import ./nights
 import ./protocol
+import ./state
 
 const max_line_size = 1_024
 
@@ -26,10 +27,7 @@ pub const options: listener.Options = listener.Options {
 unique type Presence { name: Text } cleanup leave(name)
 
 fn leave(name: Str) {
-  shared_state.change(
-    SharedCrew,
-    (everyone, tx) => everyone.leave(edit tx, name, Clock.monotonic()),
-  )
+  shared_state.change(SharedCrew, (everyone, tx) => everyone.leave(edit tx, name))
 }
 
 pub fn handle_connection(edit connection: listener.Connection) {
@@ -40,8 +38,12 @@ pub fn handle_connection(edit connection: listener.Connection) {
   name = protocol.parse_name(connection.read_line(max_line_size))
     else return connection.send("A name is 1 to {protocol.max_name_size} letters or digits.\n")
   nights.wait_for_dawn()  // Or their welcome would be newer than their first news.
-  now = Clock.monotonic()
-  if not shared_state.change(SharedCrew, (everyone, tx) => everyone.join(edit tx, name, now)) {
+  has_question = state.current().question is not none
+  has_joined = shared_state.change(SharedCrew, (everyone, tx) => {
+    everyone.join(edit tx, name, Clock.monotonic(), has_question)
+  })
+
+  if not has_joined {
     return connection.send("Someone here already has that name.\n")
   }
 
