@@ -825,8 +825,7 @@ test "an album that settles nothing brings no question until day 30, which can b
     }
 
     [_, _, question] = read_pictures(dawn_after("mow e5")) else panic("there's no question")
-    route = Operation.mirror.apply(question).squares().map(square => "mow {square}").join(" ")
-    ending = dawn_after(route)
+    ending = dawn_after(route_over(Operation.mirror.apply(question)))
     expect ending.contains("Night 30\n") and ending.contains("Level 2, day 1 of 30.")
   })
 }
@@ -1331,7 +1330,16 @@ test "a game that was saved without a board opens with an empty one, and can be 
 // ## Putting a question off
 
 const studied_question = mown("b1 c1 d1 b7 c7 d7 c8")
-const later_news = "* ann puts the question off for one more experiment.\n"
+const later_news = """
+  * ann puts the question off for one more experiment.
+  If we mow the question or its answer tonight, it won't come back.
+
+  """
+const not_back = """
+  The question that we put off isn't back.
+  They never ask one whose answer is in the album.
+
+  """
 const nothing_to_put_off = "There's no question to put off.\n"
 const not_twice = "The visitors won't wait twice running.\n"
 const one_more_experiment = "They'll ask a question after 1 more experiment."
@@ -1459,6 +1467,31 @@ test "an answer that's put off is an experiment, and a different question follow
     expect experiment == mirrored_question and question != studied_question
     expect ask("ann", "later") == not_twice
     expect night_after("answer 1").contains("You understood them!")
+  })
+}
+
+fn route_over(picture: Pattern) -> Text {
+  picture.squares().map(square => "mow {square}").join(" ")
+}
+
+test "later warns that the question can be spoiled, and dawn says when it was" {
+  lines = each("later\n{route_over(studied_question)}", "{route_over(mirrored_question)}\nlater")
+  with_game(studying_on_day(4), () => {
+    join(["ann", "bo"])
+    expect send("ann", lines).contains(later_news) and receive("bo").contains(later_news)
+    dawn = sleep_together()
+    page = send("bo", "album 4")
+    expect dawn.contains("{page}{not_back}\nBeside it, they've left a pattern of their own.")
+  })
+}
+
+test "a question that came back isn't called lost, then or once it's missed" {
+  with_game(studying_on_day(4), () => {
+    join_and_put_off()
+    dawn = night_after("mow a1 a9")
+    expect_question_back(dawn, 5)
+    dawns = dawn + night_after("mow a1")
+    for line in not_back.lines() { expect not dawns.contains(line) }
   })
 }
 
