@@ -60,6 +60,39 @@ test "on any day, what the screen says of the next question comes true" {
   }
 }
 
+// The rule is mirror, and the question is b2.
+table Experiment | squares: Str {
+  question       | "b2"
+  answer         | "h2"
+  near_copy      | "b2 a1"
+  useless        | "e5"
+  telling        | "c1"
+}
+
+type Experiments = List<Experiment> where it.size <= 6
+
+test "until it or another is asked, each dawn shows a question that was put off or says it isn't back" (
+  experiments: Experiments,
+) {
+  // The first of these pages doesn't settle the question, as in an older save.
+  album = List.filled(each(3, 27, 28), mirrored[each(0, 1)])
+  conversation = OpenConversation { level: 1, rule: [:mirror], album, question: mown("b2") }
+  var game = OpenVillage { conversation }.close(), rng = random.new(1), is_awaited = true
+  game.put_question_off()
+  for experiment in experiments {
+    game = OpenVillage { ..OpenVillage.of(game), field: mown(experiment.squares) }.close()
+    dusk = game.sight()
+    visit = game.pass_night(edit rng)
+    news = dawn(visit, dusk, game.sight())
+
+    if news.contains("A new conversation begins.") { is_awaited = false }
+    is_shown = news.contains(side_by_side(question_panels(mown("b2"))))
+    expect news.contains("The question that we put off isn't back.")
+      == (is_awaited and not is_shown)
+    if news.contains("Their question") { is_awaited = false }
+  }
+}
+
 // Only grow is ruled out. Mirror and turn agree on a1, and mirror and largest on e1.
 fn pinned_sight(field: Str) -> Sight {
   conversation = OpenConversation { level: 1, rule: [:mirror], album: mirrored[..1] }
