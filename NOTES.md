@@ -1,5 +1,8 @@
 # Notes
 
+## Open questions about the spec
+- What should dawn say when an older save's question is passed over only because it isn't settled? For now it has the same two lines as for a spoiled one, though the answer may not be in the album and the question may yet come back. Telling the two apart would show whether the answer is there, against rule 9.
+
 ## Rules that must always hold
 1. Within one conversation, the same pattern always gets the same reply.
 2. Our answer is judged by its squares alone. It wins if they're exactly right, and only then.
@@ -31,7 +34,7 @@
 - While the album is empty, `try` says that there's nothing to test against, whatever the steps.
 - When a question is due, the visitors look among 200 for a settled one. If they find none, the day is an ordinary one, the screen says that they have no fair question yet (on day 29 too), and they try again after the next experiment.
 - For day 30, if none of the 200 is settled, they ask one that meets the other rules. If none does, the screen says that there's no time for another question.
-- A question that was put off is looked at before the 200, and has to meet the same rules. So it's passed over if an experiment has put its answer in the album. An older save's is also passed over while it isn't settled, unless it's day 30 and no other is. It stays the first choice until a question is asked, and a different question doesn't give us another `later`.
+- A question that was put off is looked at before the 200, and has to meet the same rules. So it's passed over if an experiment has put its answer in the album. An older save's is also passed over while it isn't settled, unless it's day 30 and no other is. It stays the first choice until a question is asked, so more than one dawn may say that it isn't back. A different question doesn't give us another `later`.
 - `later` wakes only its player, and a refused one wakes nobody. Its player gets the same news as everyone else, and no picture. If it's refused for several reasons, it gives the first of these: no question, day 30, twice running, too much mown.
 - Only the dawn that begins a conversation at level 3 or 5 says that its rule has a new operation. The greeting doesn't.
 - An older save keeps its rule, its album, its field and any open question, and has an empty board. So its rule may have no new operation, its question may not be settled, and if it's already on day 30 it may have no question.

@@ -49,8 +49,8 @@ fit the album and aren't a theory of this level, it says so and draws no answer.
 **If you need one more experiment, type `later`.** Today becomes an ordinary experiment day, with the
 field and the clock as they were, so first rake up any squares that the crop won't cover. The same
 question is back at the dawn after the experiment, unless that puts its answer in the album, as
-mowing the question or its answer would. The visitors then look for another. They won't wait again
-until they've judged an answer, and never on day 30.
+mowing the question or its answer would. Dawn then says that it isn't back, and the visitors look
+for another. They won't wait again until they've judged an answer, and never on day 30.
 
 **Day 30 is the last chance, and the one exception.** The visitors leave a question for it, however
 many experiments were still due, and even straight after a miss. If they can't find one that the

@@ -65,7 +65,12 @@ fn list_squares(squares: [Square]) -> Text {
   squares.map(square => "{square}").join(" ")
 }
 
-pub fn later_news(name: Str) -> Text { "* {name} puts the question off for one more experiment." }
+pub fn later_news(name: Str) -> Text {
+  """
+    * {name} puts the question off for one more experiment.
+    If we mow the question or its answer tonight, it won't come back.
+    """
+}
 
 pub fn objection(reason: Objection) -> Text {
   match reason {
@@ -102,6 +107,11 @@ pub fn dawn(night: Visit?, dusk: Sight, sight: Sight) -> Text {
 
     fallen = sight.board.pins.filter(pin => pin.ruled_out_on(sight.album) == visit.night)
     if not fallen.is_empty() { parts.push("Ruled out: {numbers(fallen).join(", ")}.") }
+  }
+
+  if sight.postponed is some(studied) and sight.question != studied {
+    parts.push("The question that we put off isn't back.")
+    parts.push("They never ask one whose answer is in the album.")
   }
 
   if sight.question is not none {

@@ -36,6 +36,7 @@ pub data Sight {
   level: Level,
   album: List<Page>,
   question: Pattern?,
+  postponed: Pattern?,
   experiments_left: Size,
   field: Pattern,
   crop_left: Int?,
@@ -57,6 +58,7 @@ pub fn Village.sight(self) -> Sight {
     level: @conversation.level,
     album: @conversation.album,
     question: @conversation.question,
+    postponed: @conversation.postponed,
     experiments_left: @conversation.experiments_before_question(),
     field: @field,
     crop_left: @crop_left(),
