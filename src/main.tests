@@ -1711,6 +1711,74 @@ test "however the village was left empty, the next player gets a whole day and a
   })
 }
 
+// ## Lines that arrive at night
+
+// The rule is mirror, and each experiment so far is `mow c3 c6 e6`. Night 3 brings a question.
+fn eve_of_night(night: Int) -> OpenVillage {
+  var game = question_on_day(night + 1)
+  game.field = game.conversation.album.remove(0).pattern
+  game.conversation.question = none
+  game.conversation.experiments_left = 3 - night
+  game
+}
+
+const villagers: List<Text> = ["ann", "cy", "bo"]
+
+// A player, and some lines that they send at once.
+type Batch = (Text, Text)
+
+// The villagers join and go to bed, and the batches arrive one after another during that night.
+// Returns what each is sent from nightfall on.
+fn play_through_night(batches: [Batch]) -> Map<Text, Text> {
+  join(villagers)
+  set_disk_fault(:slow(3s))
+  for player in villagers { _ = write_bytes(player, "sleep\n", 10ms) }
+  var screens = Map<Text, Text>()
+  simulate(only: [], () => {
+    sim.set_max_delay(5ms)
+    for (player, lines) in batches {
+      reply = write_bytes(player, "{lines}\n", 100ms)
+      screens.get_or_insert(player, "").add(reply.bytes().utf8_lossy())
+    }
+
+    _ = tasks.sleep(4s)
+  })
+
+  set_disk_fault(:ok)
+  wait(4s)
+  for player in villagers { screens.get_or_insert(player, "").add(receive(player)) }
+  screens
+}
+
+test "a square that's mown and then raked at night is standing, whoever does which" {
+  (mower, raker) = (each(villagers), each(villagers))
+  lines = each("mow a1", "look\nmow a1")
+  with_game(eve_of_night(3), () => {
+    _ = play_through_night([(mower, lines), (raker, "rake a1")])
+    expect todays_field() == mown("")
+  })
+}
+
+test "a player's second line at night is ahead of another player's later one" {
+  (mower, lines) = each(("ann", "mow a1\nmow a2"), ("di", "di\nmow a1\nmow a2"))
+  with_game(eve_of_night(3), () => {
+    _ = play_through_night([(mower, lines), ("cy", "rake a2")])
+    expect todays_field() == mown("a1")
+  })
+}
+
+test "of two pins at night the first is kept, and an answer clears an earlier route" {
+  with_game(eve_of_night(3), () => {
+    screens = play_through_night([("ann", "pin mirror\nmow a1"), ("bo", "pin mirror\nanswer 1")])
+    expect screens["bo"].contains("That's already on the board, as theory 1.\n")
+    expect send("bo", "board") == "1. mirror (ann): fits\n"
+    [question, field] = read_pictures(send("bo", "look")) else panic("there's no question")
+    expect field == Operation.mirror.apply(question)
+    _ = send("cy", "sleep")
+    expect sleep_together().contains("You understood them!")
+  })
+}
+
 // ## The secret
 
 // The game's rule is `step`, and it has one night and an open question.

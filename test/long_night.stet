@@ -1,5 +1,5 @@
 // Times the built server's nights at level 7, with a long album that rules out very little, and
-// with a full board. The test runner sets PROGRAM and PORT.
+// with a full board. It also sends routes during one. The test runner sets PROGRAM and PORT.
 import exec
 import net
 import random { Rng }
@@ -47,6 +47,24 @@ fn save_game(folder: Path, rule: [Operation], patterns: [Pattern], question: Pat
   }
 }
 
+fn with_server<E>(folder: Path, play: fn(net.Port) fails E) {
+  program = Env.get("PROGRAM") else panic("PROGRAM isn't set")
+  port = settings.port("PORT") else panic("PORT isn't set")
+  command = exec.any_program(program, ["--listen", "127.0.0.1:{port}", "--data", "{folder}"])
+  :started(server) = exec.start(command, exec.Start { output: :pipe, error: :inherit })
+    else panic("the server didn't start")
+  if Exec.stream(server, :output)?.next() is none { panic("the server didn't start") }
+
+  play(port)
+  if exec.stop(server, :term, 10s) is not :exited(0) { panic("the server didn't stop cleanly") }
+}
+
+fn read_to_end(socket: net.Conn) -> List<u8> {
+  var screens = List<u8>()
+  while socket.next() is some(more) { screens.extend(more) }
+  screens
+}
+
 // The time includes `errands`, which are lines to send before going to bed.
 fn time_night(
   rule: [Operation],
@@ -57,24 +75,48 @@ fn time_night(
 ) {
   night = patterns.size
   save_game("games/{night}", rule, patterns, question)
-  program = Env.get("PROGRAM") else panic("PROGRAM isn't set")
-  port = settings.port("PORT") else panic("PORT isn't set")
-  command = exec.any_program(program, ["--listen", "127.0.0.1:{port}", "--data", "games/{night}"])
-  :started(server) = exec.start(command, exec.Start { output: :pipe, error: :inherit })
-    else panic("the server didn't start")
-  if Exec.stream(server, :output)?.next() is none { panic("the server didn't start") }
+  with_server("games/{night}", port => {
+    socket = net.connect("127.0.0.1", port)
+    start = Clock.monotonic()
+    socket.add("ann\n{errands}sleep\nquit\n".bytes)
+    screens = read_to_end(socket)
+    elapsed = Clock.monotonic() - start
 
-  socket = net.connect("127.0.0.1", port)
-  start = Clock.monotonic()
-  socket.add("ann\n{errands}sleep\nquit\n".bytes)
+    if not screens.contains(expected) { panic("the server never sent {expected}") }
+    Console.print("night {night} took {elapsed}")
+    if elapsed >= 1s { panic("a night has to take under a second") }
+  })
+}
+
+// Sends the lines, and returns what the server sends until that includes `wanted`.
+fn ask(socket: net.Conn, lines: Str, wanted: Str) -> List<u8> {
+  socket.add("{lines}\n".bytes)
   var screens = List<u8>()
-  while socket.next() is some(more) { screens.extend(more) }
-  elapsed = Clock.monotonic() - start
+  while not screens.contains(wanted) {
+    screens.extend(socket.next() else panic("the server never sent {wanted}"))
+  }
 
-  if exec.stop(server, :term, 10s) is not :exited(0) { panic("the server didn't stop cleanly") }
-  if not screens.contains(expected) { panic("the server never sent {expected}") }
-  Console.print("night {night} took {elapsed}")
-  if elapsed >= 1s { panic("a night has to take under a second") }
+  screens
+}
+
+// Work takes no time in a scene, so only here can lines arrive while the visitors are thinking.
+fn mow_during_night(rule: [Operation], patterns: [Pattern]) {
+  save_game("games/order", rule, patterns, none)
+  with_server("games/order", port => {
+    ann = net.connect("127.0.0.1", port)
+    bo = net.connect("127.0.0.1", port)
+    _ = ask(bo, "bo", "Welcome")
+    _ = ask(ann, "ann\nsleep", "goes to bed")
+    bo.add("sleep\n".bytes)
+    _ = ask(ann, "", "2 of 2 asleep")
+
+    // Her words come back at once, even at night, which shows that her lines have reached the
+    // server.
+    _ = ask(ann, "say now\n{"look\n".repeat(5)}mow a1", "<ann> now")
+    if not ask(bo, "rake a1\nsay done", "<bo> done").contains("* ann mows a1.") {
+      panic("a later route was driven first")
+    }
+  })
 }
 
 fn pair(edit rng: Rng) -> Pattern {
@@ -104,6 +146,7 @@ fn main() {
   pairs = List.filled_by(29, _ => pair(edit rng))
   time_night(rule, pairs[..28], expected: "no fair question yet")
   time_night(rule, pairs, expected: "Their question")
+  mow_during_night(rule, pairs[..28])
 
   // An older save's question, which this album doesn't settle, leaves all 200 others to be tried.
   block = Pattern.drawn_by((column, row) => 2 <= column <= 4 and 1 <= row <= 3)
