@@ -1164,7 +1164,10 @@ fn send_at_night(line: Str) -> Text {
   early = send("ann", line)
   wait(3s)
   set_disk_fault(:ok)
-  screens = early + receive("ann")
+  after_dawn(early + receive("ann"))
+}
+
+fn after_dawn(screens: Str) -> Text {
   countdown = screens.cut_text("The visitors come in ").1 else panic("there was no dawn")
   countdown.cut('\n').1 else panic("the line has no end")
 }
@@ -1776,6 +1779,50 @@ test "of two pins at night the first is kept, and an answer clears an earlier ro
     expect field == Operation.mirror.apply(question)
     _ = send("cy", "sleep")
     expect sleep_together().contains("You understood them!")
+  })
+}
+
+const chores: List<Text> = [
+  "mow a1", "rake a1", "mow north 8", "pin mirror", "unpin 1", "answer 1", "later", "look", "dance",
+]
+
+fn draw_batches(seed: Int, lines: [Text]) -> List<Batch> {
+  var rng = random.new(seed)
+  List.filled_by(6, _ => {
+    chosen = List.filled_by(rng.between(1, 4), _ => lines[rng.below(lines.size)])
+    (villagers[rng.below(villagers.size)], chosen.join("\n"))
+  })
+}
+
+fn news_in(screens: Str) -> Text {
+  screens.lines().filter(line => line.starts_with("* ")).join("\n")
+}
+
+test "lines that arrive at night do what they would if they were sent one by one after dawn" (
+  seed: u16,
+) {
+  batches = draw_batches(seed, chores)
+  var by_night = Map<Text, Text>(), outcome = ""
+  with_game(eve_of_night(3), () => {
+    by_night = play_through_night(batches)
+    outcome = send("bo", "board\nlook")
+  })
+
+  var morning = question_on_day(4)
+  morning.conversation.question = read_pictures(by_night["bo"])[2]
+  with_game(morning, () => {
+    join(villagers)
+    var by_day = Map<Text, Text>()
+    for (player, lines) in batches {
+      for line in lines.lines() { by_day.get_or_insert(player, "").add(send(player, line)) }
+    }
+
+    for player in villagers {
+      by_day.get_or_insert(player, "").add(receive(player))
+      expect news_in(after_dawn(by_night[player])) == news_in(by_day[player])
+    }
+
+    expect outcome.cut_text("come in").0 == send("bo", "board\nlook").cut_text("come in").0
   })
 }
 
