@@ -23,6 +23,7 @@
 17. Putting a question off is never a miss. It adds no page, and leaves the rule, the album and the board as they were.
 18. A `later` that was announced survives a crash. Another is refused until the visitors have judged an answer or the conversation has ended, even after a restart.
 19. Any answer that `try` draws to a settled question wins.
+20. Changes that arrive at night take effect, and are announced, in the order that they arrived.
 
 ## Other rules that a player would notice
 - Each conversation has its own album. An answer is "already in the album" if it's any picture on any of its pages.
@@ -45,7 +46,8 @@
 - Anyone may rake up anyone's mowing, and mowers don't block each other. Two other players' mowers side by side share a bar, as in `(.|.)`. A route that's refused does nothing at all.
 - A mower that steers to a square goes diagonally first, and then straight.
 - Nobody can go to bed while the field is empty. Driving wakes that player alone. A player's leaving never ends the day, even if all the others are asleep. Nobody can go to bed while the server is stopping.
-- Routes, answers, `later`s, pins and unpins are saved one at a time, in the order that they arrive, and everyone hears of them in that order.
+- Routes, answers, `later`s, pins and unpins are saved one at a time, in the order that they arrive, and everyone hears of them in that order. Any other line waits only for its own player's earlier ones.
+- Lines that have arrived are carried out even if their connection then ends. Nothing after `quit` is read.
 - The night waits for routes that have arrived, and one that arrives at night is driven after dawn. Joining and looking at the game wait for dawn too. A sleeper's route that arrives before the last `sleep` keeps the day going, unless it's refused.
 - The night also waits for a pin or unpin that has arrived, but that never keeps the day going, and a sleeper who sent it still counts as asleep. `board` and `trace` wait for dawn.
 - A number that arrives at night means the theory that has it when the command is judged, even if a new conversation has begun.
@@ -54,6 +56,6 @@
 - The greeting ends with what `look` shows, so it has the line about tonight too.
 - If no pinned theory is still standing when a conversation ends, dawn says nothing of the board.
 - There's a warning when a fifth of an ordinary day is left. The clock stands still while nobody is connected. The full time that the next player gets, after a restart too, is an ordinary day's if the question has been put off.
-- A name is 1 to 16 letters or digits, is unique whatever its case, and is free again once its player leaves. A bad or taken name closes the connection.
-- The server takes 200 connections. It closes one that sends a line of over 1,024 bytes, is silent for an hour or falls 256 KB behind. After a burst of 100 lines, it reads ten a second from that connection.
+- A name is 1 to 16 letters or digits, is unique whatever its case, and is taken from when it's typed, even at night, until its player leaves. A bad or taken name closes the connection.
+- The server takes 200 connections. It closes one that sends a line of over 1,024 bytes, is silent for an hour or falls 256 KB behind with the news.
 - Players are trusted. The limit on lines is for each connection, and there's none for an address.

@@ -64,6 +64,16 @@ lowest-numbered theory that's ruled out makes way, and if all eight fit, the pin
 the field before night. When a conversation ends, dawn credits the theories that are still standing,
 and the board is cleared.
 
+**Changes take their turns.** Routes, answers, `later`s, pins and unpins take effect in the order
+that they arrived. Those that arrive at night wait for dawn, and keep their places. A line arrives
+when the server reads it, so the order has these limits:
+- After a burst of 100 lines, a connection's are let through at ten a second. One that's held back
+  arrives when it's let through.
+- A connection's lines are also held back while 200 of them are waiting to be carried out, and while
+  it's so far behind with its reading that the server can't send it any more.
+- Lines that different players send within a few milliseconds may arrive in either order, and that
+  margin is wider while the server is overloaded.
+
 | Type | To |
 |-|-|
 | `look` | see the field |

@@ -3,8 +3,9 @@ import error
 import shared_state
 import server/listener
 import ./conversation { Objection }
-import ./crew { Job, SharedCrew }
+import ./crew { SharedCrew }
 import ./guide
+import ./lineup { Turn }
 import ./nights
 import ./noticeboard
 import ./pattern { Pattern, Square }
@@ -13,8 +14,40 @@ import ./state
 import ./view
 import ./village { Refusal, Sight }
 
+// Returns once the player has hung up. It never waits for their connection, since a player who
+// stopped reading would then hold up everyone behind them in line.
+pub fn take_turns(name: Str) {
+  while next_turn(name) is some(turn) {
+    reply: Text? = match turn.request {
+      :join => join(name)
+      :command(command) => run(name, command, turn.number)
+      :mistake(mistake) => "{mistake}"
+      :hang_up => none
+    }
+
+    is_last = turn.request is :command(:quit) | :hang_up
+    shared_state.change(
+      SharedCrew,
+      (everyone, tx) => everyone.end_turn(edit tx, name, reply, is_last),
+    )
+    if turn.request is :hang_up { return }
+
+    // If that ended the day, this player's next line belongs to the new one.
+    if turn.request is :command(:sleep) { nights.wait_for_dawn(name) }
+  }
+}
+
+// Returns none if the task is canceled.
+fn next_turn(name: Str) -> Turn? {
+  next = crew.turn_came.derive_from_text(name).wait_for_item(() => {
+    shared_state.read(SharedCrew, everyone => copy everyone.lineup.turn_of(name))
+  })
+
+  if next is :ok(turn) { turn } else { none }
+}
+
 // Returns the reply, or none if the player only gets the same news as everyone else.
-pub fn run(name: Str, command: Command) -> Text? {
+fn run(name: Str, command: Command, turn: Int) -> Text? {
   match command {
     :drive(route) => drive(name, start => state.drive(start, route))
     :answer(number) => drive(name, start => state.answer(start, number))
@@ -22,17 +55,17 @@ pub fn run(name: Str, command: Command) -> Text? {
       state.put_question_off()
       view.later_news(name)
     })
-    :look => look(name, current_sight())
-    :sleep => sleep(name)
-    :album(night) => view.album(current_sight().album, night)
-    :history => view.history(current_sight().history)
-    :operations => guide.operations(current_sight().level)
+    :look => look(name, current_sight(name))
+    :sleep => sleep(name, turn)
+    :album(night) => view.album(current_sight(name).album, night)
+    :history => view.history(current_sight(name).history)
+    :operations => guide.operations(current_sight(name).level)
     :demonstrate(step) => guide.demonstration(step)
-    :try_theory(steps) => view.trial(steps, current_sight())
+    :try_theory(steps) => view.trial(steps, current_sight(name))
     :pin(steps) => announce(name, :notice, () => view.pin_news(state.pin(steps, name)))
     :unpin(number) => announce(name, :notice, () => view.unpin_news(name, state.unpin(number)))
-    :board => view.board(current_sight())
-    :trace_theory(number, night) => view.trace_theory(current_sight(), number, night)
+    :board => view.board(current_sight(name))
+    :trace_theory(number, night) => view.trace_theory(current_sight(name), number, night)
     :help => guide.help
     :who => shared_state.read(SharedCrew, everyone => everyone.roll_call())
     :say(words) => {
@@ -46,15 +79,19 @@ pub fn run(name: Str, command: Command) -> Text? {
   }
 }
 
-pub fn welcome(name: Str) -> Text {
-  sight = current_sight()
+fn join(name: Str) -> Text {
+  sight = current_sight(name)
+  shared_state.change(SharedCrew, (everyone, tx) => {
+    everyone.join(edit tx, name, Clock.monotonic(), has_question: sight.question is not none)
+  })
+
   level = view.describe_level(sight.level)
   "Welcome, {name}.\n\n{guide.introduction}\n\n{level}\n\n{look(name, sight)}"
 }
 
 // A night is saved before it's announced, so this waits for dawn to keep from being ahead of it.
-fn current_sight() -> Sight {
-  nights.wait_for_dawn()
+fn current_sight(name: Str) -> Sight {
+  nights.wait_for_dawn(name)
   state.current()
 }
 
@@ -65,7 +102,7 @@ fn look(name: Str, sight: Sight) -> Text {
   })
 }
 
-fn sleep(name: Str) -> Text? {
+fn sleep(name: Str, turn: Int) -> Text? {
   // A shutdown sends idle players home first, so those who are left aren't the whole village.
   if listener.is_stopping() {
     return "The visitors will have to wait until the server is back."
@@ -74,8 +111,7 @@ fn sleep(name: Str) -> Text? {
   // Otherwise a `sleep` that was typed a moment too late could throw away a new question.
   if state.current().field.is_empty() { return "Mow something for the visitors first." }
 
-  shared_state.change(SharedCrew, (everyone, tx) => everyone.sleep(edit tx, name))
-  nights.wait_for_dawn()  // If that ended the day, this player's next line belongs to the new one.
+  shared_state.change(SharedCrew, (everyone, tx) => everyone.sleep(edit tx, name, turn))
   none
 }
 
@@ -84,10 +120,9 @@ fn drive(
   name: Str,
   save: fn(Square) -> (Square, Pattern, Sight) fails Refusal | noticeboard.Refusal | error.Error,
 ) -> Text {
-  wait_for_turn(name, :route)
+  wait_for_turn(name)
   start = shared_state.read(SharedCrew, everyone => everyone.mower_of(name))
   (end, before, sight) = save(start) catch e {
-    shared_state.change(SharedCrew, (everyone, tx) => everyone.end_turn(edit tx, name, none))
     match e {
       Refusal(reason) => return view.refusal(reason)
       noticeboard.Refusal(reason) => return view.board_refusal(reason)
@@ -100,12 +135,15 @@ fn drive(
 
   news = view.work_news(name, before, sight)
   shared_state.change(SharedCrew, (everyone, tx) => {
-    everyone.end_turn(edit tx, name, end)
+    everyone.park(name, end)
     if news is some(line) { everyone.tell_others(edit tx, name, line) }
   })
 
   look(name, sight)
 }
+
+// `later` counts as a route. A notice is a pin or an unpin, which wakes nobody.
+type Job = route | notice
 
 // `save` changes the village, and returns the news for everyone once that's on disk.
 fn announce(
@@ -113,9 +151,8 @@ fn announce(
   job: Job,
   save: fn() -> Text fails noticeboard.Refusal | Objection | error.Error,
 ) -> Text? {
-  wait_for_turn(name, job)
+  wait_for_turn(name)
   news = save() catch e {
-    shared_state.change(SharedCrew, (everyone, tx) => everyone.end_turn(edit tx, name, none))
     match e {
       noticeboard.Refusal(reason) => return view.board_refusal(reason)
       Objection(reason) => return view.objection(reason)
@@ -128,20 +165,19 @@ fn announce(
   }
 
   shared_state.change(SharedCrew, (everyone, tx) => {
-    end = if job is :route { some(everyone.mower_of(name)) } else { none }
-    everyone.end_turn(edit tx, name, end)
+    if job is :route { everyone.park(name, everyone.mower_of(name)) }
     everyone.tell_everyone(edit tx, news)
   })
 
   none
 }
 
-// Changes take turns, since the store may finish several in any order and jumble their news. Each
-// belongs wholly to one day: none gets in line at night, and the night waits for the rest.
-fn wait_for_turn(name: Str, job: Job) {
-  nights.wait_for_dawn()
-  shared_state.change(SharedCrew, (everyone, _) => everyone.get_in_line(name, job))
-  _ = crew.turn_ended.wait_until(forever, () => {
-    shared_state.read(SharedCrew, everyone => everyone.is_first_in_line(name))
+// A change waits for every line that arrived before it. It belongs wholly to one day: if it arrived
+// after nightfall it waits for dawn, and otherwise the night waits for it.
+fn wait_for_turn(name: Str) {
+  _ = crew.turn_came.derive_from_text(name).wait_until(forever, () => {
+    shared_state.read(SharedCrew, everyone => everyone.lineup.first_in_line() == name)
   })
+
+  nights.wait_for_dawn(name)
 }

@@ -1,41 +1,42 @@
-// The players who are in the field now, the news that each has yet to be sent, and their time of
-// day. None of this is saved, since a restart ends every connection.
+// The players who are in the field now, what each has sent and has yet to be sent, and their time
+// of day. None of this is saved, since a restart ends every connection.
 import shared_state { SharedState, Table, Tx, Visitor }
 import tasks
+import ./lineup { Lineup, Request }
 import ./pattern { Square }
 
-const max_outbox_size = 256 << 10  // A player who falls further behind than this is disconnected.
-pub const news_added = tasks.Notify.new()
+const max_news_size = 256 << 10  // A player who falls further behind than this is disconnected.
+pub const outbox_changed = tasks.Notify.new()
 pub const sky_changed = tasks.Notify.new()
+pub const turn_came = tasks.Notify.new()
 pub const turn_ended = tasks.Notify.new()
 
 // What a player has yet to be sent. If `is_last` is set, their connection ends after that.
-pub data Outbox { text: Text = "", is_last: Bool = false }
+// `news_size` leaves out replies, since dawn may bring many at once to a player who is keeping up.
+pub data Outbox { text: Text = "", news_size: Size = 0, is_last: Bool = false }
 
 data Player { mower: Square = pattern.center, is_asleep: Bool = false, outbox: Outbox = Outbox {} }
-
-// `answer` and `later` count as routes. A notice is a pin or an unpin, which wakes nobody.
-pub type Job = route | notice
-
-data Turn { name: Text, job: Job }
 
 pub type Sky =
   | paused  // Nobody is in the field.
   | day(until: MonotonicTime)
   | evening(until: MonotonicTime)  // The players have been warned.
-  | night  // This lasts only while the last turns and the visit are being saved.
+  | night(last_turn: Int)  // This lasts only while the day's turns and the visit are being saved.
 
 pub shared port SharedCrew = SharedState<Crew>
 
 pub type Crew {
   players: Table<Text, Player> = Table(),
-  turns: List<Turn> = [],  // The first one is being saved, and the rest are in line.
+  pub readonly lineup: Lineup = Lineup(),
   day_length: Duration,
-  is_night_wanted: Bool = false,  // Someone has gone to bed since a player last left.
+  bedtime: Int? = none,  // the latest turn to put someone to bed, since dawn or since a player left
   pub readonly sky: Sky = :paused,
 }
 
-fn Crew.visit_tables(edit self, edit visitor: Visitor) { @players.visit(edit visitor) }
+fn Crew.visit_tables(edit self, edit visitor: Visitor) {
+  @players.visit(edit visitor)
+  @lineup.visit_tables(edit visitor)
+}
 
 // A panic in the background task would stop the server, so this is the only one that its calls are
 // allowed. The prover can't tell that a table has each of the keys that it has just listed.
@@ -48,27 +49,28 @@ pub fn new(day_length: Duration) -> SharedState<Crew> {
 // ## Coming and going
 
 // Returns false if the name is taken.
-pub fn Crew.join(
-  edit self,
-  edit tx: Tx,
-  name: Str,
-  now: MonotonicTime,
-  has_question: Bool,
-) -> Bool {
-  if @players.any((other, _) => other.equals_no_case_ascii(name)) { return false }
-  @tell_everyone(edit tx, "* {name} drives in.")
-  @players.put(name, Player {})
-  if @sky is :paused { @start_clock(edit tx, now, has_question) }
+pub fn Crew.ask_to_join(edit self, name: Str) -> Bool {
+  names = @players.keys() + @lineup.names()
+  if names.any(other => other.equals_no_case_ascii(name)) { return false }
+  @lineup.add(name, :join)
   true
 }
 
+pub fn Crew.join(edit self, edit tx: Tx, name: Str, now: MonotonicTime, has_question: Bool) {
+  @tell_everyone(edit tx, "* {name} drives in.")
+  @players.put(name, Player {})
+  if @sky is :paused { @start_clock(edit tx, now, has_question) }
+}
+
 pub fn Crew.leave(edit self, edit tx: Tx, name: Str) {
+  @lineup.remove(name)
+  @call_next(edit tx)
+  if not @players.has(name) { return }
+
   @players.remove(name)
-  @turns.retain(turn => turn.name != name)
-  @is_night_wanted = false
-  tx.wake_all(turn_ended)
+  @bedtime = none
   @tell_everyone(edit tx, "* {name} goes home.")
-  if @sky is :night { return }
+  if @sky is :night(_) { return }
   @pause_if_deserted(edit tx)
 
   // Leaving doesn't end the day, or a dropped connection or a shutdown could hand in half an
@@ -93,29 +95,50 @@ pub fn Crew.roll_call(self) -> Text {
   lines.join("\n")
 }
 
-// ## Taking turns to change the village
+// Leaves the mower where a route ended, and wakes its driver.
+pub fn Crew.park(edit self, name: Str, end: Square) {
+  edit player = @players.at_to_edit(name)
+  player.mower = end
+  player.is_asleep = false
+}
 
-pub fn Crew.get_in_line(edit self, name: Str, job: Job) { @turns.push(Turn { name, job }) }
+// ## Taking turns
 
-pub fn Crew.is_first_in_line(self, name: Str) -> Bool { @turns.first()?.name == name }
+pub fn Crew.get_in_line(edit self, edit tx: Tx, name: Str, take request: Request) {
+  @lineup.add(name, request)
+  tx.wake_all(turn_came.derive_from_text(name))
+}
 
-// `end` is where the mower stopped. If no route was driven, it's none, and a sleeper stays in bed.
-pub fn Crew.end_turn(edit self, edit tx: Tx, name: Str, end: Square?) {
-  @turns.retain(turn => turn.name != name)
-  if end is some(square) {
-    edit player = @players.at_to_edit(name)
-    player.mower = square
-    player.is_asleep = false
+pub fn Crew.end_turn(edit self, edit tx: Tx, name: Str, reply: Text?, is_last: Bool) {
+  edit outbox = @players.at_to_edit(name).outbox
+  if not outbox.is_last {
+    if reply is some(text) { outbox.text.add("{text}\n") }
+    outbox.is_last = is_last
   }
 
-  tx.wake_all(turn_ended)
+  tx.wake_all(outbox_changed.derive_from_text(name))
+  @lineup.end_turn(name)
+  @call_next(edit tx)
   @bring_night_if_all_asleep(edit tx)
 }
 
-pub fn Crew.is_anyone_in_line(self) -> Bool { not @turns.is_empty() }
+fn Crew.call_next(self, edit tx: Tx) {
+  if @lineup.first_in_line() is some(next) { tx.wake_all(turn_came.derive_from_text(next)) }
+  tx.wake_all(turn_ended)
+}
 
-fn Crew.drivers(self) -> List<Text> {
-  @turns.filter(turn => turn.job is :route).map(turn => turn.name)
+// The night waits for the turns that arrived before it fell, so those mustn't wait for it.
+pub fn Crew.must_wait_for_dawn(self, name: Str) -> Bool {
+  @sky is :night(last_turn) and not @lineup.has_turn_by(name, last_turn)
+}
+
+pub fn Crew.is_days_work_done(self) -> Bool {
+  @lineup.names().all(name => @must_wait_for_dawn(name))
+}
+
+// Tells whether the player is owed neither a reply nor a dawn.
+pub fn Crew.is_idle(self, name: Str) -> Bool {
+  @lineup.backlog_of(name) == 0 and @sky is not :night(_)
 }
 
 // ## The time of day
@@ -136,7 +159,7 @@ fn Crew.time_left(self, now: MonotonicTime) -> Duration {
   match @sky {
     :paused => forever
     :day(until) | :evening(until) => max(until - now, 0s)
-    :night => 0s
+    :night(_) => 0s
   }
 }
 
@@ -149,7 +172,7 @@ pub fn Crew.time_to_next_tick(self, now: MonotonicTime) -> Duration {
   match @sky {
     :paused => forever
     :day(_) => max(@time_left(now) - @evening_length(), 0s)
-    :evening(_) | :night => @time_left(now)
+    :evening(_) | :night(_) => @time_left(now)
   }
 }
 
@@ -162,24 +185,29 @@ pub fn Crew.tick(edit self, edit tx: Tx, now: MonotonicTime) {
       @set_sky(edit tx, :evening(until))
       @tell_everyone(edit tx, "* Lights are gathering over the hill. {@countdown(now)}")
     }
-    :evening(_) => @set_sky(edit tx, :night)
-    :paused | :night => {}
+    :evening(_) => @set_sky(edit tx, :night(@lineup.last_number))
+    :paused | :night(_) => {}
   }
 }
 
-pub fn Crew.sleep(edit self, edit tx: Tx, name: Str) {
-  @players.at_to_edit(name).is_asleep = true
-  @is_night_wanted = true
-  drivers = @drivers()
+pub fn Crew.sleep(edit self, edit tx: Tx, name: Str, turn: Int) {
+  was_asleep = replace(edit @players.at_to_edit(name).is_asleep, true)
+  var bedtime = @bedtime else turn
+  if not was_asleep { bedtime = max(bedtime, turn) }
+  @bedtime = bedtime
+
+  drivers = @lineup.drivers_by(bedtime)
   asleep = @players.count((other, player) => player.is_asleep and not drivers.has(other))
   @tell_everyone(edit tx, "* {name} goes to bed ({asleep} of {@players.size()} asleep).")
-  @bring_night_if_all_asleep(edit tx)
 }
 
-// A sleeper whose route is being saved may be about to wake, so that has to end first.
+// A sleeper whose route arrived before the last `sleep` may be about to wake, so that has to end
+// first. If the clock has brought the night already, they can still make it fall sooner.
 fn Crew.bring_night_if_all_asleep(edit self, edit tx: Tx) {
-  if @is_night_wanted and @is_everyone_asleep() and @drivers().is_empty() {
-    @set_sky(edit tx, :night)
+  bedtime = @bedtime else return
+  if @sky is :night(last_turn) and last_turn <= bedtime { return }
+  if @is_everyone_asleep() and @lineup.drivers_by(bedtime).is_empty() {
+    @set_sky(edit tx, :night(bedtime))
   }
 }
 
@@ -197,6 +225,7 @@ pub fn Crew.begin_day(edit self, edit tx: Tx, now: MonotonicTime, has_question: 
     player.is_asleep = false
   }
 
+  @bedtime = none
   @start_clock(edit tx, now, has_question)
   @tell_everyone(edit tx, @countdown(now))
   @pause_if_deserted(edit tx)
@@ -220,13 +249,24 @@ fn Crew.tell(edit self, edit tx: Tx, name: Str, news: Str) {
   edit player = @players.get_to_edit(name) else no_such_player()
   edit outbox = player.outbox
   if outbox.is_last { return }
-  outbox.is_last = outbox.text.size + news.size > max_outbox_size
-  outbox.text.add(if outbox.is_last { "You fell too far behind.\n" } else { "{news}\n" })
-  tx.wake_all(news_added.derive_from_text(name))
+  if news.size > max_news_size - outbox.news_size {
+    outbox.text.add("You fell too far behind.\n")
+    outbox.is_last = true
+  } else {
+    outbox.text.add("{news}\n")
+    outbox.news_size += news.size + 1
+  }
+
+  tx.wake_all(outbox_changed.derive_from_text(name))
 }
 
-pub fn Crew.has_news_for(self, name: Str) -> Bool { not @players.at(name).outbox.text.is_empty() }
+// Someone who is still waiting to join has no outbox.
+pub fn Crew.has_output_for(self, name: Str) -> Bool {
+  @players.get(name) is some(player)
+    and (player.outbox.is_last or not player.outbox.text.is_empty())
+}
 
 pub fn Crew.take_outbox(edit self, name: Str) -> Outbox {
-  replace(edit @players.at_to_edit(name).outbox, Outbox {})
+  edit player = @players.get_to_edit(name) else return Outbox {}
+  replace(edit player.outbox, Outbox { is_last: player.outbox.is_last })
 }

@@ -8,7 +8,7 @@ import ./view
 pub fn keep_time() {
   while not tasks.is_canceled() {
     seen = sky()
-    if seen is :night {
+    if seen is :night(_) {
       pass_night()
       continue
     }
@@ -21,8 +21,10 @@ pub fn keep_time() {
 }
 
 // Returns at once unless it's night.
-pub fn wait_for_dawn() {
-  _ = crew.sky_changed.wait_until(forever, () => sky() is not :night)
+pub fn wait_for_dawn(name: Str) {
+  _ = crew.sky_changed.wait_until(forever, () => {
+    not shared_state.read(SharedCrew, everyone => everyone.must_wait_for_dawn(name))
+  })
 }
 
 fn sky() -> Sky { shared_state.read(SharedCrew, everyone => everyone.sky) }
@@ -30,7 +32,7 @@ fn sky() -> Sky { shared_state.read(SharedCrew, everyone => everyone.sky) }
 // Nobody hears about a night until it's on disk.
 fn pass_night() {
   _ = crew.turn_ended.wait_until(forever, () => {
-    not shared_state.read(SharedCrew, everyone => everyone.is_anyone_in_line())
+    shared_state.read(SharedCrew, everyone => everyone.is_days_work_done())
   })
 
   // This is the background task, where a panic that isn't isolated would stop the server.

@@ -1,4 +1,5 @@
-// Handles one connection: it asks for a name, and then answers commands and passes on news.
+// Handles one connection: it asks for a name, and then puts its lines in the lineup and sends what
+// comes to its outbox.
 import net
 import rate_limit { Bucket, BucketLimit }
 import shared_state
@@ -6,14 +7,16 @@ import tasks
 import server/listener
 import ./commands
 import ./crew { SharedCrew }
-import ./nights
+import ./lineup { Request }
 import ./protocol
-import ./state
 
 const max_line_size = 1_024
 
 // A client that sends lines faster than this is slowed, so that it can't bury the others in news.
 const pace = BucketLimit { n: 10, per: 1s, burst: 100 }
+
+// Lines can come faster than they're saved, so reading stops while this many are waiting.
+const max_backlog = 200
 
 pub const options: listener.Options = listener.Options {
   max_connections: 200,
@@ -37,54 +40,101 @@ pub fn handle_connection(edit connection: listener.Connection) {
   // A bad first line closes the connection, since the client may be speaking some other protocol.
   name = protocol.parse_name(connection.read_line(max_line_size))
     else return connection.send("A name is 1 to {protocol.max_name_size} letters or digits.\n")
-  nights.wait_for_dawn()  // Or their welcome would be newer than their first news.
-  has_question = state.current().question is not none
-  has_joined = shared_state.change(SharedCrew, (everyone, tx) => {
-    everyone.join(edit tx, name, Clock.monotonic(), has_question)
-  })
-
-  if not has_joined {
+  if not shared_state.change(SharedCrew, (everyone, _) => everyone.ask_to_join(name)) {
     return connection.send("Someone here already has that name.\n")
   }
 
+  // Lines are carried out in a task of their own, so that the next can arrive while one waits.
   presence = Presence { name }
-  connection.send("{commands.welcome(name)}\n")
-  play(edit connection, presence.name)
+  (ending, _) =
+    tasks.all(() => relay(edit connection, presence.name), () => commands.take_turns(presence.name))
+  if ending is some(reason) { fail reason }
 }
 
-fn play(edit connection: listener.Connection, name: Str) {
+// However the input ends, the lines that have arrived are carried out. So this returns its failure,
+// which would otherwise cancel one between its save and its news.
+fn relay(edit connection: listener.Connection, name: Str) -> listener.EndReason? {
+  var ending: listener.EndReason? = none
+  listen(edit connection, name) catch reason { ending = reason }
+  get_in_line(name, :hang_up)
+  send_until(edit connection, name, () => false) catch reason { return ending else reason }
+  connection.mark_idle()
+  ending
+}
+
+fn listen(edit connection: listener.Connection, name: Str) {
   var allowance = Bucket.full(pace, Clock.monotonic())
-  while send_news(edit connection, name) {
-    connection.mark_idle()
-    line = connection.read_line_or(
-      max_line_size,
-      crew.news_added.derive_from_text(name),
-      () => shared_state.read(SharedCrew, everyone => everyone.has_news_for(name)),
-    ) else continue
-    connection.flush()  // Earlier replies shouldn't be held back by the waits below.
+  while next_line(edit connection, name) is some(line) {
+    if not has_room(name) and not send_until(edit connection, name, () => has_room(name)) { return }
     while allowance.try_take(pace, Clock.monotonic()) is :wait(delay) {
-      if tasks.sleep(delay) is not :woke { return }
+      if not send_outbox(edit connection, name) or tasks.sleep(delay) is not :woke { return }
     }
 
     if line.trim().is_empty() { continue }
 
-    command = protocol.parse(line) catch mistake {
-      connection.send("{mistake}\n")
-      continue
-    }
-
-    // News that came while the command waited is older than its reply, so that goes first.
-    reply = commands.run(name, command)
-    if not send_news(edit connection, name) { return }
-    if reply is some(text) { connection.send("{text}\n") }
-    if command is :quit { return }
+    request = Request.command(protocol.parse(line)) catch mistake { Request.mistake(mistake) }
+    get_in_line(name, request)
+    if request is :command(:quit) { return }
   }
 }
 
-// Returns false if the player has fallen too far behind to go on.
-fn send_news(edit connection: listener.Connection, name: Str) -> Bool {
+fn has_room(name: Str) -> Bool {
+  shared_state.read(SharedCrew, everyone => everyone.lineup.backlog_of(name) < max_backlog)
+}
+
+fn get_in_line(name: Str, request: Request) {
+  shared_state.change(SharedCrew, (everyone, tx) => everyone.get_in_line(edit tx, name, request))
+}
+
+// Sends the outbox while it waits. Returns none if the player has fallen too far behind to go on.
+fn next_line(edit connection: listener.Connection, name: Str) -> List<u8>? {
+  // Lines that came together are taken together, where `read_line_or` would let others between
+  // them.
+  if connection.buffered().has('\n') { return connection.read_line(max_line_size) }
+
+  while send_outbox(edit connection, name) {
+    was_idle = is_idle(name)
+    if was_idle { connection.mark_idle() }
+    return connection.read_line_or(
+      max_line_size,
+      crew.outbox_changed.derive_from_text(name),
+      () => has_output(name) or (not was_idle and is_idle(name)),
+    ) else continue
+  }
+
+  none
+}
+
+fn is_idle(name: Str) -> Bool {
+  shared_state.read(SharedCrew, everyone => everyone.is_idle(name))
+}
+
+fn has_output(name: Str) -> Bool {
+  shared_state.read(SharedCrew, everyone => everyone.has_output_for(name))
+}
+
+// Returns false if the player was sent their last output first.
+fn send_until(
+  edit connection: listener.Connection,
+  name: Str,
+  is_done: nonblocking fn() -> Bool,
+) -> ignorable Bool {
+  while send_outbox(edit connection, name) {
+    if is_done() { return true }
+    outbox_changed = crew.outbox_changed.derive_from_text(name)
+    if not outbox_changed.wait_until(forever, () => has_output(name) or is_done()) {
+      fail listener.EndReason.aborted
+    }
+  }
+
+  false
+}
+
+// Returns false once the player has been sent their last output.
+fn send_outbox(edit connection: listener.Connection, name: Str) -> Bool {
   outbox = shared_state.change(SharedCrew, (everyone, _) => everyone.take_outbox(name))
   connection.send(outbox.text)
+  connection.flush()
   not outbox.is_last
 }
 
