@@ -1826,6 +1826,76 @@ test "lines that arrive at night do what they would if they were sent one by one
   })
 }
 
+test "a player who isn't reading holds up no one at dawn, and loses none of her replies" {
+  with_game(OpenVillage { ..question_on_day(27), field: mown("e5") }, () => {
+    screens = play_through_night([("di", "di\n{"album\n".repeat(40)}mow a1"), ("bo", "rake a1")])
+    expect figures(after_dawn(screens["cy"]), "Crop left: ") == [19, 20]
+    expect (screens["di"] + receive("di")).count("Night 1\n") == 40
+  })
+}
+
+test "lines that arrived at night are carried out before their connection ends, and no others" {
+  (ending, farewell) = each(("quit", "Goodbye.\n"), ("x".repeat(1_025), "That line is too long.\n"))
+  with_game(eve_of_night(1), () => {
+    screens = play_through_night([("ann", "mow a1\n{ending}\nmow a2"), ("bo", "mow a3")])
+    expect screens["ann"].contains("day 2 of 30. Crop left: 19.")
+    expect screens["ann"].ends_with(farewell) and todays_field() == mown("a1 a3")
+  })
+}
+
+test "a player who hangs up at night has her routes driven and announced" {
+  with_game(eve_of_night(1), () => {
+    join(["ann", "bo"])
+    set_disk_fault(:slow(1s))
+    _ = send("bo", "sleep")
+    _ = write_bytes("ann", "sleep\nmow a1\nmow a2\n", 100ms)
+    close("ann")
+    wait(5s)
+    expect after_dawn(receive("bo"))
+      == "* ann mows a1. Crop left: 19.\n* ann mows a2. Crop left: 18.\n* ann goes home.\n"
+  })
+}
+
+test "a name is taken while its player waits for dawn" {
+  with_game(eve_of_night(1), () => {
+    screens = play_through_night([("di", "di\nmow a1"), ("other", "DI\nmow a2")])
+    expect screens["other"].ends_with("Someone here already has that name.\n")
+    expect todays_field() == mown("a1")
+  })
+}
+
+test "the clock's night waits for all the lines that arrived before it, whatever they are" {
+  (lines, visited) =
+    each(("mow a1\nlook\nmow a2\nboard\nmow a3", "a1 a2 a3"), ("mow a1\nsleep\nmow a2", "a1 a2"))
+  with_game(first_day(1, [:mirror]), () => {
+    nightfall = Clock.monotonic() + 5m
+    join(["ann", "bo"])
+    wait_until(nightfall - 500ms)
+    set_disk_fault(:slow(2s))
+    _ = write_bytes("ann", "{lines}\n", 10ms)
+    wait(1s)
+    _ = write_bytes("bo", "mow b1\n", 10ms)
+    wait(20s)
+    expect read_pictures(ask("bo", "album"))[0] == mown(visited) and todays_field() == mown("b1")
+  })
+}
+
+test "a line that a limit holds back arrives when it's let through" {
+  // By the time of Bo's line, Ann's last is behind the pace, the backlog, or neither.
+  (looks, delay, field) = each((150, 1s, "a1"), (250, 20s, "a1"), (150, 20s, ""))
+  with_game(eve_of_night(1), () => {
+    join(["ann", "bo"])
+    set_disk_fault(:slow(25s))
+    _ = send("ann", "sleep") + send("bo", "sleep")
+    _ = send("ann", "{"board\n".repeat(looks)}mow a1")
+    set_disk_fault(:ok)
+    wait(delay)
+    _ = send("bo", "rake a1")
+    wait(1m)
+    expect todays_field() == mown(field) and receive("ann").count("The board is empty.") == looks
+  })
+}
+
 // ## The secret
 
 // The game's rule is `step`, and it has one night and an open question.
