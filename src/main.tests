@@ -1896,6 +1896,41 @@ test "a line that a limit holds back arrives when it's let through" {
   })
 }
 
+// ## Going to bed before a question is seen
+
+const new_question = "There's a new question. Type sleep again when the answer is ready.\n"
+
+test "a route and a sleep that arrive at night don't throw its question away" {
+  with_game(eve_of_night(3), () => {
+    nightfall = Clock.monotonic() + 5m
+    join(["ann"])
+    set_disk_fault(:slow(1s))
+    wait_until(nightfall + 200ms)
+    early = send("ann", "mow a1\nsleep")
+    wait(5s)
+    set_disk_fault(:ok)
+
+    morning = after_dawn((early + receive("ann")).trim_prefix(evening_warning))
+    expect morning.ends_with(new_question)
+    [question, field] = read_pictures(morning) else panic("there's no question")
+    expect field == mown("a1") and morning.contains("day 4 of 30")
+    expect send("ann", "who") == "ann is at a1.\n"
+    expect figures(send("ann", "album"), "Night ") == [1, 2, 3]
+    expect dawn_after("rake a1 {route_over(Operation.mirror.apply(question))}")
+      .contains("You understood them!")
+  })
+}
+
+test "lines that are sent ahead pass the experiment days, and stop at the question" {
+  with_game(first_day(1, [:mirror]), () => {
+    join(["ann"])
+    screens = send("ann", "{"mow c3 c6 e6\nsleep\n".repeat(3)}mow a1\nsleep")
+    expect screens.count("Night falls") == 3 and screens.ends_with(new_question)
+    sight = send("ann", "look")
+    expect sight.contains("day 4 of 30") and read_pictures(sight)[1] == mown("a1")
+  })
+}
+
 // ## The secret
 
 // The game's rule is `step`, and it has one night and an open question.
