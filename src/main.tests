@@ -1931,6 +1931,17 @@ test "lines that are sent ahead pass the experiment days, and stop at the questi
   })
 }
 
+test "whatever was sent before a question was shown, everyone begins its day awake" (seed: u16) {
+  (game, day) =
+    each((eve_of_night(3), 4), (OpenVillage { ..question_on_day(29), field: mown("a1") }, 30))
+  batches = draw_batches(seed, chores + ["sleep", "mow b2\nsleep"]) + [("di", "di\nmow c3\nsleep")]
+  with_game(game, () => {
+    _ = play_through_night(batches)
+    sight = send("bo", "who\nlook")
+    expect sight.contains("day {day} of 30") and not sight.contains("in bed")
+  })
+}
+
 // ## The secret
 
 // The game's rule is `step`, and it has one night and an open question.
