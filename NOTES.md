@@ -2,6 +2,7 @@
 
 ## Open questions about the spec
 - What should dawn say when an older save's question is passed over only because it isn't settled? For now it has the same two lines as for a spoiled one, though the answer may not be in the album and the question may yet come back. Telling the two apart would show whether the answer is there, against rule 9.
+- Should a `sleep` that arrived before a question's dawn count once a `later` has made that day an experiment day? For now it's refused, since rule 21 is read as covering the whole day.
 
 ## Rules that must always hold
 1. Within one conversation, the same pattern always gets the same reply.
@@ -24,6 +25,7 @@
 18. A `later` that was announced survives a crash. Another is refused until the visitors have judged an answer or the conversation has ended, even after a restart.
 19. Any answer that `try` draws to a settled question wins.
 20. Changes that arrive at night take effect, and are announced, in the order that they arrived.
+21. No `sleep` that arrived before a question was shown helps to end that question's day.
 
 ## Other rules that a player would notice
 - Each conversation has its own album. An answer is "already in the album" if it's any picture on any of its pages.
@@ -49,6 +51,7 @@
 - Routes, answers, `later`s, pins and unpins are saved one at a time, in the order that they arrive, and everyone hears of them in that order. Any other line waits only for its own player's earlier ones.
 - Lines that have arrived are carried out even if their connection then ends. Nothing after `quit` is read.
 - The night waits for routes that have arrived, and one that arrives at night is driven after dawn. Joining and looking at the game wait for dawn too. A sleeper's route that arrives before the last `sleep` keeps the day going, unless it's refused.
+- A `sleep` that arrives at night is forgotten at dawn, unless it's behind a line of its player's that waits for dawn. If the field is then empty, that's the refusal, even before a new question. A question counts as shown at its dawn, to those who join later too.
 - The night also waits for a pin or unpin that has arrived, but that never keeps the day going, and a sleeper who sent it still counts as asleep. `board` and `trace` wait for dawn.
 - A number that arrives at night means the theory that has it when the command is judged, even if a new conversation has begun.
 - Steps that are already pinned are refused even if that theory is ruled out and would make way. A theory that doesn't fit can still take the place of another that doesn't.

@@ -41,6 +41,10 @@ next of seven levels. Rules grow from one step out of six operations to five ste
 Levels 3 and 5 add operations and no steps, so a new rule there has at least one that its level
 added: twin, fall or box at level 3, and smallest, bridge or prune at level 5.
 
+**A question can't be slept through unseen.** You may send lines ahead into an experiment day, but a
+`sleep` that arrived before a question's dawn never counts for that day. Type it again when the
+answer is ready.
+
 **The album settles the answer.** A theory is the level's number of steps, out of its operations.
 The visitors only ask a question if every theory that fits the whole album gives it the same answer.
 If they have no fair question yet, show them something different. `try` takes any steps, but if they

@@ -108,8 +108,10 @@ fn sleep(name: Str, turn: Int) -> Text? {
     return "The visitors will have to wait until the server is back."
   }
 
-  // Otherwise a `sleep` that was typed a moment too late could throw away a new question.
   if state.current().field.is_empty() { return "Mow something for the visitors first." }
+  if shared_state.read(SharedCrew, everyone => everyone.arrived_before_question(turn)) {
+    return "There's a new question. Type sleep again when the answer is ready."
+  }
 
   shared_state.change(SharedCrew, (everyone, tx) => everyone.sleep(edit tx, name, turn))
   none

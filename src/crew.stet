@@ -30,6 +30,7 @@ pub type Crew {
   pub readonly lineup: Lineup = Lineup(),
   day_length: Duration,
   bedtime: Int? = none,  // the latest turn to put someone to bed, since dawn or since a player left
+  last_turn_before_question: Int = 0,
   pub readonly sky: Sky = :paused,
 }
 
@@ -189,6 +190,10 @@ pub fn Crew.tick(edit self, edit tx: Tx, now: MonotonicTime) {
     :paused | :night(_) => {}
   }
 }
+
+pub fn Crew.note_new_question(edit self) { @last_turn_before_question = @lineup.last_number }
+
+pub fn Crew.arrived_before_question(self, turn: Int) -> Bool { turn <= @last_turn_before_question }
 
 pub fn Crew.sleep(edit self, edit tx: Tx, name: Str, turn: Int) {
   was_asleep = replace(edit @players.at_to_edit(name).is_asleep, true)

@@ -386,6 +386,9 @@ test "every screen fits in 80 columns" {
   with_server(() => {
     var screens = send("ann", "ann\nhelp\nops\nops slide\nboard\npin box\npin turn\npin grow")
     screens += send("ann", "mow b1\nsleep\nlook\ntry box\n".repeat(4))
+    screens += send("ann", "later\nsleep")
+    screens += send("ann", "mow b1\nsleep\nlook\ntry box")
+    expect screens.contains("We answered")
     for line in screens.lines() { expect line.size <= 80 }
   })
 }
@@ -1939,6 +1942,28 @@ test "whatever was sent before a question was shown, everyone begins its day awa
     _ = play_through_night(batches)
     sight = send("bo", "who\nlook")
     expect sight.contains("day {day} of 30") and not sight.contains("in bed")
+  })
+}
+
+test "a sleep that was sent ahead is refused even if the question has been put off" {
+  with_game(eve_of_night(3), () => {
+    join(["ann"])
+    expect send("ann", "sleep\nlater\nmow a1\nsleep").ends_with(new_question)
+  })
+}
+
+test "a late sleep by itself doesn't count for the next day, and isn't told of a question" {
+  with_game(eve_of_night(each(1, 3)), () => {
+    screens = play_through_night([("bo", "mow a1"), ("ann", "sleep")])
+    expect not screens["ann"].contains(new_question) and not send("bo", "who").contains("in bed")
+  })
+}
+
+test "a night that can't be saved doesn't make its question new again" {
+  with_game(OpenVillage { ..question_on_day(4), field: mown("i2") }, () => {
+    join(["ann"])
+    set_disk_fault(:full)
+    expect send("ann", "sleep\nsleep").count("trouble saving the night") == 2
   })
 }
 

@@ -35,6 +35,8 @@ fn pass_night() {
     shared_state.read(SharedCrew, everyone => everyone.is_days_work_done())
   })
 
+  old_question = state.current().question
+
   // This is the background task, where a panic that isn't isolated would stop the server.
   news = tasks.isolated(() => {
     (visit, dusk, sight) = state.pass_night()
@@ -44,9 +46,10 @@ fn pass_night() {
     "* The server had trouble saving the night, so the day starts over."
   }
 
-  has_question = state.current().question is not none
+  question = state.current().question
   shared_state.change(SharedCrew, (everyone, tx) => {
     everyone.tell_everyone(edit tx, news)
-    everyone.begin_day(edit tx, Clock.monotonic(), has_question)
+    if question is not none and question != old_question { everyone.note_new_question() }
+    everyone.begin_day(edit tx, Clock.monotonic(), has_question: question is not none)
   })
 }

@@ -18,8 +18,13 @@ fn wait_for(socket: net.Conn, wanted: Str) {
 
 // Leaves the album one night short of the conversation's end.
 fn fill_album(socket: net.Conn) {
-  socket.add("ann\n{"mow a1\nsleep\n".repeat(29)}quit\n".bytes)
-  wait_for(socket, "day 30 of 30")
+  socket.add("ann\n".bytes)
+  for day in 2..=30 {
+    socket.add("mow a1\nsleep\n".bytes)
+    wait_for(socket, "day {day} of 30")
+  }
+
+  socket.add("quit\n".bytes)
   while socket.next() is not none {}
 }
 
