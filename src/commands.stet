@@ -1,6 +1,7 @@
 // Carries out a player's commands.
 import error
 import shared_state
+import tasks
 import server/listener
 import ./conversation { Objection }
 import ./crew { SharedCrew }
@@ -14,8 +15,8 @@ import ./state
 import ./view
 import ./village { Refusal, Sight }
 
-// Returns once the player has hung up. It never waits for their connection, since a player who
-// stopped reading would then hold up everyone behind them in line.
+// Returns once the player has hung up. Replies go to their outbox, since writing to a player who
+// has stopped reading would hold up everyone behind them in line.
 pub fn take_turns(name: Str) {
   while next_turn(name) is some(turn) {
     reply: Text? = match turn.request {
@@ -34,13 +35,16 @@ pub fn take_turns(name: Str) {
 
     // If that ended the day, this player's next line belongs to the new one.
     if turn.request is :command(:sleep) { nights.wait_for_dawn(name) }
+
+    // This lets the news go out, or a burst's would all pile up in the outboxes.
+    if not is_last { _ = tasks.sleep(0s) }
   }
 }
 
 // Returns none if the task is canceled.
 fn next_turn(name: Str) -> Turn? {
   next = crew.turn_came.derive_from_text(name).wait_for_item(() => {
-    shared_state.read(SharedCrew, everyone => copy everyone.lineup.turn_of(name))
+    shared_state.read(SharedCrew, everyone => everyone.next_turn(name))
   })
 
   if next is :ok(turn) { turn } else { none }
@@ -174,8 +178,8 @@ fn announce(
   none
 }
 
-// A change waits for every line that arrived before it. It belongs wholly to one day: if it arrived
-// after nightfall it waits for dawn, and otherwise the night waits for it.
+// Changes are saved one at a time, in the order that they arrived. Each belongs wholly to one day:
+// if it arrived after nightfall it waits for dawn, and otherwise the night waits for it.
 fn wait_for_turn(name: Str) {
   _ = crew.turn_came.derive_from_text(name).wait_until(forever, () => {
     shared_state.read(SharedCrew, everyone => everyone.lineup.first_in_line() == name)

@@ -2,7 +2,7 @@
 // of day. None of this is saved, since a restart ends every connection.
 import shared_state { SharedState, Table, Tx, Visitor }
 import tasks
-import ./lineup { Lineup, Request }
+import ./lineup { Lineup, Request, Turn }
 import ./pattern { Square }
 
 const max_news_size = 256 << 10  // A player who falls further behind than this is disconnected.
@@ -14,6 +14,9 @@ pub const turn_ended = tasks.Notify.new()
 // What a player has yet to be sent. If `is_last` is set, their connection ends after that.
 // `news_size` leaves out replies, since dawn may bring many at once to a player who is keeping up.
 pub data Outbox { text: Text = "", news_size: Size = 0, is_last: Bool = false }
+
+// Tells whether another reply would pile up behind one that hasn't been sent.
+fn Outbox.is_backed_up(self) -> Bool { not @is_last and @text.size > @news_size }
 
 data Player { mower: Square = pattern.center, is_asleep: Bool = false, outbox: Outbox = Outbox {} }
 
@@ -110,6 +113,12 @@ pub fn Crew.get_in_line(edit self, edit tx: Tx, name: Str, take request: Request
   tx.wake_all(turn_came.derive_from_text(name))
 }
 
+// A player's replies are made no faster than they're sent, unless that could hold up the line.
+pub fn Crew.next_turn(self, name: Str) -> Turn? {
+  if @lineup.place_of(name) is none and @players.at(name).outbox.is_backed_up() { return none }
+  @lineup.turn_of(name)
+}
+
 pub fn Crew.end_turn(edit self, edit tx: Tx, name: Str, reply: Text?, is_last: Bool) {
   edit outbox = @players.at_to_edit(name).outbox
   if not outbox.is_last {
@@ -128,9 +137,10 @@ fn Crew.call_next(self, edit tx: Tx) {
   tx.wake_all(turn_ended)
 }
 
-// The night waits for the turns that arrived before it fell, so those mustn't wait for it.
+// The night waits for a player who held a place when it fell, so they mustn't wait for it.
 pub fn Crew.must_wait_for_dawn(self, name: Str) -> Bool {
-  @sky is :night(last_turn) and not @lineup.has_turn_by(name, last_turn)
+  :night(last_turn) = @sky else return false
+  not (@lineup.place_of(name) is some(place) and place <= last_turn)
 }
 
 pub fn Crew.is_days_work_done(self) -> Bool {
@@ -271,7 +281,8 @@ pub fn Crew.has_output_for(self, name: Str) -> Bool {
     and (player.outbox.is_last or not player.outbox.text.is_empty())
 }
 
-pub fn Crew.take_outbox(edit self, name: Str) -> Outbox {
+pub fn Crew.take_outbox(edit self, edit tx: Tx, name: Str) -> Outbox {
   edit player = @players.get_to_edit(name) else return Outbox {}
+  if player.outbox.is_backed_up() { tx.wake_all(turn_came.derive_from_text(name)) }
   replace(edit player.outbox, Outbox { is_last: player.outbox.is_last })
 }

@@ -10,9 +10,16 @@ pub data Turn { number: Int, request: Request }
 // `answer` and `later` count as routes, since they wake their player. A pin or an unpin doesn't.
 fn Turn.is_route(self) -> Bool { @request is :command(:drive(_) | :answer(_) | :later) }
 
+// Later changes and the night wait for a turn that holds a place. They needn't for one such as
+// `look`, which does nothing to the village or its day.
+fn Turn.holds_place(self) -> Bool {
+  @is_route() or @request is :join | :command(:pin(_) | :unpin(_) | :sleep)
+}
+
+// Neither table keeps an empty queue.
 pub type Lineup {
-  // Each player's first turn is the one that's under way. A player with no turns has no row.
-  turns: Table<Text, Queue<Turn>> = Table(),
+  turns: Table<Text, Queue<Turn>> = Table(),  // A player's first turn stays here until it ends.
+  places: Table<Text, Queue<Int>> = Table(),  // the numbers of the turns that hold a place
   pub readonly last_number: Int = 0,
 }
 
@@ -20,20 +27,31 @@ pub fn Lineup.new() -> Lineup { Lineup {} }
 
 pub fn Lineup.visit_tables(edit self, edit visitor: Visitor) {
   @turns.visit_with_rows(edit visitor, (queue, inner) => queue.visit(edit inner))
+  @places.visit_with_rows(edit visitor, (queue, inner) => queue.visit(edit inner))
 }
 
 pub fn Lineup.add(edit self, name: Str, take request: Request) {
   @last_number += 1
-  @turns.get_or_insert(name, Queue()).push_back(Turn { number: @last_number, request })
+  turn = Turn { number: @last_number, request }
+  if turn.holds_place() { @places.get_or_insert(name, Queue()).push_back(turn.number) }
+  @turns.get_or_insert(name, Queue()).push_back(turn)
 }
 
 pub fn Lineup.end_turn(edit self, name: Str) {
-  edit queue = @turns.at_to_edit(name)
-  queue.pop_front()
-  if queue.is_empty() { @remove(name) }
+  if @turn_of(name)?.holds_place() == true { drop_first(edit @places, name) }
+  drop_first(edit @turns, name)
 }
 
-pub fn Lineup.remove(edit self, name: Str) { @turns.remove(name) }
+fn drop_first<T: Copy + Owned>(edit queues: Table<Text, Queue<T>>, name: Str) {
+  edit queue = queues.at_to_edit(name)
+  queue.pop_front()
+  if queue.is_empty() { queues.remove(name) }
+}
+
+pub fn Lineup.remove(edit self, name: Str) {
+  @turns.remove(name)
+  @places.remove(name)
+}
 
 pub fn Lineup.names(self) -> List<Text> { @turns.keys() }
 
@@ -41,13 +59,11 @@ pub fn Lineup.backlog_of(self, name: Str) -> Size { @turns.get(name)?.size() els
 
 pub fn Lineup.turn_of(self, name: Str) -> read Turn? { @turns.get(name)?.first() }
 
-// Tells whether the player has a turn with this number or an earlier one.
-pub fn Lineup.has_turn_by(self, name: Str, number: Int) -> Bool {
-  @turn_of(name) is some(turn) and turn.number <= number
-}
+// Returns the earliest place that the player holds.
+pub fn Lineup.place_of(self, name: Str) -> Int? { @places.get(name)?.first() }
 
 pub fn Lineup.first_in_line(self) -> Text? {
-  @names().min_by(name => @turn_of(name)?.number else panic("a row is never empty"))
+  @places.keys().min_by(name => @place_of(name) else panic("no queue is empty"))
 }
 
 // Returns the players who have a route with this number or an earlier one.

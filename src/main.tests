@@ -1837,6 +1837,18 @@ test "a player who isn't reading holds up no one at dawn, and loses none of her 
   })
 }
 
+test "a player who hangs up with replies unread still goes home" {
+  with_game(question_on_day(27), () => {
+    join(["ann", "bo"])
+    set_disk_fault(:slow(1s))
+    _ = write_bytes("ann", "mow a1\n{"album\n".repeat(40)}say done\n", 100ms)
+    wait(5s)
+    expect receive("bo") == "* ann mows a1. An answer costs no crop.\n"
+    close("ann")
+    expect receive("bo") == "<ann> done\n* ann goes home.\n"
+  })
+}
+
 test "lines that arrived at night are carried out before their connection ends, and no others" {
   (ending, farewell) = each(("quit", "Goodbye.\n"), ("x".repeat(1_025), "That line is too long.\n"))
   with_game(eve_of_night(1), () => {

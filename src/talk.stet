@@ -57,7 +57,14 @@ fn relay(edit connection: listener.Connection, name: Str) -> listener.EndReason?
   var ending: listener.EndReason? = none
   listen(edit connection, name) catch reason { ending = reason }
   get_in_line(name, :hang_up)
-  send_until(edit connection, name, () => false) catch reason { return ending else reason }
+
+  // The outbox is emptied even if it can't be sent, or the turns that are left would wait for that.
+  while wait_for_output(name, forever) {
+    outbox = take_outbox(name)
+    send_now(edit connection, outbox.text) catch reason { ending = reason }
+    if outbox.is_last { break }
+  }
+
   connection.mark_idle()
   ending
 }
@@ -65,9 +72,8 @@ fn relay(edit connection: listener.Connection, name: Str) -> listener.EndReason?
 fn listen(edit connection: listener.Connection, name: Str) {
   var allowance = Bucket.full(pace, Clock.monotonic())
   while next_line(edit connection, name) is some(line) {
-    if not has_room(name) and not send_until(edit connection, name, () => has_room(name)) { return }
-    while allowance.try_take(pace, Clock.monotonic()) is :wait(delay) {
-      if not send_outbox(edit connection, name) or tasks.sleep(delay) is not :woke { return }
+    while delay_before_line(edit allowance, name) is some(delay) {
+      if not send_outbox(edit connection, name) or not wait_for_output(name, delay) { return }
     }
 
     if line.trim().is_empty() { continue }
@@ -78,8 +84,11 @@ fn listen(edit connection: listener.Connection, name: Str) {
   }
 }
 
-fn has_room(name: Str) -> Bool {
-  shared_state.read(SharedCrew, everyone => everyone.lineup.backlog_of(name) < max_backlog)
+// Returns none if a line may be let through now, and counts it.
+fn delay_before_line(edit allowance: Bucket, name: Str) -> Duration? {
+  backlog = shared_state.read(SharedCrew, everyone => everyone.lineup.backlog_of(name))
+  if backlog >= max_backlog { return pace.per / pace.n }
+  if allowance.try_take(pace, Clock.monotonic()) is :wait(delay) { delay } else { none }
 }
 
 fn get_in_line(name: Str, request: Request) {
@@ -113,29 +122,26 @@ fn has_output(name: Str) -> Bool {
   shared_state.read(SharedCrew, everyone => everyone.has_output_for(name))
 }
 
-// Returns false if the player was sent their last output first.
-fn send_until(
-  edit connection: listener.Connection,
-  name: Str,
-  is_done: nonblocking fn() -> Bool,
-) -> ignorable Bool {
-  while send_outbox(edit connection, name) {
-    if is_done() { return true }
-    outbox_changed = crew.outbox_changed.derive_from_text(name)
-    if not outbox_changed.wait_until(forever, () => has_output(name) or is_done()) {
-      fail listener.EndReason.aborted
-    }
-  }
-
-  false
+// Returns false if the task is canceled.
+fn wait_for_output(name: Str, timeout: Duration) -> Bool {
+  _ = crew.outbox_changed.derive_from_text(name).wait_until(timeout, () => has_output(name))
+  not tasks.is_canceled()
 }
 
 // Returns false once the player has been sent their last output.
 fn send_outbox(edit connection: listener.Connection, name: Str) -> Bool {
-  outbox = shared_state.change(SharedCrew, (everyone, _) => everyone.take_outbox(name))
-  connection.send(outbox.text)
-  connection.flush()
+  outbox = take_outbox(name)
+  send_now(edit connection, outbox.text)
   not outbox.is_last
+}
+
+fn take_outbox(name: Str) -> crew.Outbox {
+  shared_state.change(SharedCrew, (everyone, tx) => everyone.take_outbox(edit tx, name))
+}
+
+fn send_now(edit connection: listener.Connection, text: Str) {
+  connection.send(text)
+  connection.flush()
 }
 
 pub fn send_goodbye(socket: net.Conn, reason: listener.EndReason) {
