@@ -9,8 +9,8 @@ whatever the village mows into its barley, by a secret rule. Work out the rule t
 Then each player runs `nc 127.0.0.1 9000`, or any client like it, and types a name.
 `--day 2m` changes the length of a day from five minutes, and `--data FOLDER` saves the game
 somewhere other than ./data. There are no passwords: anyone who can reach the port can play.
-Players are trusted, and someone with many connections can flood the others off the server, so open
-the port only to people you trust.
+Players are trusted, and someone with many connections can flood the others off the server, or make
+it hold about 1 GB of unread replies, so open the port only to people you trust.
 
 ## How to play
 **By day,** everyone drives a mower over the same field. The visitors come when the day runs out,
@@ -191,6 +191,9 @@ Operations and routes always end. They never panic, and nor do the rules of a ni
 - Players who act at once, including those who mow or rake as another's `sleep` or the clock brings
   the night, or who pin, answer or type `later` at night, and that each hears of what happened in
   its order.
+- That changes take effect in the order that they arrived, that a `sleep` which arrived before a
+  question doesn't count for its day, and that a newcomer to an empty village gets a whole day.
+- That dawn says when a question that was put off isn't back.
 - That a shutdown doesn't end the day of a player who is awake.
 - That mowing, a pin, an unpin, a `later` or a night which was shown survives a crash.
 - That a game which was saved before there was a board, or a `later`, still opens.
@@ -202,5 +205,6 @@ All of it is in src/.
 - theory finds the theories that fit an album, and theory_proof shows that it misses none.
 - protocol reads a line, and picture, view and guide write the screens.
 - state saves the village and keeps its rule from the rest, and secrecy has the proofs of that.
-- crew has the players who are connected, and their clock.
-- talk runs a connection, commands carries out its lines, and nights ends each day.
+- crew has the players who are connected, and their clock. lineup keeps what they've sent in order.
+- talk reads and writes a connection, commands carries out its lines in a second task, and nights
+  ends each day.
