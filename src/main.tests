@@ -14,23 +14,17 @@ import ./noticeboard { Board }
 import ./operation { Operation, apply_all }
 import ./pattern { Pattern }
 import ./puzzle
+import ./scenes/helpers/players {
+  Batch, ask, crash_and_rejoin, join, pass_night, play_through_night, race_with_sleep, receive,
+  route_over, send, send_after, send_at_night, todays_field, villagers, wait_until,
+}
+import ./scenes/helpers/screens { after_dawn, evening_warning, figures, read_pictures, read_titles }
 import ./village { Village }
 
 with scenarios
 
 fn with_server(scenario: fn()) {
   scenarios.run(main, settings: ["--listen", "127.0.0.1:8090"], scenario)
-}
-
-// Sends a line on the player's connection, and returns what arrives within a second.
-fn send(player: Str, line: Str) -> Text { write_bytes(player, "{line}\n", 1s).bytes().utf8_lossy() }
-
-fn receive(player: Str) -> Text { write_bytes(player, "", 200ms).bytes().utf8_lossy() }
-
-// Brings the players in, and skips their greetings.
-fn join(players: [Str]) {
-  for player in players { expect send(player, player).contains("Welcome, {player}.") }
-  for player in players { _ = receive(player) }
 }
 
 test "players see each other come, talk and go" {
@@ -395,29 +389,6 @@ test "every screen fits in 80 columns" {
 
 // ## Working as night falls
 
-// Ann sends a route, and Bo goes to bed `lead` later, or earlier if that's negative. Saving is slow
-// enough for the two to overlap. Returns all that Bo is sent.
-fn race_with_sleep(route: Str, lead: Duration) -> Text {
-  set_disk_fault(:slow(500ms))
-  (_, news) = simulate(only: [], () => {
-    tasks.all(() => send_after(-lead, "ann", route), () => send_after(lead, "bo", "sleep"))
-  })
-
-  wait(3s)
-  set_disk_fault(:ok)
-  _ = receive("ann")
-  news + receive("bo")
-}
-
-fn send_after(delay: Duration, player: Str, line: Str) -> Text {
-  if delay > 0s { _ = tasks.sleep(delay) }
-  send(player, line)
-}
-
-fn todays_field() -> Pattern {
-  read_pictures(send("bo", "look")).last() else panic("no field")
-}
-
 // Bo's news of Ann's route has to be on the same side of the night as the route itself.
 fn expect_one_side_of_night(news: Str, route: Str) {
   (dusk, dawn) = news.cut_text("Night 1\n")
@@ -540,13 +511,6 @@ test "whatever fails while one player mows and another sleeps, what they were sh
 }
 
 // ## The order of the news
-
-// Returns the number that follows each `label`.
-fn figures(screen: Str, label: Str) -> List<Int> {
-  screen.split_text(label).list()[1..].map(rest => {
-    rest[..rest.bytes.skip(0, ascii_set("0123456789"))].to_int() else panic("no number")
-  })
-}
 
 test "a player whose route arrives at night hears of the night before they see the new day" {
   with_server(() => {
@@ -756,20 +720,14 @@ fn question_on_day(day: Int) -> OpenVillage {
   OpenVillage { conversation }
 }
 
-// Returns what Ann sees once she has gone to bed.
-fn dawn_after(route: Str) -> Text {
-  _ = send("ann", route)
-  send("ann", "sleep")
-}
-
 test "after a miss on night 28, one experiment brings a last question" {
   with_game(question_on_day(28), () => {
     join(["ann"])
-    dawn = dawn_after("mow a1")
+    dawn = pass_night(["ann"], after: "mow a1")
     expect dawn.contains("day 29 of 30") and not dawn.contains("Their question")
     expect dawn.contains("They'll ask a question after 1 more experiment.")
 
-    last_dawn = dawn_after("mow a1")
+    last_dawn = pass_night(["ann"], after: "mow a1")
     expect last_dawn.contains("day 30 of 30") and last_dawn.contains("Their question")
   })
 }
@@ -777,13 +735,13 @@ test "after a miss on night 28, one experiment brings a last question" {
 test "a miss on night 29 brings a last question at once, and a miss of that ends the conversation" {
   with_game(question_on_day(29), () => {
     join(["ann"])
-    dawn = dawn_after("mow a1")
+    dawn = pass_night(["ann"], after: "mow a1")
     [_, expected, _, question] = read_pictures(dawn) else panic("there's no new question")
     expect expected == mown("i2") and question != mown("a2")
     expect dawn.contains("day 30 of 30. An answer costs no crop.")
     expect dawn.ends_with("The visitors come in 10:00.\n")
 
-    ending = dawn_after("mow a1")
+    ending = pass_night(["ann"], after: "mow a1")
     expect ending.contains("Their rule was: mirror.") and ending.contains("Level 1, day 1 of 30.")
   })
 }
@@ -797,13 +755,13 @@ fn first_day(level: puzzle.Level, rule: [Operation]) -> OpenVillage {
 test "the visitors wait for an experiment that settles their question" {
   with_game(first_day(1, [:mirror]), () => {
     join(["ann"])
-    for _ in 1..=2 { _ = dawn_after("mow e5") }
-    dawn = dawn_after("mow e5")
+    for _ in 1..=2 { _ = pass_night(["ann"], after: "mow e5") }
+    dawn = pass_night(["ann"], after: "mow e5")
     expect dawn.ends_with(
       "day 4 of 30. Crop left: 20.\n{no_fair_question}\nThe visitors come in 5:00.\n"
     )
 
-    next_dawn = dawn_after("mow c3 c6 e6")
+    next_dawn = pass_night(["ann"], after: "mow c3 c6 e6")
     expect next_dawn.contains("day 5 of 30") and next_dawn.contains("Their question")
   })
 }
@@ -812,7 +770,7 @@ test "two theories that always agree don't hold up a question" {
   with_game(first_day(2, [:mirror, :grow]), () => {
     join(["ann"])
     for night in 1..=4 {
-      expect dawn_after("mow c3 c6 e6").contains("Their question") == (night == 4)
+      expect pass_night(["ann"], after: "mow c3 c6 e6").contains("Their question") == (night == 4)
     }
 
     expect send("ann", "try grow mirror") == send("ann", "try mirror grow")
@@ -823,12 +781,13 @@ test "an album that settles nothing brings no question until day 30, which can b
   with_game(first_day(1, [:mirror]), () => {
     join(["ann"])
     for night in 1..=28 {
-      dawn = dawn_after("mow e5")
+      dawn = pass_night(["ann"], after: "mow e5")
       expect not dawn.contains("Their question") and dawn.contains(no_fair_question) == (night >= 3)
     }
 
-    [_, _, question] = read_pictures(dawn_after("mow e5")) else panic("there's no question")
-    ending = dawn_after(route_over(Operation.mirror.apply(question)))
+    [_, _, question] =
+      read_pictures(pass_night(["ann"], after: "mow e5")) else panic("there's no question")
+    ending = pass_night(["ann"], after: route_over(Operation.mirror.apply(question)))
     expect ending.contains("Night 30\n") and ending.contains("Level 2, day 1 of 30.")
   })
 }
@@ -839,7 +798,7 @@ test "visitors who can't think of any question for day 30 say that there's no ti
   conversation = OpenConversation { level: 2, rule: [:mirror, :mirror], album }
   with_game(OpenVillage { conversation }, () => {
     join(["ann"])
-    dawn = dawn_after("mow a1")
+    dawn = pass_night(["ann"], after: "mow a1")
     expect dawn.contains("day 30 of 30") and not dawn.contains("They'll ask")
     expect dawn.contains("There's no time for another question before they change the subject.")
   })
@@ -897,22 +856,6 @@ test "try draws no answer for steps that fit the album but not the level" {
 
 // ## The board
 
-// Returns what the player is sent in reply, without any older news.
-fn ask(player: Str, line: Str) -> Text {
-  _ = receive(player)
-  send(player, line)
-}
-
-// Returns what Bo sees at dawn.
-fn sleep_together() -> Text { mow_together([]) }
-
-fn crash_and_rejoin() {
-  kill()
-  for player in ["ann", "bo"] { close(player) }
-  start(["HAS_CRASHED=1"])
-  join(["ann", "bo"])
-}
-
 // The rule is mirror. This ends on day 3.
 fn rule_out_turn_and_largest() {
   join(["ann", "bo"])
@@ -927,9 +870,9 @@ fn rule_out_turn_and_largest() {
     expect send("ann", line).contains("\nTonight tells these apart: 1 3 | 2\n")
   }
 
-  expect sleep_together().contains("\nRuled out: 2.\n")
+  expect pass_night(["ann", "bo"]).contains("\nRuled out: 2.\n")
   expect send("ann", "mow c3 c6 e6").contains("\nTonight tells these apart: 1 | 3\n")
-  expect sleep_together().contains("\nRuled out: 3.\n")
+  expect pass_night(["ann", "bo"]).contains("\nRuled out: 3.\n")
 }
 
 const board_on_day_3 = """
@@ -994,7 +937,7 @@ test "a ninth theory is refused until a night has ruled one out" {
     expect send("ann", "pin turn turn").starts_with("The board is full, and all 8 theories fit.")
 
     _ = send("ann", "mow c3 c6 e6")
-    _ = sleep_together()
+    _ = pass_night(["ann", "bo"])
     news = """
       * ann pins theory 9: turn, then turn.
       * Theory 3 is ruled out, and makes way: turn, then grow (ann).
@@ -1002,17 +945,6 @@ test "a ninth theory is refused until a night has ruled one out" {
       """
     expect ask("ann", "pin turn turn") == news and receive("bo") == news
   })
-}
-
-// Returns the titles above each row of pictures.
-fn read_titles(screen: Str) -> List<Text> {
-  lines = screen.lines()
-  var titles = List<Text>()
-  for at, line in lines {
-    if line.contains("a b c d e f g h i") { titles.push(lines[at - 1].words().list().join(" ")) }
-  }
-
-  titles
 }
 
 test "a trace draws each step for the asker alone, even of a theory that's ruled out" {
@@ -1024,7 +956,7 @@ test "a trace draws each step for the asker alone, even of a theory that's ruled
     expect read_pictures(today) == steps and read_titles(today) == ["Today's field slide grow"]
     expect send("ann", "trace 1 1") == "This conversation's album is still empty.\n"
 
-    expect sleep_together().contains("Ruled out: 1.")
+    expect pass_night(["ann", "bo"]).contains("Ruled out: 1.")
     night = ask("ann", "trace 1 1")
     expect read_pictures(night) == steps + [mown("h1 g2 h2 i2 h3")]
     expect read_titles(night) == ["We mowed slide grow", "They replied"]
@@ -1054,7 +986,7 @@ test "a missed question rules theories out" {
   game.conversation.question = mown("b1")
   with_game(game, () => {
     join(["ann"])
-    dawn = dawn_after("mow b1")
+    dawn = pass_night(["ann"], after: "mow b1")
     expect dawn.contains("hoped to see.\nRuled out: 1, 2.\n") and not dawn.contains("standing")
     expect send("ann", "board").contains("2. largest (ann): ruled out on night 4\n")
   })
@@ -1071,7 +1003,7 @@ test "the last dawn credits the theories that fit its page too, whether or not w
     """
   with_game(unsettled_question(day), () => {
     join(["ann"])
-    dawn = dawn_after(route)
+    dawn = pass_night(["ann"], after: route)
     expect dawn.contains(credits) and not dawn.contains("Ruled out")
     expect send("ann", "board").starts_with("The board is empty.")
   })
@@ -1082,7 +1014,8 @@ test "the last dawn doesn't credit a theory that fits only its page" {
   game.conversation.question = mown("b2")
   with_game(game, () => {
     join(["ann"])
-    expect dawn_after("mow h2").contains("Their rule was: mirror.\n\nA new conversation begins.")
+    expect pass_night(["ann"], after: "mow h2")
+      .contains("Their rule was: mirror.\n\nA new conversation begins.")
   })
 }
 
@@ -1159,22 +1092,6 @@ test "a pin or unpin that arrives during a winning night is judged by the next c
   )
 }
 
-// Ann's line arrives while the night is being saved. Returns what she's sent after the dawn's news.
-fn send_at_night(line: Str) -> Text {
-  _ = send("ann", "sleep")
-  set_disk_fault(:slow(500ms))
-  _ = write_bytes("bo", "sleep\n", 100ms)
-  early = send("ann", line)
-  wait(3s)
-  set_disk_fault(:ok)
-  after_dawn(early + receive("ann"))
-}
-
-fn after_dawn(screens: Str) -> Text {
-  countdown = screens.cut_text("The visitors come in ").1 else panic("there was no dawn")
-  countdown.cut('\n').1 else panic("the line has no end")
-}
-
 // ## Answering from the board
 
 const mirrored_question = mown("f1 g1 h1 f7 g7 h7 g8")
@@ -1201,7 +1118,7 @@ test "an answer mows and rakes as one route, which wakes its player and leaves h
     expect receive("bo") == "* ann mows f1 g1 f7 g7 h7 g8 and rakes a9. An answer costs no crop.\n"
     expect send("bo", "who").starts_with("ann is at c2.") and todays_field() == mirrored_question
 
-    dawn = sleep_together()
+    dawn = pass_night(["ann", "bo"])
     expect dawn.contains("You understood them!") and dawn.contains("Level 2, day 1")
     expect dawn.contains("\nStill standing: mirror (ann).\n") and dawn.count("Still standing") == 1
     expect send("bo", "board").starts_with("The board is empty.")
@@ -1214,7 +1131,7 @@ test "an answer that someone changes is missed, and its theory still fits" {
     join(["ann", "bo"])
     _ = send("ann", "sleep\nanswer 1")
     _ = send("bo", "rake g8")
-    dawn = sleep_together()
+    dawn = pass_night(["ann", "bo"])
     expect dawn.contains("That wasn't it.") and not dawn.contains("Ruled out")
     expect send("bo", "board").starts_with("1. mirror (ann): fits\n")
   })
@@ -1227,7 +1144,7 @@ test "an answer that arrives during a missed night 29 is for day 30's question" 
     [question, field] = read_pictures(send_at_night("answer 1")) else panic("it was refused")
     expect question != mown("a2") and field == Operation.mirror.apply(question)
     expect read_pictures(ask("bo", "album 29")).last() == mown("a1")
-    expect sleep_together().contains("You understood them!")
+    expect pass_night(["ann", "bo"]).contains("You understood them!")
   })
 }
 
@@ -1328,7 +1245,7 @@ test "a game that was saved without a board opens with an empty one, and can be 
       expect read_pictures(send("ann", "album")) == pages
       expect read_pictures(send("ann", "look")) == [mown("b1 c1 d1 b7 c7 d7 c8"), game.field]
       expect send("ann", "board").starts_with("The board is empty.")
-      expect dawn_after("pin mirror\nanswer 1").contains("You understood them!")
+      expect pass_night(["ann"], after: "pin mirror\nanswer 1").contains("You understood them!")
     },
   )
 }
@@ -1362,12 +1279,6 @@ fn join_and_put_off() {
   expect send("ann", "later") == later_news and receive("bo") == later_news
 }
 
-// Returns what Bo sees at dawn.
-fn night_after(route: Str) -> Text {
-  _ = send("ann", route)
-  sleep_together()
-}
-
 fn expect_question_back(dawn: Str, day: Int) {
   expect read_pictures(dawn).last() == studied_question
   expect dawn.contains("day {day} of 30. An answer costs no crop.")
@@ -1384,11 +1295,11 @@ test "a question that's put off is back after one experiment, and can be won" {
     expect send("ann", "answer 1") == "There's no question to answer.\n"
     expect send("ann", "later") == nothing_to_put_off
 
-    dawn = night_after("mow a1 a9")
+    dawn = pass_night(["ann", "bo"], after: "mow a1 a9")
     expect read_pictures(dawn)[1] == mown("i1 i2 i3 i4 i5 i6 i7 i8 i9")
     expect_question_back(dawn, 5)
     expect ask("ann", "later") == not_twice
-    expect night_after("answer 1").contains("You understood them!")
+    expect pass_night(["ann", "bo"], after: "answer 1").contains("You understood them!")
   })
 }
 
@@ -1405,7 +1316,7 @@ test "later wakes its player alone, and keeps her mower, the field and the clock
     expect send("ann", "look")
       .ends_with("Crop left: 18.\n{one_more_experiment}\nThe visitors come in 8:00.\n")
 
-    expect_question_back(sleep_together(), 5)
+    expect_question_back(pass_night(["ann", "bo"]), 5)
     page = send("bo", "album 4")
     expect read_titles(page) == ["We mowed They replied"]
     expect read_pictures(page) == [mown("a9 h1"), mown("i9 b1")]
@@ -1415,11 +1326,11 @@ test "later wakes its player alone, and keeps her mower, the field and the clock
 test "once an answer has been missed, the next question can be put off" {
   with_game(studying_on_day(4), () => {
     join_and_put_off()
-    _ = night_after("mow a1 a9")
-    expect night_after("mow a1")
+    _ = pass_night(["ann", "bo"], after: "mow a1 a9")
+    expect pass_night(["ann", "bo"], after: "mow a1")
       .contains("day 6 of 30. Crop left: 17.\nThey'll ask a question after 2 more experiments.")
-    _ = night_after("mow a1")
-    expect night_after("mow a1").contains("Their question")
+    _ = pass_night(["ann", "bo"], after: "mow a1")
+    expect pass_night(["ann", "bo"], after: "mow a1").contains("Their question")
     expect ask("ann", "later") == later_news
   })
 }
@@ -1431,7 +1342,7 @@ test "if nothing is mown, nobody comes and the question stays put off" {
     expect receive("bo")
       .ends_with("nobody came. The day starts over.\nThe visitors come in 5:00.\n")
     expect send("bo", "look").contains("day 4 of 30. Crop left: 20.\n{one_more_experiment}")
-    expect_question_back(night_after("mow a1 a9"), 5)
+    expect_question_back(pass_night(["ann", "bo"], after: "mow a1 a9"), 5)
   })
 }
 
@@ -1440,7 +1351,7 @@ const too_late = "It's day 30, so there's no time for another experiment.\n"
 test "a question that's put off on day 29 is back on day 30" {
   with_game(studying_on_day(29), () => {
     join_and_put_off()
-    expect_question_back(night_after("mow a1"), 30)
+    expect_question_back(pass_night(["ann", "bo"], after: "mow a1"), 30)
     expect ask("ann", "later") == too_late
   })
 }
@@ -1467,17 +1378,13 @@ test "a later that's refused says why, changes nothing, wakes nobody and isn't n
 test "an answer that's put off is an experiment, and a different question follows it" {
   with_game(studying_on_day(4), () => {
     join(["ann", "bo"])
-    dawn = night_after("answer 1\nlater")
+    dawn = pass_night(["ann", "bo"], after: "answer 1\nlater")
     [experiment, _, question] = read_pictures(dawn) else panic("there's no question")
     expect read_titles(dawn) == ["We mowed They replied", "Their question"]
     expect experiment == mirrored_question and question != studied_question
     expect ask("ann", "later") == not_twice
-    expect night_after("answer 1").contains("You understood them!")
+    expect pass_night(["ann", "bo"], after: "answer 1").contains("You understood them!")
   })
-}
-
-fn route_over(picture: Pattern) -> Text {
-  picture.squares().map(square => "mow {square}").join(" ")
 }
 
 test "later warns that the question can be spoiled, and dawn says when it was" {
@@ -1485,7 +1392,7 @@ test "later warns that the question can be spoiled, and dawn says when it was" {
   with_game(studying_on_day(4), () => {
     join(["ann", "bo"])
     expect send("ann", lines).contains(later_news) and receive("bo").contains(later_news)
-    dawn = sleep_together()
+    dawn = pass_night(["ann", "bo"])
     page = send("bo", "album 4")
     expect dawn.contains("{page}{not_back}\nBeside it, they've left a pattern of their own.")
   })
@@ -1494,9 +1401,9 @@ test "later warns that the question can be spoiled, and dawn says when it was" {
 test "a question that came back isn't called lost, then or once it's missed" {
   with_game(studying_on_day(4), () => {
     join_and_put_off()
-    dawn = night_after("mow a1 a9")
+    dawn = pass_night(["ann", "bo"], after: "mow a1 a9")
     expect_question_back(dawn, 5)
-    dawns = dawn + night_after("mow a1")
+    dawns = dawn + pass_night(["ann", "bo"], after: "mow a1")
     for line in not_back.lines() { expect not dawns.contains(line) }
   })
 }
@@ -1507,7 +1414,7 @@ test "a later survives a crash, and a restart doesn't give us another" {
     crash_and_rejoin()
     expect send("ann", "look").contains("day 4 of 30. Crop left: 20.\n{one_more_experiment}")
     expect send("ann", "later") == nothing_to_put_off
-    expect_question_back(night_after("mow a1 a9"), 5)
+    expect_question_back(pass_night(["ann", "bo"], after: "mow a1 a9"), 5)
     crash_and_rejoin()
     expect send("ann", "later") == not_twice
   })
@@ -1545,7 +1452,7 @@ test "whatever fails as two players put a question off, one that was announced i
 test "a later that arrives at night puts off the question that dawn shows" {
   with_game(first_day(1, [:mirror]), () => {
     join(["ann", "bo"])
-    for _ in 1..=2 { _ = night_after("mow c3 c6 e6") }
+    for _ in 1..=2 { _ = pass_night(["ann", "bo"], after: "mow c3 c6 e6") }
     _ = send("ann", "mow c3 c6 e6")
     expect send_at_night("later") == later_news
     news = receive("bo")
@@ -1653,10 +1560,6 @@ test "a question that's open in an older save can be put off, and the board is k
 
 // ## Joining an empty village
 
-const evening_warning = "* Lights are gathering over the hill. The visitors come in 1:00.\n"
-
-fn wait_until(time: MonotonicTime) { wait(time - Clock.monotonic()) }
-
 test "a newcomer to an empty village gets the day's full time, and the next player doesn't" {
   (farewell, minutes) = each(("quit", 10), ("later\nquit", 5))
   with_game(studying_on_day(4), () => {
@@ -1728,34 +1631,6 @@ fn eve_of_night(night: Int) -> OpenVillage {
   game
 }
 
-const villagers: List<Text> = ["ann", "cy", "bo"]
-
-// A player, and some lines that they send at once.
-type Batch = (Text, Text)
-
-// The villagers join and go to bed, and the batches arrive one after another during that night.
-// Returns what each is sent from nightfall on.
-fn play_through_night(batches: [Batch]) -> Map<Text, Text> {
-  join(villagers)
-  set_disk_fault(:slow(3s))
-  for player in villagers { _ = write_bytes(player, "sleep\n", 10ms) }
-  var screens = Map<Text, Text>()
-  simulate(only: [], () => {
-    sim.set_max_delay(5ms)
-    for (player, lines) in batches {
-      reply = write_bytes(player, "{lines}\n", 100ms)
-      screens.get_or_insert(player, "").add(reply.bytes().utf8_lossy())
-    }
-
-    _ = tasks.sleep(4s)
-  })
-
-  set_disk_fault(:ok)
-  wait(4s)
-  for player in villagers { screens.get_or_insert(player, "").add(receive(player)) }
-  screens
-}
-
 test "a square that's mown and then raked at night is standing, whoever does which" {
   (mower, raker) = (each(villagers), each(villagers))
   lines = each("mow a1", "look\nmow a1")
@@ -1781,7 +1656,7 @@ test "of two pins at night the first is kept, and an answer clears an earlier ro
     [question, field] = read_pictures(send("bo", "look")) else panic("there's no question")
     expect field == Operation.mirror.apply(question)
     _ = send("cy", "sleep")
-    expect sleep_together().contains("You understood them!")
+    expect pass_night(["ann", "bo"]).contains("You understood them!")
   })
 }
 
@@ -1931,7 +1806,7 @@ test "a route and a sleep that arrive at night don't throw its question away" {
     expect field == mown("a1") and morning.contains("day 4 of 30")
     expect send("ann", "who") == "ann is at a1.\n"
     expect figures(send("ann", "album"), "Night ") == [1, 2, 3]
-    expect dawn_after("rake a1 {route_over(Operation.mirror.apply(question))}")
+    expect pass_night(["ann"], after: "rake a1 {route_over(Operation.mirror.apply(question))}")
       .contains("You understood them!")
   })
 }
@@ -2023,27 +1898,8 @@ test "two rules that fit the album can't be told apart, even by mowing either on
 
 // ## A whole game, played from the screen alone
 
-// Reads every picture on a screen, from left to right and then downward.
-fn read_pictures(screen: Str) -> List<Pattern> {
-  lines = screen.lines()
-  var pictures = List<Pattern>()
-  for top, line in lines {
-    for panel in 0..line.count("a b c d e f g h i") {
-      pictures.push(
-        Pattern.drawn_by((column, row) => lines[top + 1 + row][25 * panel + 3 + 2 * column] == '#')
-      )
-    }
-  }
-
-  pictures
-}
-
-// Ann and Bo share the mowing. Returns what Bo sees at dawn.
-fn mow_together(squares: [pattern.Square]) -> Text {
+fn share_mowing(squares: [pattern.Square]) {
   for index, square in squares { _ = send(["ann", "bo"][index % 2], "mow {square}") }
-  _ = send("ann", "sleep")
-  _ = receive("bo")
-  send("bo", "sleep")
 }
 
 fn win_conversation(level: puzzle.Level) {
@@ -2052,14 +1908,16 @@ fn win_conversation(level: puzzle.Level) {
     var dawn = ""
     if read_pictures(send("bo", "look")) is [question, _] {
       album = read_pictures(send("bo", "album"))
-      dawn = mow_together(apply_all(theories[0], question).squares())
+      share_mowing(apply_all(theories[0], question).squares())
+      dawn = pass_night(["ann", "bo"])
       [asked, expected, answered] = read_pictures(dawn) else panic("there was no verdict")
       expect asked == question and not album.has(expected)
       expect dawn.contains("You understood them!") == (answered == expected)
       if answered == expected { return }
       expect dawn.contains("Night 30\n")  // Until then, any theory that fits has to win.
     } else {
-      dawn = mow_together(puzzle.doodle(edit rng).squares().first_items(6))
+      share_mowing(puzzle.doodle(edit rng).squares().first_items(6))
+      dawn = pass_night(["ann", "bo"])
     }
 
     pictures = read_pictures(dawn)
