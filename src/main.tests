@@ -14,6 +14,10 @@ import ./noticeboard { Board }
 import ./operation { Operation, apply_all }
 import ./pattern { Pattern }
 import ./puzzle
+import ./scenes/helpers/games {
+  eve_of_night, first_day, question_with_mirror_pinned, question_with_no_pins, two_shape_answer,
+  two_shape_question, wrong_answer_with_two_pins,
+}
 import ./scenes/helpers/players {
   Batch, ask, crash_and_rejoin, join, pass_night, play_through_night, race_with_sleep, receive,
   route_over, send, send_after, send_at_night, todays_field, villagers, wait_until,
@@ -712,16 +716,8 @@ test "an older save keeps a rule with nothing new, and a question that the album
   })
 }
 
-// The rule is mirror, and every page has the pattern of `mow c3 c6 e6`.
-fn question_on_day(day: Int) -> OpenVillage {
-  page = Page { pattern: mown("c3 c4 c5 c6 d6 e6"), reply: mown("g3 g4 g5 g6 f6 e6") }
-  album = List.filled(day - 1, page)
-  conversation = OpenConversation { level: 1, rule: [:mirror], album, question: mown("a2") }
-  OpenVillage { conversation }
-}
-
 test "after a miss on night 28, one experiment brings a last question" {
-  with_game(question_on_day(28), () => {
+  with_game(question_with_no_pins(day: 28), () => {
     join(["ann"])
     dawn = pass_night(["ann"], after: "mow a1")
     expect dawn.contains("day 29 of 30") and not dawn.contains("Their question")
@@ -733,7 +729,7 @@ test "after a miss on night 28, one experiment brings a last question" {
 }
 
 test "a miss on night 29 brings a last question at once, and a miss of that ends the conversation" {
-  with_game(question_on_day(29), () => {
+  with_game(question_with_no_pins(day: 29), () => {
     join(["ann"])
     dawn = pass_night(["ann"], after: "mow a1")
     [_, expected, _, question] = read_pictures(dawn) else panic("there's no new question")
@@ -747,10 +743,6 @@ test "a miss on night 29 brings a last question at once, and a miss of that ends
 }
 
 const no_fair_question = "They have no fair question yet. Show them something different."
-
-fn first_day(level: puzzle.Level, rule: [Operation]) -> OpenVillage {
-  OpenVillage { conversation: OpenConversation { level, rule, experiments_left: rule.size + 2 } }
-}
 
 test "the visitors wait for an experiment that settles their question" {
   with_game(first_day(1, [:mirror]), () => {
@@ -817,7 +809,7 @@ test "visitors who can't think of a question go on replying" {
 }
 
 test "an answer may fill the field, however little crop there is" {
-  with_game(OpenVillage { ..open_question(:mirror), crop: 6 }, () => {
+  with_game(OpenVillage { ..question_under_rule(:mirror), crop: 6 }, () => {
     join(["ann", "bo"])
     route = List.filled_by(9, row => "mow a{row + 1} east 8").join(" ")
     expect send("ann", route).count("#") == 81 + 3  // The question has three.
@@ -965,7 +957,7 @@ test "a trace draws each step for the asker alone, even of a theory that's ruled
 }
 
 test "a trace starts from a question and not from our answer, while it's open and once it's missed" {
-  with_game(OpenVillage { ..question_on_day(4), board: board_of([:slide]) }, () => {
+  with_game(OpenVillage { ..question_with_no_pins(day: 4), board: board_of([:slide]) }, () => {
     join(["ann"])
     _ = send("ann", "mow e5")
     expect read_pictures(send("ann", "trace 1")) == [mown("a2"), mown("b2")]
@@ -982,7 +974,7 @@ fn unsettled_question(day: Int) -> OpenVillage {
 }
 
 test "a missed question rules theories out" {
-  var game = unsettled_question(4)
+  var game = unsettled_question(day: 4)
   game.conversation.question = mown("b1")
   with_game(game, () => {
     join(["ann"])
@@ -1010,7 +1002,7 @@ test "the last dawn credits the theories that fit its page too, whether or not w
 }
 
 test "the last dawn doesn't credit a theory that fits only its page" {
-  var game = OpenVillage { ..question_on_day(4), board: board_of([:turn]) }
+  var game = OpenVillage { ..question_with_no_pins(day: 4), board: board_of([:turn]) }
   game.conversation.question = mown("b2")
   with_game(game, () => {
     join(["ann"])
@@ -1084,7 +1076,7 @@ test "a pin or unpin that arrives during a winning night is judged by the next c
     ("board", "The board is empty."),
   )
   with_game(
-    OpenVillage { ..question_on_day(4), field: mown("i2"), board: board_of([:mirror]) },
+    OpenVillage { ..question_with_no_pins(day: 4), field: mown("i2"), board: board_of([:mirror]) },
     () => {
       join(["ann", "bo"])
       expect send_at_night(line).starts_with(reply)
@@ -1094,19 +1086,8 @@ test "a pin or unpin that arrives during a winning night is judged by the next c
 
 // ## Answering from the board
 
-const mirrored_question = mown("f1 g1 h1 f7 g7 h7 g8")
-
-// This has the album of `rule_out_turn_and_largest`, a night later.
-fn question_on_day_4() -> OpenVillage {
-  patterns = ["e1 e5", "c3 c4 c5 c6 d6 e6", "a1"].map(names => mown(names))
-  album = patterns.map(pattern => Page { pattern, reply: Operation.mirror.apply(pattern) })
-  question = mown("b1 c1 d1 b7 c7 d7 c8")
-  conversation = OpenConversation { level: 1, rule: [:mirror], album, question }
-  OpenVillage { conversation, field: mown("a9 h1"), board: board_of([:mirror, :turn]) }
-}
-
 test "an answer mows and rakes as one route, which wakes its player and leaves her mower" {
-  with_game(question_on_day_4(), () => {
+  with_game(wrong_answer_with_two_pins(), () => {
     join(["ann", "bo"])
     _ = send("ann", "drive c2\nsleep")
     _ = receive("bo")
@@ -1114,9 +1095,9 @@ test "an answer mows and rakes as one route, which wakes its player and leaves h
     expect send("ann", "answer 3") == "There's no theory 3 on the board.\n"
     expect send("bo", "who").starts_with("ann is in bed.") and todays_field() == mown("a9 h1")
 
-    expect read_pictures(send("ann", "answer 1")).last() == mirrored_question
+    expect read_pictures(send("ann", "answer 1")).last() == two_shape_answer
     expect receive("bo") == "* ann mows f1 g1 f7 g7 h7 g8 and rakes a9. An answer costs no crop.\n"
-    expect send("bo", "who").starts_with("ann is at c2.") and todays_field() == mirrored_question
+    expect send("bo", "who").starts_with("ann is at c2.") and todays_field() == two_shape_answer
 
     dawn = pass_night(["ann", "bo"])
     expect dawn.contains("You understood them!") and dawn.contains("Level 2, day 1")
@@ -1127,7 +1108,7 @@ test "an answer mows and rakes as one route, which wakes its player and leaves h
 }
 
 test "an answer that someone changes is missed, and its theory still fits" {
-  with_game(question_on_day_4(), () => {
+  with_game(wrong_answer_with_two_pins(), () => {
     join(["ann", "bo"])
     _ = send("ann", "sleep\nanswer 1")
     _ = send("bo", "rake g8")
@@ -1138,7 +1119,12 @@ test "an answer that someone changes is missed, and its theory still fits" {
 }
 
 test "an answer that arrives during a missed night 29 is for day 30's question" {
-  game = OpenVillage { ..question_on_day(29), field: mown("a1"), board: board_of([:mirror]) }
+  game = OpenVillage {
+    ..question_with_no_pins(day: 29),
+    field: mown("a1"),
+    board: board_of([:mirror]),
+  }
+
   with_game(game, () => {
     join(["ann", "bo"])
     [question, field] = read_pictures(send_at_night("answer 1")) else panic("it was refused")
@@ -1149,7 +1135,12 @@ test "an answer that arrives during a missed night 29 is for day 30's question" 
 }
 
 test "an answer that arrives during a winning night is refused" {
-  game = OpenVillage { ..question_on_day(29), field: mown("i2"), board: board_of([:mirror]) }
+  game = OpenVillage {
+    ..question_with_no_pins(day: 29),
+    field: mown("i2"),
+    board: board_of([:mirror]),
+  }
+
   with_game(game, () => {
     join(["ann", "bo"])
     expect send_at_night("answer 1") == "There's no question to answer.\n"
@@ -1159,7 +1150,7 @@ test "an answer that arrives during a winning night is refused" {
 
 test "a sleeper who answers as the last player lies down keeps the day going, or is too late" {
   lead = each(-200ms, 0s, 200ms)
-  with_game(question_on_day_4(), () => {
+  with_game(wrong_answer_with_two_pins(), () => {
     join(["ann", "bo"])
     _ = send("ann", "sleep")
     news = race_with_sleep("answer 1", lead)
@@ -1168,13 +1159,13 @@ test "a sleeper who answers as the last player lies down keeps the day going, or
     if news.contains("Night 4") {
       expect read_pictures(news).last() == mown("a9 h1") and todays_field() == mown("")
     } else {
-      expect send("bo", "who").starts_with("ann is at e5.") and todays_field() == mirrored_question
+      expect send("bo", "who").starts_with("ann is at e5.") and todays_field() == two_shape_answer
     }
   })
 }
 
 test "an answer, a route and an unpin that arrive together happen in the order of their news" {
-  with_game(question_on_day_4(), () => {
+  with_game(wrong_answer_with_two_pins(), () => {
     join(["ann", "bo", "cy", "di"])
     set_disk_fault(:slow(200ms))
     _ = simulate(only: [], () => {
@@ -1188,7 +1179,7 @@ test "an answer, a route and an unpin that arrive together happen in the order o
     wait(3s)
     (earlier, later) = receive("bo").cut_text("* ann mows")
     expect earlier.contains("* di unpins") == (later is none)
-    var expected = if later is none { mown("a9 h1") } else { mirrored_question }
+    var expected = if later is none { mown("a9 h1") } else { two_shape_answer }
     expected.set(pattern.center, (later else earlier).contains("* cy mows e5."))
     expect todays_field() == expected
   })
@@ -1231,7 +1222,7 @@ fn save_older_game(game: OlderVillage) {
 }
 
 test "a game that was saved without a board opens with an empty one, and can be won from it" {
-  conversation = OlderConversation.of(question_on_day_4().conversation)
+  conversation = OlderConversation.of(wrong_answer_with_two_pins().conversation)
   game = OlderVillage { conversation, field: mown("g1 h1") }
   scenarios.run(
     () => {
@@ -1243,7 +1234,7 @@ test "a game that was saved without a board opens with an empty one, and can be 
       join(["ann"])
       pages = game.conversation.album.flat_map(page => [page.pattern, page.reply])
       expect read_pictures(send("ann", "album")) == pages
-      expect read_pictures(send("ann", "look")) == [mown("b1 c1 d1 b7 c7 d7 c8"), game.field]
+      expect read_pictures(send("ann", "look")) == [two_shape_question, game.field]
       expect send("ann", "board").starts_with("The board is empty.")
       expect pass_night(["ann"], after: "pin mirror\nanswer 1").contains("You understood them!")
     },
@@ -1252,7 +1243,6 @@ test "a game that was saved without a board opens with an empty one, and can be 
 
 // ## Putting a question off
 
-const studied_question = mown("b1 c1 d1 b7 c7 d7 c8")
 const later_news = """
   * ann puts the question off for one more experiment.
   If we mow the question or its answer tonight, it won't come back.
@@ -1267,26 +1257,19 @@ const nothing_to_put_off = "There's no question to put off.\n"
 const not_twice = "The visitors won't wait twice running.\n"
 const one_more_experiment = "They'll ask a question after 1 more experiment."
 
-// Mirror is pinned as theory 1, and the field is empty.
-fn studying_on_day(day: Int) -> OpenVillage {
-  var game = OpenVillage { ..question_on_day(day), board: board_of([:mirror]) }
-  game.conversation.question = studied_question
-  game
-}
-
 fn join_and_put_off() {
   join(["ann", "bo"])
   expect send("ann", "later") == later_news and receive("bo") == later_news
 }
 
 fn expect_question_back(dawn: Str, day: Int) {
-  expect read_pictures(dawn).last() == studied_question
+  expect read_pictures(dawn).last() == two_shape_question
   expect dawn.contains("day {day} of 30. An answer costs no crop.")
   expect dawn.ends_with("The visitors come in 10:00.\n")
 }
 
 test "a question that's put off is back after one experiment, and can be won" {
-  with_game(studying_on_day(4), () => {
+  with_game(question_with_mirror_pinned(day: 4), () => {
     join_and_put_off()
     sight = send("ann", "look")
     expect read_titles(sight) == ["Today's field"]
@@ -1304,7 +1287,7 @@ test "a question that's put off is back after one experiment, and can be won" {
 }
 
 test "later wakes its player alone, and keeps her mower, the field and the clock" {
-  with_game(OpenVillage { ..studying_on_day(4), field: mown("a9 h1") }, () => {
+  with_game(OpenVillage { ..question_with_mirror_pinned(day: 4), field: mown("a9 h1") }, () => {
     nightfall = Clock.monotonic() + 10m
     join(["ann", "bo", "cy"])
     _ = send("ann", "drive c2\nsleep") + send("cy", "sleep")
@@ -1324,7 +1307,7 @@ test "later wakes its player alone, and keeps her mower, the field and the clock
 }
 
 test "once an answer has been missed, the next question can be put off" {
-  with_game(studying_on_day(4), () => {
+  with_game(question_with_mirror_pinned(day: 4), () => {
     join_and_put_off()
     _ = pass_night(["ann", "bo"], after: "mow a1 a9")
     expect pass_night(["ann", "bo"], after: "mow a1")
@@ -1336,7 +1319,7 @@ test "once an answer has been missed, the next question can be put off" {
 }
 
 test "if nothing is mown, nobody comes and the question stays put off" {
-  with_game(studying_on_day(4), () => {
+  with_game(question_with_mirror_pinned(day: 4), () => {
     join_and_put_off()
     wait(10m)
     expect receive("bo")
@@ -1349,7 +1332,7 @@ test "if nothing is mown, nobody comes and the question stays put off" {
 const too_late = "It's day 30, so there's no time for another experiment.\n"
 
 test "a question that's put off on day 29 is back on day 30" {
-  with_game(studying_on_day(29), () => {
+  with_game(question_with_mirror_pinned(day: 29), () => {
     join_and_put_off()
     expect_question_back(pass_night(["ann", "bo"], after: "mow a1"), 30)
     expect ask("ann", "later") == too_late
@@ -1359,9 +1342,9 @@ test "a question that's put off on day 29 is back on day 30" {
 test "a later that's refused says why, changes nothing, wakes nobody and isn't news" {
   (game, refusal) = each(
     (first_day(1, [:mirror]), nothing_to_put_off),
-    (studying_on_day(30), too_late),
+    (question_with_mirror_pinned(day: 30), too_late),
     (
-      OpenVillage { ..studying_on_day(4), crop: 6 },
+      OpenVillage { ..question_with_mirror_pinned(day: 4), crop: 6 },
       "An experiment can take 6 crop, and 7 squares are mown. Rake 1 first.\n",
     ),
   )
@@ -1376,20 +1359,20 @@ test "a later that's refused says why, changes nothing, wakes nobody and isn't n
 }
 
 test "an answer that's put off is an experiment, and a different question follows it" {
-  with_game(studying_on_day(4), () => {
+  with_game(question_with_mirror_pinned(day: 4), () => {
     join(["ann", "bo"])
     dawn = pass_night(["ann", "bo"], after: "answer 1\nlater")
     [experiment, _, question] = read_pictures(dawn) else panic("there's no question")
     expect read_titles(dawn) == ["We mowed They replied", "Their question"]
-    expect experiment == mirrored_question and question != studied_question
+    expect experiment == two_shape_answer and question != two_shape_question
     expect ask("ann", "later") == not_twice
     expect pass_night(["ann", "bo"], after: "answer 1").contains("You understood them!")
   })
 }
 
 test "later warns that the question can be spoiled, and dawn says when it was" {
-  lines = each("later\n{route_over(studied_question)}", "{route_over(mirrored_question)}\nlater")
-  with_game(studying_on_day(4), () => {
+  lines = each("later\n{route_over(two_shape_question)}", "{route_over(two_shape_answer)}\nlater")
+  with_game(question_with_mirror_pinned(day: 4), () => {
     join(["ann", "bo"])
     expect send("ann", lines).contains(later_news) and receive("bo").contains(later_news)
     dawn = pass_night(["ann", "bo"])
@@ -1399,7 +1382,7 @@ test "later warns that the question can be spoiled, and dawn says when it was" {
 }
 
 test "a question that came back isn't called lost, then or once it's missed" {
-  with_game(studying_on_day(4), () => {
+  with_game(question_with_mirror_pinned(day: 4), () => {
     join_and_put_off()
     dawn = pass_night(["ann", "bo"], after: "mow a1 a9")
     expect_question_back(dawn, 5)
@@ -1409,7 +1392,7 @@ test "a question that came back isn't called lost, then or once it's missed" {
 }
 
 test "a later survives a crash, and a restart doesn't give us another" {
-  with_game(studying_on_day(4), () => {
+  with_game(question_with_mirror_pinned(day: 4), () => {
     join_and_put_off()
     crash_and_rejoin()
     expect send("ann", "look").contains("day 4 of 30. Crop left: 20.\n{one_more_experiment}")
@@ -1421,7 +1404,7 @@ test "a later survives a crash, and a restart doesn't give us another" {
 }
 
 test "a later that can't be saved isn't announced, and isn't used up" {
-  with_game(studying_on_day(4), () => {
+  with_game(question_with_mirror_pinned(day: 4), () => {
     join(["ann", "bo"])
     set_disk_fault(:full)
     expect send("ann", "later")
@@ -1462,11 +1445,11 @@ test "a later that arrives at night puts off the question that dawn shows" {
 
 test "a later that arrives while an answer is judged is too late to stop it" {
   (day, field, refusal) = each(
-    (4, mirrored_question, nothing_to_put_off),
+    (4, two_shape_answer, nothing_to_put_off),
     (4, mown("a1"), nothing_to_put_off),
     (29, mown("a1"), too_late),
   )
-  with_game(OpenVillage { ..studying_on_day(day), field }, () => {
+  with_game(OpenVillage { ..question_with_mirror_pinned(day), field }, () => {
     join(["ann", "bo"])
     expect send_at_night("later") == refusal
   })
@@ -1474,7 +1457,7 @@ test "a later that arrives while an answer is judged is too late to stop it" {
 
 test "a sleeper who types later as the last player lies down keeps the day going, or is too late" {
   lead = each(-200ms, 0s, 200ms)
-  with_game(studying_on_day(4), () => {
+  with_game(question_with_mirror_pinned(day: 4), () => {
     join(["ann", "bo"])
     _ = send("ann", "mow a1\nsleep")
     news = race_with_sleep("later", lead)
@@ -1487,7 +1470,7 @@ test "a sleeper who types later as the last player lies down keeps the day going
 
 test "a later that races the clock makes the night an experiment only if it's announced first" {
   lead = each(-200ms, 0s, 200ms)
-  with_game(OpenVillage { ..studying_on_day(4), field: mown("a1") }, () => {
+  with_game(OpenVillage { ..question_with_mirror_pinned(day: 4), field: mown("a1") }, () => {
     nightfall = Clock.monotonic() + 10m
     join(["ann", "bo"])
     wait(nightfall - Clock.monotonic() - 2s)
@@ -1503,7 +1486,7 @@ test "a later that races the clock makes the night an experiment only if it's an
 }
 
 test "of a later and a route that's larger than the crop, only the first to arrive is accepted" {
-  with_game(OpenVillage { ..studying_on_day(4), crop: 6 }, () => {
+  with_game(OpenVillage { ..question_with_mirror_pinned(day: 4), crop: 6 }, () => {
     join(["ann", "bo", "cy"])
     set_disk_fault(:slow(200ms))
     _ = simulate(
@@ -1542,7 +1525,7 @@ fn save_game_before_later(game: VillageBeforeLater) {
 }
 
 test "a question that's open in an older save can be put off, and the board is kept" {
-  conversation = OlderConversation.of(studying_on_day(4).conversation)
+  conversation = OlderConversation.of(question_with_mirror_pinned(day: 4).conversation)
   game = VillageBeforeLater { conversation, board: board_of([:mirror, :turn]) }
   board = "1. mirror (ann): fits\n2. turn (ann): ruled out on night 1\n"
   scenarios.run(
@@ -1552,7 +1535,7 @@ test "a question that's open in an older save can be put off, and the board is k
     },
     settings: ["--listen", "127.0.0.1:8090"],
     () => {
-      expect read_pictures(send("ann", "ann")) == [studied_question, mown("")]
+      expect read_pictures(send("ann", "ann")) == [two_shape_question, mown("")]
       expect send("ann", "board\nlater\nboard") == "{board}{later_news}{board}"
     },
   )
@@ -1562,7 +1545,7 @@ test "a question that's open in an older save can be put off, and the board is k
 
 test "a newcomer to an empty village gets the day's full time, and the next player doesn't" {
   (farewell, minutes) = each(("quit", 10), ("later\nquit", 5))
-  with_game(studying_on_day(4), () => {
+  with_game(question_with_mirror_pinned(day: 4), () => {
     dawn = Clock.monotonic()
     join(["ann"])
     _ = send("ann", "mow f1")
@@ -1593,7 +1576,7 @@ type Stays = List<Stay> where it.size <= 3
 test "however the village was left empty, the next player gets a whole day and a warning" (
   stays: Stays,
 ) {
-  with_game(each(first_day(1, [:mirror]), studying_on_day(4)), () => {
+  with_game(each(first_day(1, [:mirror]), question_with_mirror_pinned(day: 4)), () => {
     for stay in stays {
       _ = send("ann", "ann\nmow b1")
       wait(1s * stay.seconds)
@@ -1621,15 +1604,6 @@ test "however the village was left empty, the next player gets a whole day and a
 }
 
 // ## Lines that arrive at night
-
-// The rule is mirror, and each experiment so far is `mow c3 c6 e6`. Night 3 brings a question.
-fn eve_of_night(night: Int) -> OpenVillage {
-  var game = question_on_day(night + 1)
-  game.field = game.conversation.album.remove(0).pattern
-  game.conversation.question = none
-  game.conversation.experiments_left = 3 - night
-  game
-}
 
 test "a square that's mown and then raked at night is standing, whoever does which" {
   (mower, raker) = (each(villagers), each(villagers))
@@ -1686,7 +1660,7 @@ test "lines that arrive at night do what they would if they were sent one by one
     outcome = send("bo", "board\nlook")
   })
 
-  var morning = question_on_day(4)
+  var morning = question_with_no_pins(day: 4)
   morning.conversation.question = read_pictures(by_night["bo"])[2]
   with_game(morning, () => {
     join(villagers)
@@ -1705,7 +1679,7 @@ test "lines that arrive at night do what they would if they were sent one by one
 }
 
 test "a player who isn't reading holds up no one at dawn, and loses none of her replies" {
-  with_game(OpenVillage { ..question_on_day(27), field: mown("e5") }, () => {
+  with_game(OpenVillage { ..question_with_no_pins(day: 27), field: mown("e5") }, () => {
     screens = play_through_night([("di", "di\n{"album\n".repeat(40)}mow a1"), ("bo", "rake a1")])
     expect figures(after_dawn(screens["cy"]), "Crop left: ") == [19, 20]
     expect (screens["di"] + receive("di")).count("Night 1\n") == 40
@@ -1713,7 +1687,7 @@ test "a player who isn't reading holds up no one at dawn, and loses none of her 
 }
 
 test "a player who hangs up with replies unread still goes home" {
-  with_game(question_on_day(27), () => {
+  with_game(question_with_no_pins(day: 27), () => {
     join(["ann", "bo"])
     set_disk_fault(:slow(1s))
     _ = write_bytes("ann", "mow a1\n{"album\n".repeat(40)}say done\n", 100ms)
@@ -1822,8 +1796,10 @@ test "lines that are sent ahead pass the experiment days, and stop at the questi
 }
 
 test "whatever was sent before a question was shown, everyone begins its day awake" (seed: u16) {
-  (game, day) =
-    each((eve_of_night(3), 4), (OpenVillage { ..question_on_day(29), field: mown("a1") }, 30))
+  (game, day) = each(
+    (eve_of_night(3), 4),
+    (OpenVillage { ..question_with_no_pins(day: 29), field: mown("a1") }, 30),
+  )
   batches = draw_batches(seed, chores + ["sleep", "mow b2\nsleep"]) + [("di", "di\nmow c3\nsleep")]
   with_game(game, () => {
     _ = play_through_night(batches)
@@ -1847,7 +1823,7 @@ test "a late sleep by itself doesn't count for the next day, and isn't told of a
 }
 
 test "a night that can't be saved doesn't make its question new again" {
-  with_game(OpenVillage { ..question_on_day(4), field: mown("i2") }, () => {
+  with_game(OpenVillage { ..question_with_no_pins(day: 4), field: mown("i2") }, () => {
     join(["ann"])
     set_disk_fault(:full)
     expect send("ann", "sleep\nsleep").count("trouble saving the night") == 2
@@ -1857,7 +1833,7 @@ test "a night that can't be saved doesn't make its question new again" {
 // ## The secret
 
 // The game's rule is `step`, and it has one night and an open question.
-fn open_question(step: Operation) -> OpenVillage {
+fn question_under_rule(step: Operation) -> OpenVillage {
   album: List<Page> = [Page { pattern: mown("e1"), reply: step.apply(mown("e1")) }]
   question = mown("a1 a2 c7")
   OpenVillage { conversation: OpenConversation { level: 1, rule: [step], album, question } }
@@ -1878,7 +1854,7 @@ fn pry(step: Operation) -> Text {
   lines += ["unpin 1", "later", "later", "look", "board", "sleep"]
 
   var screens = ""
-  with_game(open_question(step), () => {
+  with_game(question_under_rule(step), () => {
     since = checkpoint()
     screens = send("ann", "ann") + send("bo", "bo")
     for line in lines { screens += send("ann", line) + receive("bo") }
