@@ -27,8 +27,37 @@ import ./village { Village }
 
 with scenarios
 
-fn with_server(scenario: fn()) {
-  scenarios.run(main, settings: ["--listen", "127.0.0.1:8090"], scenario)
+const listen_flags: List<Text> = ["--listen", "127.0.0.1:8090"]
+
+// Starts from a new village.
+pub fn with_server(scenario: fn()) { scenarios.run(main, settings: listen_flags, scenario) }
+
+// This is saved just as State is, but lets a test start from any game.
+data OpenState is store.Tables { village: Village? = none }
+
+OpenState is saved_state.Stored {
+  fn rules(_before: OpenState, _after: OpenState, edit _tx: saved_state.Tx) {}
+}
+
+pub fn with_game(game: OpenVillage, scenario: fn()) {
+  with_save(OpenState { village: game.close() }, scenario)
+}
+
+// `game` may have today's layout or an older one.
+pub fn with_save<S: saved_state.Stored>(game: S, scenario: fn()) {
+  scenarios.run(() => {
+    save(game) catch failure { panic("can't save the game: {failure}") }
+    main()
+  }, settings: listen_flags, scenario)
+}
+
+fn save<S: saved_state.Stored>(game: S) {
+  if Env.get("HAS_CRASHED") is not none { return }  // The game goes on from where it was.
+  saves = saved_state.Database<S>.new()
+  with saved_state.Store = saves.open_in("data") {
+    saves.change(rules.no_caller(), (saved, _) => saved = game)
+    saves.close()
+  }
 }
 
 test "players see each other come, talk and go" {
@@ -314,7 +343,7 @@ test "a panic in the night loses neither the server nor the field" {
     () => {
       with Random = PanicsAfter { time: Clock.now() + 1h } { main() }
     },
-    settings: ["--listen", "127.0.0.1:8090"],
+    settings: listen_flags,
     () => {
       join(["ann"])
       _ = send("ann", "mow a1")
@@ -642,33 +671,6 @@ test "whatever the others have sent, a shutdown never ends the day of a player w
 }
 
 // ## Starting from a chosen game
-
-// This is saved just as State is, but lets a test start from any game.
-data OpenState is store.Tables { village: Village? = none }
-
-OpenState is saved_state.Stored {
-  fn rules(_before: OpenState, _after: OpenState, edit _tx: saved_state.Tx) {}
-}
-
-fn save_game(game: Village) {
-  if Env.get("HAS_CRASHED") is not none { return }  // The game goes on from where it was.
-  saves = saved_state.Database<OpenState>.new()
-  with saved_state.Store = saves.open_in("data") {
-    saves.change(rules.no_caller(), (saved, _) => saved.village = game)
-    saves.close()
-  }
-}
-
-fn with_game(game: OpenVillage, scenario: fn()) {
-  scenarios.run(
-    () => {
-      save_game(game.close()) catch failure { panic("can't save the game: {failure}") }
-      main()
-    },
-    settings: ["--listen", "127.0.0.1:8090"],
-    scenario,
-  )
-}
 
 test "the thirtieth night reveals the rule in its order, and a right answer on it still wins" {
   rule: List<Operation> = [:slide, :mirror]
@@ -1186,7 +1188,7 @@ test "an answer, a route and an unpin that arrive together happen in the order o
 }
 
 // This is how a conversation was saved before a question could be put off.
-data OlderConversation {
+data ConversationBeforePutOff {
   level: puzzle.Level,
   rule: List<Operation>,
   album: List<Page> = [],
@@ -1194,51 +1196,36 @@ data OlderConversation {
   experiments_left: Size = 0,
 }
 
-fn OlderConversation.of(newer: OpenConversation) -> OlderConversation {
+fn ConversationBeforePutOff.of(newer: OpenConversation) -> ConversationBeforePutOff {
   OpenConversation { level, rule, album, question, experiments_left, .. } = newer
-  OlderConversation { level, rule, album, question, experiments_left }
+  ConversationBeforePutOff { level, rule, album, question, experiments_left }
 }
 
 // This is how a game was saved before there was a board.
-data OlderVillage {
-  conversation: OlderConversation,
+data VillageBeforeBoard {
+  conversation: ConversationBeforePutOff,
   field: Pattern,
   crop: Int = 20,
   history: List<Ending> = [],
 }
 
-data OlderState is store.Tables { village: OlderVillage? = none }
+data StateBeforeBoard is store.Tables { village: VillageBeforeBoard? = none }
 
-OlderState is saved_state.Stored {
-  fn rules(_before: OlderState, _after: OlderState, edit _tx: saved_state.Tx) {}
-}
-
-fn save_older_game(game: OlderVillage) {
-  saves = saved_state.Database<OlderState>.new()
-  with saved_state.Store = saves.open_in("data") {
-    saves.change(rules.no_caller(), (saved, _) => saved.village = game)
-    saves.close()
-  }
+StateBeforeBoard is saved_state.Stored {
+  fn rules(_before: StateBeforeBoard, _after: StateBeforeBoard, edit _tx: saved_state.Tx) {}
 }
 
 test "a game that was saved without a board opens with an empty one, and can be won from it" {
-  conversation = OlderConversation.of(wrong_answer_with_two_pins().conversation)
-  game = OlderVillage { conversation, field: mown("g1 h1") }
-  scenarios.run(
-    () => {
-      save_older_game(game) catch failure { panic("can't save the game: {failure}") }
-      main()
-    },
-    settings: ["--listen", "127.0.0.1:8090"],
-    () => {
-      join(["ann"])
-      pages = game.conversation.album.flat_map(page => [page.pattern, page.reply])
-      expect read_pictures(send("ann", "album")) == pages
-      expect read_pictures(send("ann", "look")) == [two_shape_question, game.field]
-      expect send("ann", "board").starts_with("The board is empty.")
-      expect pass_night(["ann"], after: "pin mirror\nanswer 1").contains("You understood them!")
-    },
-  )
+  conversation = ConversationBeforePutOff.of(wrong_answer_with_two_pins().conversation)
+  game = VillageBeforeBoard { conversation, field: mown("g1 h1") }
+  with_save(StateBeforeBoard { village: game }, () => {
+    join(["ann"])
+    pages = game.conversation.album.flat_map(page => [page.pattern, page.reply])
+    expect read_pictures(send("ann", "album")) == pages
+    expect read_pictures(send("ann", "look")) == [two_shape_question, game.field]
+    expect send("ann", "board").starts_with("The board is empty.")
+    expect pass_night(["ann"], after: "pin mirror\nanswer 1").contains("You understood them!")
+  })
 }
 
 // ## Putting a question off
@@ -1502,43 +1489,28 @@ test "of a later and a route that's larger than the crop, only the first to arri
 }
 
 // This is how a game was saved once it had a board, but before a question could be put off.
-data VillageBeforeLater {
-  conversation: OlderConversation,
+data VillageBeforePutOff {
+  conversation: ConversationBeforePutOff,
   field: Pattern = Pattern {},
   crop: Int = 20,
   history: List<Ending> = [],
   board: Board = Board(),
 }
 
-data StateBeforeLater is store.Tables { village: VillageBeforeLater? = none }
+data StateBeforePutOff is store.Tables { village: VillageBeforePutOff? = none }
 
-StateBeforeLater is saved_state.Stored {
-  fn rules(_before: StateBeforeLater, _after: StateBeforeLater, edit _tx: saved_state.Tx) {}
-}
-
-fn save_game_before_later(game: VillageBeforeLater) {
-  saves = saved_state.Database<StateBeforeLater>.new()
-  with saved_state.Store = saves.open_in("data") {
-    saves.change(rules.no_caller(), (saved, _) => saved.village = game)
-    saves.close()
-  }
+StateBeforePutOff is saved_state.Stored {
+  fn rules(_before: StateBeforePutOff, _after: StateBeforePutOff, edit _tx: saved_state.Tx) {}
 }
 
 test "a question that's open in an older save can be put off, and the board is kept" {
-  conversation = OlderConversation.of(question_with_mirror_pinned(day: 4).conversation)
-  game = VillageBeforeLater { conversation, board: board_of([:mirror, :turn]) }
+  conversation = ConversationBeforePutOff.of(question_with_mirror_pinned(day: 4).conversation)
+  game = VillageBeforePutOff { conversation, board: board_of([:mirror, :turn]) }
   board = "1. mirror (ann): fits\n2. turn (ann): ruled out on night 1\n"
-  scenarios.run(
-    () => {
-      save_game_before_later(game) catch failure { panic("can't save the game: {failure}") }
-      main()
-    },
-    settings: ["--listen", "127.0.0.1:8090"],
-    () => {
-      expect read_pictures(send("ann", "ann")) == [two_shape_question, mown("")]
-      expect send("ann", "board\nlater\nboard") == "{board}{later_news}{board}"
-    },
-  )
+  with_save(StateBeforePutOff { village: game }, () => {
+    expect read_pictures(send("ann", "ann")) == [two_shape_question, mown("")]
+    expect send("ann", "board\nlater\nboard") == "{board}{later_news}{board}"
+  })
 }
 
 // ## Joining an empty village
