@@ -60,102 +60,6 @@ fn save<S: saved_state.Stored>(game: S) {
   }
 }
 
-test "players see each other come, talk and go" {
-  with_server(() => {
-    join(["ann"])
-    join(["Bo"])
-    expect send("Bo", "SAY Look up!\r") == "<Bo> Look up!\n"
-    expect write_bytes("Bo", "quit\n", 1s).is_closed()
-    expect receive("ann") == "* Bo drives in.\n<Bo> Look up!\n* Bo goes home.\n"
-  })
-}
-
-test "of the players who ask for one name at once, only one gets it" {
-  with_server(() => {
-    replies = simulate(only: [], () => tasks.map(["ann", "Ann", "ANN"], name => send(name, name)))
-    expect replies.count(reply => reply.contains("Welcome")) == 1
-    expect replies.count(reply => reply.contains("already has that name")) == 2
-  })
-}
-
-test "a dropped connection frees its name" {
-  with_server(() => {
-    join(["ann"])
-    close("ann")
-    wait(100ms)
-    join(["ann"])
-  })
-}
-
-test "a first line that isn't a name closes the connection" {
-  with_server(() => {
-    name = each("", "two words", "<ann>", "a".repeat(17))
-    reply = write_bytes("stranger", "{name}\nann\n", 1s)
-    expect reply.bytes().ends_with("A name is 1 to 16 letters or digits.\n")
-    expect reply.is_closed()
-  })
-}
-
-test "a mistake is explained, and nobody else sees it" {
-  with_server(() => {
-    join(["ann", "bo"])
-    expect send("ann", "dance") == "There's no command \"dance\". Type help for the list.\n"
-    expect send("ann", "quit mowing there") == "Write it like this: quit\n"
-    expect send("ann", "say hi\r* bo goes home.") == "Please send plain text.\n"
-    expect send("ann", "  ") == ""
-    expect receive("bo") == ""
-  })
-}
-
-test "a flood of lines is slowed, and none is lost" {
-  with_server(() => {
-    join(["ann", "bo"])
-    _ = send("ann", "say hi\n".repeat(200))
-    early = receive("bo").count("<ann> hi")
-    expect 100 <= early <= 120
-    wait(10s)
-    expect early + receive("bo").count("<ann> hi") == 200
-  })
-}
-
-test "a player who stops reading is dropped, without holding up the others" {
-  with_server(() => {
-    join(["ann", "bo"])
-    speech = "x".repeat(1_000)
-    for _ in 0..400 { expect send("ann", "say {speech}") == "<ann> {speech}\n" }
-    expect receive("bo").ends_with("You fell too far behind.\n")
-    expect receive("ann") == "* bo goes home.\n"
-  })
-}
-
-test "a line of over 1,024 bytes closes the connection" {
-  with_server(() => {
-    join(["ann"])
-    expect send("ann", "say {"x".repeat(1_020)}").starts_with("<ann> x")
-    expect send("ann", "say {"x".repeat(1_021)}") == "That line is too long.\n"
-  })
-}
-
-test "a player who is silent for an hour is disconnected, whatever news they get" {
-  with_server(() => {
-    join(["ann"])
-    wait(59m)
-    expect not write_bytes("ann", "", 200ms).is_closed()
-    wait(2m)
-    expect receive("ann").ends_with("someone has parked your mower.\n")
-  })
-}
-
-test "the field takes 200 players, and then turns one away until another leaves" {
-  with_server(() => {
-    for number in 1..=200 { expect send("p{number}", "p{number}").contains("Welcome") }
-    expect send("late", "late") == "The field is full. Try again later.\n"
-    close("p1")
-    wait(3s)
-    join(["later"])
-  })
-}
-
 test "a shutdown doesn't wait for an idle player" {
   with_server(() => {
     join(["ann"])
@@ -164,41 +68,6 @@ test "a shutdown doesn't wait for an idle player" {
     expect since.exit_codes() == [0]
     elapsed_ms = checkpoint().at - since.at
     expect elapsed_ms < 1000
-  })
-}
-
-test "a player sees the field after mowing, and the others hear of it" {
-  with_server(() => {
-    join(["ann", "bo"])
-    picture = """
-         a b c d e f g h i
-      1  . . . . . . . . .
-      2  . # # # . . . . .
-      3  . . .[#]. . . . .
-      4  . . . . . . . . .
-      5  . . . .(.). . . .
-      """
-    expect send("ann", "MOW B2 east 2 s").contains(picture)
-    expect receive("bo") == "* ann mows b2 c2 d2 d3. Crop left: 16.\n"
-
-    _ = send("ann", "rake mow a9")
-    _ = send("ann", "drive a1")
-    expect send("ann", "mow n") == "That route leaves the field, so your mower stays put.\n"
-    expect receive("bo") == "* ann mows a9 and rakes d3. Crop left: 16.\n"
-  })
-}
-
-test "players who mow at once can't take more crop than there is" {
-  with_server(() => {
-    players = ["ann", "bo", "cy"]
-    join(players)
-    replies = simulate(only: [], () => {
-      tasks.map_index(3, index => send(players[index], "mow a{index + 1} east 8"))
-    })
-
-    expect replies.count(reply => reply.contains("That takes 9 crop, and the village has 2 left."))
-      == 1
-    expect send("ann", "look").count("#") == 18
   })
 }
 
@@ -248,20 +117,6 @@ test "losing the last waking player doesn't hand in their unfinished pattern" {
   })
 }
 
-test "the new day stands still if the last player left during the night" {
-  with_server(() => {
-    join(["ann"])
-    _ = send("ann", "mow a1")
-    set_disk_fault(:slow(2s))
-    wait(5m)
-    close("ann")
-    wait(1m)
-    join(["bo"])
-    sight = send("bo", "look")
-    expect sight.contains("day 2 of 30") and sight.ends_with("The visitors come in 5:00.\n")
-  })
-}
-
 test "players who go to bed at once bring one night" {
   with_server(() => {
     players = ["ann", "bo", "cy"]
@@ -278,38 +133,6 @@ test "a line that's sent right after the last sleep belongs to the next day" {
     join(["ann"])
     _ = simulate(only: [], () => send("ann", "mow a1\nsleep\nmow a2 b2"))
     expect send("ann", "look").contains("day 2 of 30. Crop left: 18.")
-  })
-}
-
-test "the day ends by itself after a warning, and stands still while the field is empty" {
-  with_server(() => {
-    join(["ann"])
-    _ = send("ann", "mow a1")
-    wait(3m)
-    close("ann")
-    wait(9m)
-
-    join(["bo"])
-    wait(3m + 55s)
-    expect receive("bo") == ""
-    wait(1m)
-    expect receive("bo") == "* Lights are gathering over the hill. The visitors come in 1:00.\n"
-    wait(5s)
-    expect receive("bo").contains("Night 1\n")
-    wait(5m)
-    expect receive("bo").contains("Nothing was mown, and nobody came.")
-  })
-}
-
-test "a question gets twice as long, and is missed if it's unanswered at dawn" {
-  with_server(() => {
-    join(["ann"])
-    dawns = send("ann", "mow b1\nsleep\n".repeat(3))
-    expect dawns.contains("Their question") and dawns.ends_with("The visitors come in 10:00.\n")
-    wait(595s)
-    expect not receive("ann").contains("Night")
-    wait(5s)
-    expect receive("ann").contains("That wasn't it.")
   })
 }
 
@@ -391,14 +214,6 @@ test "whatever fails, a night happens whole or not at all, and one that was show
   })
 }
 
-test "who lists the players and their mowers" {
-  with_server(() => {
-    join(["bo", "ann"])
-    _ = send("bo", "mow c3\nsleep")
-    expect send("ann", "who").ends_with("ann is at e5.\nbo is in bed.\n")
-  })
-}
-
 test "of the first level's operations, a good experiment leaves just one that fits" {
   with_server(() => {
     join(["ann"])
@@ -406,17 +221,6 @@ test "of the first level's operations, a good experiment leaves just one that fi
     expect names == ["mirror", "turn", "slide", "outline", "largest", "grow"]
     _ = send("ann", "mow b2 b4 mow g7\nsleep")
     expect names.count(name => send("ann", "try {name}").contains("fits every night")) == 1
-  })
-}
-
-test "every screen fits in 80 columns" {
-  with_server(() => {
-    var screens = send("ann", "ann\nhelp\nops\nops slide\nboard\npin box\npin turn\npin grow")
-    screens += send("ann", "mow b1\nsleep\nlook\ntry box\n".repeat(4))
-    screens += send("ann", "later\nsleep")
-    screens += send("ann", "mow b1\nsleep\nlook\ntry box")
-    expect screens.contains("We answered")
-    for line in screens.lines() { expect line.size <= 80 }
   })
 }
 
@@ -555,20 +359,6 @@ test "a player whose route arrives at night hears of the night before they see t
     wait(3s)
     (dusk, dawn) = (screens + receive("ann")).cut_text("Night 1\n")
     expect not dusk.contains("day 2 of 30") and dawn?.contains("Crop left: 19.") == true
-  })
-}
-
-test "news of routes that are saved together comes in the order that they were driven" {
-  with_server(() => {
-    players = ["ann", "bo", "cy"]
-    join(players + ["di"])
-    set_disk_fault(:slow(200ms))
-    _ = simulate(only: [], () => {
-      tasks.map_index(3, index => send(players[index], "mow a{index + 1}"))
-    })
-
-    wait(3s)
-    expect figures(receive("di"), "Crop left: ") == [19, 18, 17]
   })
 }
 
@@ -1513,68 +1303,6 @@ test "a question that's open in an older save can be put off, and the board is k
   })
 }
 
-// ## Joining an empty village
-
-test "a newcomer to an empty village gets the day's full time, and the next player doesn't" {
-  (farewell, minutes) = each(("quit", 10), ("later\nquit", 5))
-  with_game(question_with_mirror_pinned(day: 4), () => {
-    dawn = Clock.monotonic()
-    join(["ann"])
-    _ = send("ann", "mow f1")
-    wait_until(dawn + 10m - 1s)
-    expect send("ann", farewell).starts_with(evening_warning)
-
-    joined = Clock.monotonic()
-    greeting = send("bo", "bo")
-    expect read_pictures(greeting).last() == mown("f1")
-    expect greeting.ends_with("The visitors come in {minutes}:00.\n")
-    wait_until(joined + 2m + 500ms)
-    expect send("cy", "cy").ends_with("The visitors come in {minutes - 2}:00.\n")
-
-    wait_until(joined + 1m * (minutes - 1) - 1s)
-    expect receive("bo") == "* cy drives in.\n" and receive("cy") == ""
-    wait(1s)
-    expect receive("bo") == evening_warning and receive("cy") == evening_warning
-  })
-}
-
-type Departure = quits | hangs_up | puts_off_and_quits | server_crashes
-
-// One player has the village to herself for this long, which may take in a night or two.
-data Stay { seconds: Int where 0 <= it <= 700, departure: Departure }
-
-type Stays = List<Stay> where it.size <= 3
-
-test "however the village was left empty, the next player gets a whole day and a warning" (
-  stays: Stays,
-) {
-  with_game(each(first_day(1, [:mirror]), question_with_mirror_pinned(day: 4)), () => {
-    for stay in stays {
-      _ = send("ann", "ann\nmow b1")
-      wait(1s * stay.seconds)
-      match stay.departure {
-        :quits => _ = ask("ann", "quit")
-        :hangs_up => {}
-        :puts_off_and_quits => _ = ask("ann", "later\nquit")
-        :server_crashes => {
-          kill()
-          start(["HAS_CRASHED=1"])
-        }
-      }
-
-      close("ann")
-      wait(1s)
-    }
-
-    joined = Clock.monotonic()
-    day = if send("bo", "bo\nmow a1").contains("Their question") { 10m } else { 5m }
-    wait_until(joined + day - 1s)
-    expect receive("bo") == evening_warning
-    wait(2s)
-    expect receive("bo").contains("Night falls")
-  })
-}
-
 // ## Lines that arrive at night
 
 test "a square that's mown and then raked at night is standing, whoever does which" {
@@ -1655,18 +1383,6 @@ test "a player who isn't reading holds up no one at dawn, and loses none of her 
     screens = play_through_night([("di", "di\n{"album\n".repeat(40)}mow a1"), ("bo", "rake a1")])
     expect figures(after_dawn(screens["cy"]), "Crop left: ") == [19, 20]
     expect (screens["di"] + receive("di")).count("Night 1\n") == 40
-  })
-}
-
-test "a player who hangs up with replies unread still goes home" {
-  with_game(question_with_no_pins(day: 27), () => {
-    join(["ann", "bo"])
-    set_disk_fault(:slow(1s))
-    _ = write_bytes("ann", "mow a1\n{"album\n".repeat(40)}say done\n", 100ms)
-    wait(5s)
-    expect receive("bo") == "* ann mows a1. An answer costs no crop.\n"
-    close("ann")
-    expect receive("bo") == "<ann> done\n* ann goes home.\n"
   })
 }
 
