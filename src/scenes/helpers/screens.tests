@@ -2,6 +2,14 @@
 import /src/pattern { Pattern }
 
 pub const evening_warning = "* Lights are gathering over the hill. The visitors come in 1:00.\n"
+pub const one_more_experiment = "They'll ask a question after 1 more experiment."
+pub const nothing_to_put_off = "There's no question to put off.\n"
+pub const too_late = "It's day 30, so there's no time for another experiment.\n"
+pub const later_news = """
+  * ann puts the question off for one more experiment.
+  If we mow the question or its answer tonight, it won't come back.
+
+  """
 
 // Reads every picture on a screen, from left to right and then downward.
 pub fn read_pictures(screen: Str) -> List<Pattern> {
