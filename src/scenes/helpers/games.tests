@@ -43,3 +43,10 @@ pub fn wrong_answer_with_two_pins() -> OpenVillage {
   conversation = OpenConversation { level: 1, rule: [:mirror], album, question }
   OpenVillage { conversation, field: mown("a9 h1"), board: board_of([:mirror, :turn]) }
 }
+
+// The game's rule is `step`, and it has one night and an open question.
+pub fn question_under_rule(step: Operation) -> OpenVillage {
+  album: List<Page> = [Page { pattern: mown("e1"), reply: step.apply(mown("e1")) }]
+  question = mown("a1 a2 c7")
+  OpenVillage { conversation: OpenConversation { level: 1, rule: [step], album, question } }
+}
