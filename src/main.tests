@@ -1,25 +1,26 @@
-// These tests run the real main on a simulated network, disk and clock.
+// A scene is a test that runs the real main on a simulated network, disk and clock. This file
+// starts the server for those in scenes/, and has the ones about the process itself.
 import sim
 import tasks
 import server/rules
-import server/scenarios {
-  checkpoint, close, kill, move_clock, power_loss, send_sigterm, set_disk_fault, start, wait,
-  write_bytes,
-}
+import server/scenarios { checkpoint, move_clock, run_command, send_sigterm }
 import server/store
-import ./helpers { OpenConversation, OpenVillage, all_theories, board_of, mown }
-import ./scenes/helpers/players {
-  Batch, ask, crash_and_rejoin, join, pass_night, play_through_night, race_with_sleep, receive,
-  route_over, send, send_after, send_at_night, todays_field, villagers, wait_until,
-}
+import ./helpers { OpenVillage }
+import ./scenes/helpers/players { join, send }
 import ./village { Village }
 
 with scenarios
+
+// ## Starting a scene
 
 const listen_flags: List<Text> = ["--listen", "127.0.0.1:8090"]
 
 // Starts from a new village.
 pub fn with_server(scenario: fn()) { scenarios.run(main, settings: listen_flags, scenario) }
+
+pub fn with_day_length(length: Str, scenario: fn()) {
+  scenarios.run(main, settings: listen_flags + ["--day", length], scenario)
+}
 
 // This is saved just as State is, but lets a test start from any game.
 data OpenState is store.Tables { village: Village? = none }
@@ -47,6 +48,15 @@ fn save<S: saved_state.Stored>(game: S) {
     saves.change(rules.no_caller(), (saved, _) => saved = game)
     saves.close()
   }
+}
+
+// ## The process
+
+test "the server doesn't start with a day of under a second or over 24 hours" {
+  scenarios.run(main, autostart: false, () => {
+    outcome = run_command("{listen_flags.join(" ")} --day {each("500ms", "25h")}")
+    expect outcome.exit_code == 2 and outcome.stderr.contains("--day: has to be from 1s to 24h")
+  })
 }
 
 test "a shutdown doesn't wait for an idle player" {

@@ -1,9 +1,9 @@
 // How long a day lasts, and when its clock stands still.
 import server/scenarios { close, kill, set_disk_fault, start, wait }
 import /src/helpers { mown }
-import /src/main { with_game, with_server }
+import /src/main { with_day_length, with_game, with_server }
 import ./helpers/games { first_day, question_with_mirror_pinned }
-import ./helpers/players { ask, join, receive, send, wait_until }
+import ./helpers/players { ask, join, pass_night, receive, send, wait_until }
 import ./helpers/screens { evening_warning, read_pictures }
 
 with scenarios
@@ -39,6 +39,33 @@ test "a question gets twice as long, and is missed if it's unanswered at dawn" {
     expect not receive("ann").contains("Night")
     wait(5s)
     expect receive("ann").contains("That wasn't it.")
+  })
+}
+
+// Returns what Ann is sent at that time, and expects her to be sent nothing sooner.
+fn first_news_at(time: MonotonicTime) -> Text {
+  wait_until(time - 300ms)
+  expect receive("ann") == ""
+  receive("ann")
+}
+
+test "the warning comes a fifth of an ordinary day before night, on a question's day too" {
+  warning = "* Lights are gathering over the hill. The visitors come in 0:02.\n"
+  with_day_length("10s", () => {
+    joined = Clock.monotonic()
+    expect send("ann", "ann").ends_with("The visitors come in 0:10.\n")
+    expect first_news_at(joined + 8s) == warning
+
+    for _ in 1..=2 { _ = pass_night(["ann"], after: "mow b1") }
+    dawn = Clock.monotonic()
+    expect send("ann", "mow b1\nsleep").ends_with("The visitors come in 0:20.\n")
+    expect first_news_at(dawn + 18s) == warning
+  })
+}
+
+test "a day of 24 hours is counted in minutes" {
+  with_day_length("24h", () => {
+    expect send("ann", "ann").ends_with("The visitors come in 1440:00.\n")
   })
 }
 

@@ -45,6 +45,12 @@ test "a first line that isn't a name closes the connection" {
   })
 }
 
+test "a name may have 16 characters" {
+  with_server(() => {
+    expect send("ann", "Abcdefgh12345678").contains("\nWelcome, Abcdefgh12345678.\n")
+  })
+}
+
 test "a mistake is explained, and nobody else sees it" {
   with_server(() => {
     join(["ann", "bo"])

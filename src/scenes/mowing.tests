@@ -28,6 +28,21 @@ test "a player sees the field after mowing, and the others hear of it" {
   })
 }
 
+test "the news lists up to ten squares, and counts any more" {
+  with_server(() => {
+    join(["ann", "bo"])
+    _ = send("ann", "mow a1 i1 i2")
+    expect receive("bo") == "* ann mows a1 b1 c1 d1 e1 f1 g1 h1 i1 i2. Crop left: 10.\n"
+
+    _ = send("ann", "rake a1 i1 i2") + receive("bo")
+    _ = send("ann", "mow a1 i1 i3")
+    expect receive("bo") == "* ann mows 11 squares. Crop left: 9.\n"
+
+    _ = send("ann", "rake a1 i1 i3 mow e5")
+    expect receive("bo") == "* ann mows e5 and rakes 11 squares. Crop left: 19.\n"
+  })
+}
+
 test "players who mow at once can't take more crop than there is" {
   with_server(() => {
     players = ["ann", "bo", "cy"]

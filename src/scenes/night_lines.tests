@@ -267,6 +267,17 @@ test "lines that are sent ahead pass the experiment days, and stop at the questi
   })
 }
 
+test "a sleep that was sent ahead into a question's empty field is told to mow" {
+  with_server(() => {
+    join(["ann"])
+    screens = send("ann", "{"mow b1\nsleep\n".repeat(3)}sleep")
+    expect screens.count("Night falls") == 3 and not screens.contains(new_question)
+    expect screens.ends_with("Mow something for the visitors first.\n")
+    sight = send("ann", "look")
+    expect sight.contains("day 4 of 30") and sight.contains("Their question")
+  })
+}
+
 test "whatever was sent before a question was shown, everyone begins its day awake" (seed: u16) {
   (game, day) = each(
     (eve_of_night(3), 4),

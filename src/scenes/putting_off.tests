@@ -2,7 +2,7 @@
 import tasks
 import server/scenarios { set_disk_fault, wait }
 import /src/helpers { OpenVillage, mown }
-import /src/main { with_game }
+import /src/main { with_game, with_server }
 import ./helpers/games {
   first_day, question_with_mirror_pinned, two_shape_answer, two_shape_question,
 }
@@ -124,6 +124,17 @@ test "a later that's refused says why, changes nothing, wakes nobody and isn't n
     expect send("ann", "later") == refusal
     after = send("bo", "who\nlook")
     expect after.cut_text("come in").0 == before.cut_text("come in").0
+  })
+}
+
+test "a second later is refused as twice running, even with more mown than the crop" {
+  with_server(() => {
+    join(["ann"])
+    for _ in 1..=3 { _ = pass_night(["ann"], after: "mow b1") }
+    dawn = pass_night(["ann"], after: "later\nmow b1")
+    expect dawn.contains("Their question") and dawn.contains("day 5 of 30")
+    expect read_pictures(send("ann", "mow a1 i1 i9 e9")).last()?.size() == 21
+    expect send("ann", "later") == not_twice
   })
 }
 
