@@ -1,9 +1,7 @@
 // Times the built server's nights at level 7, with a long album that rules out very little, and
-// with a full board. It also sends routes during one. The test runner sets PROGRAM and PORT.
-import exec
+// with a full board. It also sends routes during one.
 import net
 import random { Rng }
-import settings
 import server/rules
 import server/saved_state
 import server/store
@@ -11,6 +9,7 @@ import /src/conversation { Ending, Page }
 import /src/operation { Operation, apply_all }
 import /src/pattern { Pattern }
 import /src/puzzle { Level }
+import ./helpers/built_server { ask, read_to_end, with_server }
 
 // These are saved just as the server's types are, but let us choose the rule and the album.
 data Conversation {
@@ -47,24 +46,6 @@ fn save_game(folder: Path, rule: [Operation], patterns: [Pattern], question: Pat
   }
 }
 
-fn with_server<E>(folder: Path, play: fn(net.Port) fails E) {
-  program = Env.get("PROGRAM") else panic("PROGRAM isn't set")
-  port = settings.port("PORT") else panic("PORT isn't set")
-  command = exec.any_program(program, ["--listen", "127.0.0.1:{port}", "--data", "{folder}"])
-  :started(server) = exec.start(command, exec.Start { output: :pipe, error: :inherit })
-    else panic("the server didn't start")
-  if Exec.stream(server, :output)?.next() is none { panic("the server didn't start") }
-
-  play(port)
-  if exec.stop(server, :term, 10s) is not :exited(0) { panic("the server didn't stop cleanly") }
-}
-
-fn read_to_end(socket: net.Conn) -> List<u8> {
-  var screens = List<u8>()
-  while socket.next() is some(more) { screens.extend(more) }
-  screens
-}
-
 // The time includes `errands`, which are lines to send before going to bed.
 fn time_night(
   rule: [Operation],
@@ -75,7 +56,7 @@ fn time_night(
 ) {
   night = patterns.size
   save_game("games/{night}", rule, patterns, question)
-  with_server("games/{night}", port => {
+  with_server(["--data", "games/{night}"], port => {
     socket = net.connect("127.0.0.1", port)
     start = Clock.monotonic()
     socket.add("ann\n{errands}sleep\nquit\n".bytes)
@@ -88,21 +69,10 @@ fn time_night(
   })
 }
 
-// Sends the lines, and returns what the server sends until that includes `wanted`.
-fn ask(socket: net.Conn, lines: Str, wanted: Str) -> List<u8> {
-  socket.add("{lines}\n".bytes)
-  var screens = List<u8>()
-  while not screens.contains(wanted) {
-    screens.extend(socket.next() else panic("the server never sent {wanted}"))
-  }
-
-  screens
-}
-
 // Work takes no time in a scene, so only here can lines arrive while the visitors are thinking.
 fn mow_during_night(rule: [Operation], patterns: [Pattern]) {
   save_game("games/order", rule, patterns, none)
-  with_server("games/order", port => {
+  with_server(["--data", "games/order"], port => {
     ann = net.connect("127.0.0.1", port)
     bo = net.connect("127.0.0.1", port)
     _ = ask(bo, "bo", "Welcome")
