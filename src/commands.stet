@@ -9,9 +9,9 @@ import ./guide
 import ./lineup { Turn }
 import ./nights
 import ./noticeboard
-import ./pattern { Pattern, Square }
+import ./pattern { Square }
 import ./protocol { Command }
-import ./state
+import ./state { Fieldwork }
 import ./view
 import ./village { Refusal, Sight }
 
@@ -21,7 +21,7 @@ pub fn take_turns(name: Str) {
   while next_turn(name) is some(turn) {
     reply: Text? = match turn.request {
       :join => join(name)
-      :command(command) => run(name, command, turn.number)
+      :command(command) => run(name, command, turn)
       :mistake(mistake) => "{mistake}"
       :hang_up => none
     }
@@ -51,23 +51,26 @@ fn next_turn(name: Str) -> Turn? {
 }
 
 // Returns the reply, or none if the player only gets the same news as everyone else.
-fn run(name: Str, command: Command, turn: Int) -> Text? {
+fn run(name: Str, command: Command, turn: Turn) -> Text? {
   match command {
-    :drive(route) => drive(name, start => state.drive(start, route))
-    :answer(number) => drive(name, start => state.answer(start, number))
-    :later => announce(name, :route, () => {
+    :drive(route) =>
+      change_village(name, turn, () => :fieldwork(state.drive(mower_of(name), route)))
+    :answer(number) => change_village(name, turn, () => :fieldwork(state.answer(number)))
+    :later => change_village(name, turn, () => {
       state.put_question_off()
-      view.later_news(name)
+      :announcement(view.later_news(name))
     })
+    :pin(steps) =>
+      change_village(name, turn, () => :announcement(view.pin_news(state.pin(steps, name))))
+    :unpin(number) =>
+      change_village(name, turn, () => :announcement(view.unpin_news(name, state.unpin(number))))
     :look => look(name, current_sight(name))
-    :sleep => sleep(name, turn)
+    :sleep => sleep(name, turn.number)
     :album(night) => view.album(current_sight(name).album, night)
     :history => view.history(current_sight(name).history)
     :operations => guide.operations(current_sight(name).level)
     :demonstrate(step) => guide.demonstration(step)
     :try_theory(steps) => view.trial(steps, current_sight(name))
-    :pin(steps) => announce(name, :notice, () => view.pin_news(state.pin(steps, name)))
-    :unpin(number) => announce(name, :notice, () => view.unpin_news(name, state.unpin(number)))
     :board => view.board(current_sight(name))
     :trace_theory(number, night) => view.trace_theory(current_sight(name), number, night)
     :help => guide.help
@@ -121,49 +124,26 @@ fn sleep(name: Str, turn: Int) -> Text? {
   none
 }
 
-// `save` works on the field from where the mower is, and returns what `state.drive` does.
-fn drive(
+// ## Changing the village
+
+// After fieldwork, its player sees the field and the others get the news. Everyone gets an
+// announcement.
+type Outcome = fieldwork(Fieldwork) | announcement(Text)
+
+// `save` makes the change, and returns once it's on disk. Only then does anyone hear of it.
+fn change_village(
   name: Str,
-  save: fn(Square) -> (Square, Pattern, Sight) fails Refusal | noticeboard.Refusal | error.Error,
-) -> Text {
+  turn: Turn,
+  save: fn() -> Outcome fails Refusal | noticeboard.Refusal | Objection | error.Error,
+) -> Text? {
   wait_for_turn(name)
-  start = shared_state.read(SharedCrew, everyone => everyone.mower_of(name))
-  (end, before, sight) = save(start) catch e {
+  outcome = save() catch e {
     match e {
       Refusal(reason) => return view.refusal(reason)
       noticeboard.Refusal(reason) => return view.board_refusal(reason)
-      error.Error(failure) => {
-        Log.line("can't save the field: {failure}")
-        return "The server had trouble saving that. Look at the field, and try again."
-      }
-    }
-  }
-
-  news = view.work_news(name, before, sight)
-  shared_state.change(SharedCrew, (everyone, tx) => {
-    everyone.park(name, end)
-    if news is some(line) { everyone.tell_others(edit tx, name, line) }
-  })
-
-  look(name, sight)
-}
-
-// `later` counts as a route. A notice is a pin or an unpin, which wakes nobody.
-type Job = route | notice
-
-// `save` changes the village, and returns the news for everyone once that's on disk.
-fn announce(
-  name: Str,
-  job: Job,
-  save: fn() -> Text fails noticeboard.Refusal | Objection | error.Error,
-) -> Text? {
-  wait_for_turn(name)
-  news = save() catch e {
-    match e {
-      noticeboard.Refusal(reason) => return view.board_refusal(reason)
       Objection(reason) => return view.objection(reason)
       error.Error(failure) => {
-        subject = if job is :route { "field" } else { "board" }
+        subject = if turn.is_route() { "field" } else { "board" }
         Log.line("can't save the {subject}: {failure}")
         return "The server had trouble saving that. Look at the {subject}, and try again."
       }
@@ -171,11 +151,23 @@ fn announce(
   }
 
   shared_state.change(SharedCrew, (everyone, tx) => {
-    if job is :route { everyone.park(name, everyone.mower_of(name)) }
-    everyone.tell_everyone(edit tx, news)
+    if turn.is_route() { everyone.wake(name) }
+    match outcome {
+      :fieldwork(work) => {
+        if work.mower_stop is some(square) { everyone.park(name, square) }
+        if view.work_news(name, work.field_before, work.sight) is some(news) {
+          everyone.tell_others(edit tx, name, news)
+        }
+      }
+      :announcement(news) => everyone.tell_everyone(edit tx, news)
+    }
   })
 
-  none
+  if outcome is :fieldwork(work) { look(name, work.sight) } else { none }
+}
+
+fn mower_of(name: Str) -> Square {
+  shared_state.read(SharedCrew, everyone => everyone.mower_of(name))
 }
 
 // Changes are saved one at a time, in the order that they arrived. Each belongs wholly to one day:

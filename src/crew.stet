@@ -99,12 +99,9 @@ pub fn Crew.roll_call(self) -> Text {
   lines.join("\n")
 }
 
-// Leaves the mower where a route ended, and wakes its driver.
-pub fn Crew.park(edit self, name: Str, end: Square) {
-  edit player = @players.at_to_edit(name)
-  player.mower = end
-  player.is_asleep = false
-}
+pub fn Crew.park(edit self, name: Str, square: Square) { @players.at_to_edit(name).mower = square }
+
+pub fn Crew.wake(edit self, name: Str) { @players.at_to_edit(name).is_asleep = false }
 
 // ## Taking turns
 

@@ -105,21 +105,22 @@ pub fn current() -> Sight {
   village.sight()
 }
 
-// Returns where the mower stopped, the field as it was, and what there is to see now.
-pub fn drive(start: Square, route: [Stroke]) -> (Square, Pattern, Sight) {
+// What a route or an answer did. `mower_stop` is none if it didn't use the mower.
+pub data Fieldwork { field_before: Pattern, sight: Sight, mower_stop: Square? }
+
+pub fn drive(start: Square, route: [Stroke]) -> Fieldwork {
   change(village => {
-    before = village.field
-    end = village.drive(start, route)
-    (end, before, village.sight())
+    field_before = village.field
+    mower_stop = village.drive(start, route)
+    Fieldwork { field_before, sight: village.sight(), mower_stop }
   })
 }
 
-// Returns the same as `drive`, for a mower that stays put.
-pub fn answer(start: Square, number: Int) -> (Square, Pattern, Sight) {
+pub fn answer(number: Int) -> Fieldwork {
   change(village => {
-    before = village.field
+    field_before = village.field
     village.answer(number)
-    (start, before, village.sight())
+    Fieldwork { field_before, sight: village.sight(), mower_stop: none }
   })
 }
 
