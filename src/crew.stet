@@ -3,22 +3,14 @@
 import shared_state { SharedState, Table, Tx, Visitor }
 import tasks
 import ./lineup { Lineup, Request, Turn }
+import ./outbox { Outbox, Outboxes }
 import ./pattern { Square }
 
-const max_news_size = 256 << 10  // A player who falls further behind than this is disconnected.
-pub const outbox_changed = tasks.Notify.new()
 pub const sky_changed = tasks.Notify.new()
 pub const turn_came = tasks.Notify.new()
 pub const turn_ended = tasks.Notify.new()
 
-// What a player has yet to be sent. If `is_last` is set, their connection ends after that.
-// `news_size` leaves out replies, since dawn may bring many at once to a player who is keeping up.
-pub data Outbox { text: Text = "", news_size: Size = 0, is_last: Bool = false }
-
-// Tells whether another reply would pile up behind one that hasn't been sent.
-fn Outbox.is_backed_up(self) -> Bool { not @is_last and @text.size > @news_size }
-
-data Player { mower: Square = pattern.center, is_asleep: Bool = false, outbox: Outbox = Outbox {} }
+data Player { mower: Square = pattern.center, is_asleep: Bool = false }
 
 pub type Sky =
   | paused  // Nobody is in the field.
@@ -31,6 +23,7 @@ pub shared port SharedCrew = SharedState<Crew>
 pub type Crew {
   players: Table<Text, Player> = Table(),
   pub readonly lineup: Lineup = Lineup(),
+  pub readonly outboxes: Outboxes = Outboxes(),
   day_length: Duration,
   bedtime: Int? = none,  // the latest turn to put someone to bed, since dawn or since a player left
   last_turn_before_question: Int = 0,
@@ -40,11 +33,12 @@ pub type Crew {
 fn Crew.visit_tables(edit self, edit visitor: Visitor) {
   @players.visit(edit visitor)
   @lineup.visit_tables(edit visitor)
+  @outboxes.visit_tables(edit visitor)
 }
 
 // A panic in the background task would stop the server, so this is the only one that its calls are
 // allowed. The prover can't tell that a table has each of the keys that it has just listed.
-fn no_such_player() -> never { panic("the name came from the table") }
+pub fn no_such_player() -> never { panic("the name came from the table") }
 
 pub fn new(day_length: Duration) -> SharedState<Crew> {
   shared_state.new(Crew { day_length }, Crew.visit_tables)
@@ -63,6 +57,7 @@ pub fn Crew.ask_to_join(edit self, name: Str) -> Bool {
 pub fn Crew.join(edit self, edit tx: Tx, name: Str, now: MonotonicTime, has_question: Bool) {
   @tell_everyone(edit tx, "* {name} drives in.")
   @players.put(name, Player {})
+  @outboxes.add(name)
   if @sky is :paused { @start_clock(edit tx, now, has_question) }
 }
 
@@ -72,6 +67,7 @@ pub fn Crew.leave(edit self, edit tx: Tx, name: Str) {
   if not @players.has(name) { return }
 
   @players.remove(name)
+  @outboxes.remove(name)
   @bedtime = none
   @tell_everyone(edit tx, "* {name} goes home.")
   if @sky is :night(_) { return }
@@ -112,18 +108,12 @@ pub fn Crew.get_in_line(edit self, edit tx: Tx, name: Str, take request: Request
 
 // A player's replies are made no faster than they're sent, unless that could hold up the line.
 pub fn Crew.next_turn(self, name: Str) -> Turn? {
-  if @lineup.place_of(name) is none and @players.at(name).outbox.is_backed_up() { return none }
+  if @lineup.place_of(name) is none and @outboxes.is_backed_up(name) { return none }
   @lineup.turn_of(name)
 }
 
 pub fn Crew.end_turn(edit self, edit tx: Tx, name: Str, reply: Text?, is_last: Bool) {
-  edit outbox = @players.at_to_edit(name).outbox
-  if not outbox.is_last {
-    if reply is some(text) { outbox.text.add("{text}\n") }
-    outbox.is_last = is_last
-  }
-
-  tx.wake_all(outbox_changed.derive_from_text(name))
+  @outboxes.reply(edit tx, name, reply, is_last)
   @lineup.end_turn(name)
   @call_next(edit tx)
   @bring_night_if_all_asleep(edit tx)
@@ -248,38 +238,15 @@ pub fn Crew.begin_day(edit self, edit tx: Tx, now: MonotonicTime, has_question: 
 pub fn Crew.tell_everyone(edit self, edit tx: Tx, news: Str) {
   claim never panics except [no_such_player]
 
-  for name in @players.keys() { @tell(edit tx, name, news) }
+  @outboxes.tell_everyone(edit tx, news)
 }
 
 pub fn Crew.tell_others(edit self, edit tx: Tx, name: Str, news: Str) {
-  for other in @players.keys() {
-    if other != name { @tell(edit tx, other, news) }
-  }
-}
-
-fn Crew.tell(edit self, edit tx: Tx, name: Str, news: Str) {
-  edit player = @players.get_to_edit(name) else no_such_player()
-  edit outbox = player.outbox
-  if outbox.is_last { return }
-  if news.size > max_news_size - outbox.news_size {
-    outbox.text.add("You fell too far behind.\n")
-    outbox.is_last = true
-  } else {
-    outbox.text.add("{news}\n")
-    outbox.news_size += news.size + 1
-  }
-
-  tx.wake_all(outbox_changed.derive_from_text(name))
-}
-
-// Someone who is still waiting to join has no outbox.
-pub fn Crew.has_output_for(self, name: Str) -> Bool {
-  @players.get(name) is some(player)
-    and (player.outbox.is_last or not player.outbox.text.is_empty())
+  @outboxes.tell_others(edit tx, name, news)
 }
 
 pub fn Crew.take_outbox(edit self, edit tx: Tx, name: Str) -> Outbox {
-  edit player = @players.get_to_edit(name) else return Outbox {}
-  if player.outbox.is_backed_up() { tx.wake_all(turn_came.derive_from_text(name)) }
-  replace(edit player.outbox, Outbox { is_last: player.outbox.is_last })
+  taken = @outboxes.collect(name)
+  if taken.is_backed_up() { tx.wake_all(turn_came.derive_from_text(name)) }
+  taken
 }

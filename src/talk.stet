@@ -8,6 +8,7 @@ import server/listener
 import ./commands
 import ./crew { SharedCrew }
 import ./lineup { Request }
+import ./outbox { Outbox }
 import ./protocol
 
 const max_line_size = 1_024
@@ -23,6 +24,10 @@ pub const options: listener.Options = listener.Options {
   idle_timeout: 1h,
   shutdown_timeout: 4s,
   files_per_connection: 0,
+
+  // The listener plans by this, but it isn't a limit on an outbox. It covers the news, and unread
+  // replies can pass it: they're made without waiting while their player holds a place in line, up
+  // to `max_backlog` at a time. README.md warns of that.
   memory_per_connection: 512 << 10,
 }
 
@@ -60,9 +65,9 @@ fn relay(edit connection: listener.Connection, name: Str) -> listener.EndReason?
 
   // The outbox is emptied even if it can't be sent, or the turns that are left would wait for that.
   while wait_for_output(name, forever) {
-    outbox = take_outbox(name)
-    send_now(edit connection, outbox.text) catch reason { ending = reason }
-    if outbox.is_last { break }
+    output = take_outbox(name)
+    send_now(edit connection, output.text) catch reason { ending = reason }
+    if output.is_last { break }
   }
 
   connection.mark_idle()
@@ -106,7 +111,7 @@ fn next_line(edit connection: listener.Connection, name: Str) -> List<u8>? {
     if was_idle { connection.mark_idle() }
     return connection.read_line_or(
       max_line_size,
-      crew.outbox_changed.derive_from_text(name),
+      outbox.changed.derive_from_text(name),
       () => has_output(name) or (not was_idle and is_idle(name)),
     ) else continue
   }
@@ -119,23 +124,23 @@ fn is_idle(name: Str) -> Bool {
 }
 
 fn has_output(name: Str) -> Bool {
-  shared_state.read(SharedCrew, everyone => everyone.has_output_for(name))
+  shared_state.read(SharedCrew, everyone => everyone.outboxes.has_output_for(name))
 }
 
 // Returns false if the task is canceled.
 fn wait_for_output(name: Str, timeout: Duration) -> Bool {
-  _ = crew.outbox_changed.derive_from_text(name).wait_until(timeout, () => has_output(name))
+  _ = outbox.changed.derive_from_text(name).wait_until(timeout, () => has_output(name))
   not tasks.is_canceled()
 }
 
 // Returns false once the player has been sent their last output.
 fn send_outbox(edit connection: listener.Connection, name: Str) -> Bool {
-  outbox = take_outbox(name)
-  send_now(edit connection, outbox.text)
-  not outbox.is_last
+  output = take_outbox(name)
+  send_now(edit connection, output.text)
+  not output.is_last
 }
 
-fn take_outbox(name: Str) -> crew.Outbox {
+fn take_outbox(name: Str) -> Outbox {
   shared_state.change(SharedCrew, (everyone, tx) => everyone.take_outbox(edit tx, name))
 }
 
