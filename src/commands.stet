@@ -74,7 +74,7 @@ fn run(name: Str, command: Command, turn: Turn) -> Text? {
     :board => view.board(current_sight(name))
     :trace_theory(number, night) => view.trace_theory(current_sight(name), number, night)
     :help => guide.help
-    :who => shared_state.read(SharedCrew, everyone => everyone.roll_call())
+    :who => shared_state.read(SharedCrew, everyone => everyone.roster.roll_call())
     :say(words) => {
       shared_state.change(
         SharedCrew,
@@ -105,7 +105,7 @@ fn current_sight(name: Str) -> Sight {
 fn look(name: Str, sight: Sight) -> Text {
   now = Clock.monotonic()
   shared_state.read(SharedCrew, everyone => {
-    "{view.field(sight, everyone.mower_of(name), everyone.mowers())}\n{everyone.countdown(now)}"
+    "{view.field(sight, everyone.roster.mower_of(name), everyone.roster.mowers())}\n{everyone.countdown(now)}"
   })
 }
 
@@ -167,7 +167,7 @@ fn change_village(
 }
 
 fn mower_of(name: Str) -> Square {
-  shared_state.read(SharedCrew, everyone => everyone.mower_of(name))
+  shared_state.read(SharedCrew, everyone => everyone.roster.mower_of(name))
 }
 
 // Changes are saved one at a time, in the order that they arrived. Each belongs wholly to one day:

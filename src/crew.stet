@@ -1,16 +1,15 @@
 // The players who are in the field now, what each has sent and has yet to be sent, and their time
 // of day. None of this is saved, since a restart ends every connection.
-import shared_state { SharedState, Table, Tx, Visitor }
+import shared_state { SharedState, Tx, Visitor }
 import tasks
 import ./lineup { Lineup, Request, Turn }
 import ./outbox { Outbox, Outboxes }
 import ./pattern { Square }
+import ./roster { Roster, no_such_player }
 
 pub const sky_changed = tasks.Notify.new()
 pub const turn_came = tasks.Notify.new()
 pub const turn_ended = tasks.Notify.new()
-
-data Player { mower: Square = pattern.center, is_asleep: Bool = false }
 
 pub type Sky =
   | paused  // Nobody is in the field.
@@ -21,7 +20,7 @@ pub type Sky =
 pub shared port SharedCrew = SharedState<Crew>
 
 pub type Crew {
-  players: Table<Text, Player> = Table(),
+  pub readonly roster: Roster = Roster(),
   pub readonly lineup: Lineup = Lineup(),
   pub readonly outboxes: Outboxes = Outboxes(),
   day_length: Duration,
@@ -31,14 +30,10 @@ pub type Crew {
 }
 
 fn Crew.visit_tables(edit self, edit visitor: Visitor) {
-  @players.visit(edit visitor)
+  @roster.visit_tables(edit visitor)
   @lineup.visit_tables(edit visitor)
   @outboxes.visit_tables(edit visitor)
 }
-
-// A panic in the background task would stop the server, so this is the only one that its calls are
-// allowed. The prover can't tell that a table has each of the keys that it has just listed.
-pub fn no_such_player() -> never { panic("the name came from the table") }
 
 pub fn new(day_length: Duration) -> SharedState<Crew> {
   shared_state.new(Crew { day_length }, Crew.visit_tables)
@@ -48,7 +43,7 @@ pub fn new(day_length: Duration) -> SharedState<Crew> {
 
 // Returns false if the name is taken.
 pub fn Crew.ask_to_join(edit self, name: Str) -> Bool {
-  names = @players.keys() + @lineup.names()
+  names = @roster.names() + @lineup.names()
   if names.any(other => other.equals_no_case_ascii(name)) { return false }
   @lineup.add(name, :join)
   true
@@ -56,7 +51,7 @@ pub fn Crew.ask_to_join(edit self, name: Str) -> Bool {
 
 pub fn Crew.join(edit self, edit tx: Tx, name: Str, now: MonotonicTime, has_question: Bool) {
   @tell_everyone(edit tx, "* {name} drives in.")
-  @players.put(name, Player {})
+  @roster.add(name)
   @outboxes.add(name)
   if @sky is :paused { @start_clock(edit tx, now, has_question) }
 }
@@ -64,9 +59,9 @@ pub fn Crew.join(edit self, edit tx: Tx, name: Str, now: MonotonicTime, has_ques
 pub fn Crew.leave(edit self, edit tx: Tx, name: Str) {
   @lineup.remove(name)
   @call_next(edit tx)
-  if not @players.has(name) { return }
+  if not @roster.has(name) { return }
 
-  @players.remove(name)
+  @roster.remove(name)
   @outboxes.remove(name)
   @bedtime = none
   @tell_everyone(edit tx, "* {name} goes home.")
@@ -75,29 +70,16 @@ pub fn Crew.leave(edit self, edit tx: Tx, name: Str) {
 
   // Leaving doesn't end the day, or a dropped connection or a shutdown could hand in half an
   // answer.
-  if @is_everyone_asleep() {
+  if @roster.is_everyone_asleep() {
     @tell_everyone(edit tx, "* Everyone here is in bed. Type sleep again to bring the night.")
   }
 }
 
 // ## Mowers
 
-pub fn Crew.mower_of(self, name: Str) -> Square { @players.at(name).mower }
+pub fn Crew.park(edit self, name: Str, square: Square) { @roster.park(name, square) }
 
-pub fn Crew.mowers(self) -> List<Square> { @players.keys().map(name => @mower_of(name)) }
-
-pub fn Crew.roll_call(self) -> Text {
-  lines = @players.keys().sorted().map(name => {
-    player = @players.at(name)
-    "{name} is {if player.is_asleep { "in bed" } else { "at {player.mower}" }}."
-  })
-
-  lines.join("\n")
-}
-
-pub fn Crew.park(edit self, name: Str, square: Square) { @players.at_to_edit(name).mower = square }
-
-pub fn Crew.wake(edit self, name: Str) { @players.at_to_edit(name).is_asleep = false }
+pub fn Crew.wake(edit self, name: Str) { @roster.wake(name) }
 
 // ## Taking turns
 
@@ -193,14 +175,15 @@ pub fn Crew.note_new_question(edit self) { @last_turn_before_question = @lineup.
 pub fn Crew.arrived_before_question(self, turn: Int) -> Bool { turn <= @last_turn_before_question }
 
 pub fn Crew.sleep(edit self, edit tx: Tx, name: Str, turn: Int) {
-  was_asleep = replace(edit @players.at_to_edit(name).is_asleep, true)
+  was_asleep = @roster.is_asleep(name)
+  @roster.put_to_bed(name)
   var bedtime = @bedtime else turn
   if not was_asleep { bedtime = max(bedtime, turn) }
   @bedtime = bedtime
 
   drivers = @lineup.drivers_by(bedtime)
-  asleep = @players.count((other, player) => player.is_asleep and not drivers.has(other))
-  @tell_everyone(edit tx, "* {name} goes to bed ({asleep} of {@players.size()} asleep).")
+  asleep = @roster.count_sleepers(apart_from: drivers)
+  @tell_everyone(edit tx, "* {name} goes to bed ({asleep} of {@roster.size()} asleep).")
 }
 
 // A sleeper whose route arrived before the last `sleep` may be about to wake, so that has to end
@@ -208,25 +191,19 @@ pub fn Crew.sleep(edit self, edit tx: Tx, name: Str, turn: Int) {
 fn Crew.bring_night_if_all_asleep(edit self, edit tx: Tx) {
   bedtime = @bedtime else return
   if @sky is :night(last_turn) and last_turn <= bedtime { return }
-  if @is_everyone_asleep() and @lineup.drivers_by(bedtime).is_empty() {
+  if @roster.is_everyone_asleep() and @lineup.drivers_by(bedtime).is_empty() {
     @set_sky(edit tx, :night(bedtime))
   }
 }
 
-fn Crew.is_everyone_asleep(self) -> Bool { not @players.any((_, player) => not player.is_asleep) }
-
 fn Crew.pause_if_deserted(edit self, edit tx: Tx) {
-  if @players.is_empty() { @set_sky(edit tx, :paused) }
+  if @roster.size() == 0 { @set_sky(edit tx, :paused) }
 }
 
 pub fn Crew.begin_day(edit self, edit tx: Tx, now: MonotonicTime, has_question: Bool) {
   claim never panics except [no_such_player]
 
-  for name in @players.keys() {
-    edit player = @players.get_to_edit(name) else no_such_player()
-    player.is_asleep = false
-  }
-
+  @roster.wake_everyone()
   @bedtime = none
   @start_clock(edit tx, now, has_question)
   @tell_everyone(edit tx, @countdown(now))

@@ -1,7 +1,7 @@
 // What each player has yet to be sent: replies to their own lines, and the village's news.
 import shared_state { Table, Tx, Visitor }
 import tasks
-import ./crew { no_such_player }
+import ./roster { no_such_player }
 
 const max_news_size = 256 << 10  // A player who falls further behind than this is disconnected.
 pub const changed = tasks.Notify.new()
