@@ -105,7 +105,7 @@ fn current_sight(name: Str) -> Sight {
 fn look(name: Str, sight: Sight) -> Text {
   now = Clock.monotonic()
   shared_state.read(SharedCrew, everyone => {
-    "{view.field(sight, everyone.roster.mower_of(name), everyone.roster.mowers())}\n{everyone.countdown(now)}"
+    "{view.field(sight, everyone.roster.mower_of(name), everyone.roster.mowers())}\n{everyone.day.countdown(now)}"
   })
 }
 
@@ -116,7 +116,7 @@ fn sleep(name: Str, turn: Int) -> Text? {
   }
 
   if state.current().field.is_empty() { return "Mow something for the visitors first." }
-  if shared_state.read(SharedCrew, everyone => everyone.arrived_before_question(turn)) {
+  if shared_state.read(SharedCrew, everyone => everyone.day.arrived_before_question(turn)) {
     return "There's a new question. Type sleep again when the answer is ready."
   }
 

@@ -62,6 +62,11 @@ pub fn Lineup.turn_of(self, name: Str) -> read Turn? { @turns.get(name)?.first()
 // Returns the earliest place that the player holds.
 pub fn Lineup.place_of(self, name: Str) -> Int? { @places.get(name)?.first() }
 
+// Tells whether the player holds a place with this number or an earlier one.
+pub fn Lineup.has_place_by(self, name: Str, number: Int) -> Bool {
+  @place_of(name) is some(place) and place <= number
+}
+
 pub fn Lineup.first_in_line(self) -> Text? {
   @places.keys().min_by(name => @place_of(name) else panic("no queue is empty"))
 }

@@ -1,7 +1,8 @@
 // The background task that ends each day, brings the visitors and announces the dawn.
 import shared_state
 import tasks
-import ./crew { SharedCrew, Sky }
+import ./crew { SharedCrew }
+import ./day { Sky }
 import ./state
 import ./view
 
@@ -14,25 +15,28 @@ pub fn keep_time() {
     }
 
     timeout =
-      shared_state.read(SharedCrew, everyone => everyone.time_to_next_tick(Clock.monotonic()))
-    _ = crew.sky_changed.wait_until(timeout, () => sky() != seen)
+      shared_state.read(SharedCrew, everyone => everyone.day.time_to_next_tick(Clock.monotonic()))
+    _ = day.sky_changed.wait_until(timeout, () => sky() != seen)
     shared_state.change(SharedCrew, (everyone, tx) => everyone.tick(edit tx, Clock.monotonic()))
   }
 }
 
 // Returns at once unless it's night.
 pub fn wait_for_dawn(name: Str) {
-  _ = crew.sky_changed.wait_until(forever, () => {
-    not shared_state.read(SharedCrew, everyone => everyone.must_wait_for_dawn(name))
+  _ = day.sky_changed.wait_until(forever, () => {
+    not shared_state.read(
+      SharedCrew,
+      everyone => everyone.day.must_wait_for_dawn(name, everyone.lineup),
+    )
   })
 }
 
-fn sky() -> Sky { shared_state.read(SharedCrew, everyone => everyone.sky) }
+fn sky() -> Sky { shared_state.read(SharedCrew, everyone => everyone.day.sky) }
 
 // Nobody hears about a night until it's on disk.
 fn pass_night() {
   _ = crew.turn_ended.wait_until(forever, () => {
-    shared_state.read(SharedCrew, everyone => everyone.is_days_work_done())
+    shared_state.read(SharedCrew, everyone => everyone.day.can_visitors_come(everyone.lineup))
   })
 
   old_question = state.current().question
