@@ -3,7 +3,7 @@ import error
 import shared_state
 import tasks
 import server/listener
-import ./conversation { Objection }
+import ./conversation
 import ./crew { SharedCrew }
 import ./guide
 import ./lineup { Turn }
@@ -13,7 +13,7 @@ import ./pattern { Square }
 import ./protocol { Command }
 import ./state { Fieldwork }
 import ./view
-import ./village { Refusal, Sight }
+import ./village { Sight }
 
 // Returns once the player has hung up. Replies go to their outbox, since writing to a player who
 // has stopped reading would hold up everyone behind them in line.
@@ -134,14 +134,14 @@ type Outcome = fieldwork(Fieldwork) | announcement(Text)
 fn change_village(
   name: Str,
   turn: Turn,
-  save: fn() -> Outcome fails Refusal | noticeboard.Refusal | Objection | error.Error,
+  save: fn() -> Outcome fails village.Refusal | noticeboard.Refusal | conversation.Refusal | error.Error,
 ) -> Text? {
   wait_for_turn(name)
   outcome = save() catch e {
     match e {
-      Refusal(reason) => return view.refusal(reason)
+      village.Refusal(reason) => return view.field_refusal(reason)
       noticeboard.Refusal(reason) => return view.board_refusal(reason)
-      Objection(reason) => return view.objection(reason)
+      conversation.Refusal(reason) => return view.put_off_refusal(reason)
       error.Error(failure) => {
         subject = if turn.is_route() { "field" } else { "board" }
         Log.line("can't save the {subject}: {failure}")

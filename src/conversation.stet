@@ -102,12 +102,12 @@ pub fn Conversation.new(level: Level, edit rng: Rng, revealed: [Operation] = [])
 }
 
 // Why a question can't be put off.
-pub type Objection = no_question | last_day | twice_running | short_of_crop(mown: Size, crop: Size)
+pub type Refusal = no_question | last_day | twice_running
 
 pub fn Conversation.put_question_off(edit self) {
-  asked = @question else fail Objection.no_question
-  if @album.size + 1 == max_nights { fail Objection.last_day }
-  if @postponed is not none { fail Objection.twice_running }
+  asked = @question else fail Refusal.no_question
+  if @album.size + 1 == max_nights { fail Refusal.last_day }
+  if @postponed is not none { fail Refusal.twice_running }
   @postponed = asked
   @question = none
   @experiments_left = 1

@@ -1,7 +1,7 @@
 // Proves that what state.stet gives out shows no more of the rule than the album does. Nothing
 // calls this code.
 import random { Rng }
-import ./conversation { Objection }
+import ./conversation
 import ./mower { Stroke }
 import ./noticeboard { Pin, Pinning }
 import ./pattern { Square }
@@ -79,9 +79,17 @@ pub fn the_board_shows_no_secret(edit one: Village, edit other: Village, use: Bo
   first == second and look_alike(one, other)
 }
 
-fn try_later(edit village: Village) -> Objection? {
-  village.put_question_off() catch objection { return objection }
-  none
+type PutOffOutcome = accepted | refused_by_visitors(conversation.Refusal) | refused(Refusal)
+
+fn try_later(edit village: Village) -> PutOffOutcome {
+  village.put_question_off() catch refusal {
+    match refusal {
+      conversation.Refusal(reason) => return :refused_by_visitors(reason)
+      Refusal(reason) => return :refused(reason)
+    }
+  }
+
+  :accepted
 }
 
 // So `later` can't tell us whether what's mown is the answer.

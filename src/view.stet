@@ -1,12 +1,12 @@
 // What players are shown of the game.
-import ./conversation { Ending, Objection, Page, Visit, max_nights }
+import ./conversation { Ending, Page, Visit, max_nights }
 import ./noticeboard { Pin, Pinning, max_pins }
 import ./operation { Operation, apply_all }
 import ./pattern { Pattern, Square }
 import ./picture { Panel, side_by_side }
 import ./puzzle { Level }
 import ./theory { Theory }
-import ./village { Refusal, Sight }
+import ./village { Sight }
 
 const max_listed_squares = 10
 
@@ -42,11 +42,12 @@ fn crop(sight: Sight) -> Text {
   "Crop left: {left}."
 }
 
-pub fn refusal(reason: Refusal) -> Text {
+pub fn field_refusal(reason: village.Refusal) -> Text {
   match reason {
     :off_field => "That route leaves the field, so your mower stays put."
     :short_of_crop(needed, left) =>
       "That takes {needed} crop, and the village has {left} left. Raking gives some back."
+    :too_much_mown(mown, covered) => "An experiment can take {covered} crop, and {mown} squares are mown. Rake {mown - covered} first."
   }
 }
 
@@ -72,12 +73,11 @@ pub fn later_news(name: Str) -> Text {
     """
 }
 
-pub fn objection(reason: Objection) -> Text {
+pub fn put_off_refusal(reason: conversation.Refusal) -> Text {
   match reason {
     :no_question => "There's no question to put off."
     :last_day => "It's day {max_nights}, so there's no time for another experiment."
     :twice_running => "The visitors won't wait twice running."
-    :short_of_crop(mown, covered) => "An experiment can take {covered} crop, and {mown} squares are mown. Rake {mown - covered} first."
   }
 }
 

@@ -1,7 +1,7 @@
 // The village's side of the game: today's field, and the crop and the board that everyone shares.
 import bytes { Bytes }
 import random { Rng }
-import ./conversation { Conversation, Ending, Objection, Page, Visit, settles }
+import ./conversation { Conversation, Ending, Page, Visit, settles }
 import ./mower { Stroke }
 import ./noticeboard { Board, Pin, Pinning }
 import ./operation { apply_all }
@@ -29,7 +29,11 @@ pub type Village {
 
 pub Village is Bytes
 
-pub type Refusal = off_field | short_of_crop(needed: Int, left: Int)
+// Why the field rules out a route, or putting a question off.
+pub type Refusal =
+  | off_field
+  | short_of_crop(needed: Int, left: Int)
+  | too_much_mown(mown: Size, crop: Size)
 
 // All that the players may know. Screens are drawn from this, and never from a Village.
 pub data Sight {
@@ -152,7 +156,7 @@ pub fn Village.put_question_off(edit self) {
 
   var conversation = @conversation
   conversation.put_question_off()
-  if @field.size() > @crop { fail Objection.short_of_crop(@field.size(), @crop) }
+  if @field.size() > @crop { fail Refusal.too_much_mown(@field.size(), @crop) }
   @conversation = conversation
 }
 

@@ -68,7 +68,7 @@ test "a question can't be put off until the crop covers what's mown" {
 
   village.work("mow a3 g3")
   before = village
-  expect village.put_question_off() fails :short_of_crop(7, 6)
+  expect village.put_question_off() fails :too_much_mown(7, 6)
   expect village == before
 
   village.work("rake g3")
