@@ -56,9 +56,9 @@ fn run(name: Str, command: Command, turn: Turn) -> Text? {
     :drive(route) =>
       change_village(name, turn, () => :fieldwork(state.drive(mower_of(name), route)))
     :answer(number) => change_village(name, turn, () => :fieldwork(state.answer(number)))
-    :later => change_village(name, turn, () => {
+    :put_question_off => change_village(name, turn, () => {
       state.put_question_off()
-      :announcement(view.later_news(name))
+      :announcement(view.put_off_news(name))
     })
     :pin(steps) =>
       change_village(name, turn, () => :announcement(view.pin_news(state.pin(steps, name))))

@@ -31,8 +31,8 @@ pub type Conversation {
   rule: List<Operation>,
   pub readonly album: List<Page> = [],
   pub readonly question: Pattern? = none,
-  pub readonly experiments_left: Size,      // before the next question, if the days allow
-  pub readonly postponed: Pattern? = none,  // what was put off, until an answer is judged
+  pub readonly experiments_left: Size,    // before the next question, if the days allow
+  pub readonly put_off: Pattern? = none,  // a question, kept until an answer is judged
 }
   // **Consistency.** Every reply in the album follows the one rule.
   claim every page in @album { page.reply == apply_all(@rule, page.pattern) }
@@ -48,7 +48,8 @@ pub type Conversation {
 
   claim @album.size < max_nights
 
-pub Conversation is Bytes
+// Saved games have the field under its first name.
+pub Conversation is Bytes { put_off as "postponed" }
 
 // Whatever the rule is, the album never shows two replies to one pattern.
 pub proof fn album_never_contradicts_itself(conversation: Conversation, first: Page, second: Page) {
@@ -83,7 +84,7 @@ pub proof fn sound_reasoning_wins(conversation: Conversation, asked: Pattern, gu
 pub fn Conversation.is_fresh(self) -> Bool {
   @album.is_empty()
     and @question is none
-    and @postponed is none
+    and @put_off is none
     and puzzle.suits_level(@rule, @level)
     and puzzle.uses_what_level_adds(@rule, @level)
 }
@@ -107,8 +108,8 @@ pub type Refusal = no_question | last_day | twice_running
 pub fn Conversation.put_question_off(edit self) {
   asked = @question else fail Refusal.no_question
   if @album.size + 1 == max_nights { fail Refusal.last_day }
-  if @postponed is not none { fail Refusal.twice_running }
-  @postponed = asked
+  if @put_off is not none { fail Refusal.twice_running }
+  @put_off = asked
   @question = none
   @experiments_left = 1
 }
@@ -165,11 +166,11 @@ pub fn Conversation.pass_night(edit self, mown: Pattern, edit rng: Rng) -> Visit
   claim if result is some(visit)
       and visit.ending is none
       and old @question is none
-      and old @postponed is some(studied) {
-    if may_ask(@rule, @album, studied)
-        and settles(@level, @album, studied, @reply_to(studied))
+      and old @put_off is some(put_off) {
+    if may_ask(@rule, @album, put_off)
+        and settles(@level, @album, put_off, @reply_to(put_off))
         and old @experiments_left <= 1 {
-      @question == studied
+      @question == put_off
     }
   }
 
@@ -190,7 +191,7 @@ pub fn Conversation.pass_night(edit self, mown: Pattern, edit rng: Rng) -> Visit
     var candidates = List.filled_by(max_question_tries, _ => puzzle.doodle(edit rng))
 
     // It's only a first choice, since tonight's page may have given its answer away.
-    if @postponed is some(studied) { candidates.insert(0, studied) }
+    if @put_off is some(put_off) { candidates.insert(0, put_off) }
     @question = choose_question(@level, @rule, @album, candidates)
   }
 
@@ -200,44 +201,40 @@ pub fn Conversation.pass_night(edit self, mown: Pattern, edit rng: Rng) -> Visit
 // ## Checks on a saved change
 // These say what a change may do, without the helpers that it's done with.
 
-// Tells whether this is `earlier` with its question put off, at a time when the visitors will wait.
-pub fn Conversation.postpones(self, earlier: Conversation) -> Bool {
-  earlier.question is not none
-    and earlier.postponed is none
-    and earlier.album.size < max_nights - 1
-    and self == Conversation {
-      ..earlier,
-      question: none,
-      experiments_left: 1,
-      postponed: earlier.question,
-    }
+// Tells whether this is `older` with its question put off, at a time when the visitors will wait.
+pub fn Conversation.puts_question_off(self, older: Conversation) -> Bool {
+  older.question is not none
+    and older.put_off is none
+    and older.album.size < max_nights - 1
+    and self
+      == Conversation { ..older, question: none, experiments_left: 1, put_off: older.question }
 }
 
-// Tells whether this is `earlier`, one night on, after the village mowed `mown` and didn't win.
-pub fn Conversation.continues(self, earlier: Conversation, mown: Pattern) -> Bool {
+// Tells whether this is `older`, one night on, after the village mowed `mown` and didn't win.
+pub fn Conversation.continues(self, older: Conversation, mown: Pattern) -> Bool {
   page = @album.last() else return false
-  is_true_page = if earlier.question is some(asked) {
+  is_true_page = if older.question is some(asked) {
     page.pattern == asked and page.attempt == mown and page.reply != mown
   } else {
     page.pattern == mown and page.attempt is none and not mown.is_empty()
   }
 
   is_true_page
-    and @rule == earlier.rule
-    and @level == earlier.level
-    and @postponed == (if earlier.question is none { earlier.postponed } else { none })
-    and @album[..@album.size - 1] == earlier.album
+    and @rule == older.rule
+    and @level == older.level
+    and @put_off == (if older.question is none { older.put_off } else { none })
+    and @album[..@album.size - 1] == older.album
 }
 
-// Tells whether mowing `mown` ends `earlier` as `ending` says, and this may take its place.
-pub fn Conversation.replaces(self, earlier: Conversation, mown: Pattern, ending: Ending) -> Bool {
-  is_right = earlier.question is some(asked) and mown == apply_all(earlier.rule, asked)
+// Tells whether mowing `mown` ends `older` as `ending` says, and this may take its place.
+pub fn Conversation.replaces(self, older: Conversation, mown: Pattern, ending: Ending) -> Bool {
+  is_right = older.question is some(asked) and mown == apply_all(older.rule, asked)
   is_last_visit =
-    earlier.album.size == max_nights - 1 and (earlier.question is not none or not mown.is_empty())
+    older.album.size == max_nights - 1 and (older.question is not none or not mown.is_empty())
 
   (is_right or is_last_visit)
-    and ending == Ending { level: earlier.level, rule: earlier.rule, was_won: is_right }
-    and @level == (if is_right { min(earlier.level + 1, top_level) } else { earlier.level })
+    and ending == Ending { level: older.level, rule: older.rule, was_won: is_right }
+    and @level == (if is_right { min(older.level + 1, top_level) } else { older.level })
     and @is_fresh()
 }
 
@@ -253,7 +250,7 @@ fn Conversation.record(edit self, page: Page) {
 
   if @question is not none {
     @experiments_left = experiments_after_miss
-    @postponed = none
+    @put_off = none
   } else if @experiments_left > 0 {
     @experiments_left -= 1
   }

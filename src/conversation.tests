@@ -156,9 +156,9 @@ test "the visitors never run out of questions, and at last begin again at the sa
   expect conversation.level == level and conversation.album.is_empty()
 }
 
-// The rule is mirror, every night's pattern was `studied`, and the question b1 has been put off.
-fn postponed_on_day(day: Int, studied: Str) -> Conversation {
-  page = Page { pattern: mown(studied), reply: Operation.mirror.apply(mown(studied)) }
+// The rule is mirror, every night's pattern was `experiment`, and the question b1 has been put off.
+fn put_off_on_day(day: Int, experiment: Str) -> Conversation {
+  page = Page { pattern: mown(experiment), reply: Operation.mirror.apply(mown(experiment)) }
   album = List.filled(day - 1, page)
   var conversation = Conversation {
     level: 1,
@@ -174,14 +174,14 @@ fn postponed_on_day(day: Int, studied: Str) -> Conversation {
 
 test "a question that was put off isn't asked again once its answer is in the album" {
   day = each(4, 29)
-  var conversation = postponed_on_day(day, "c1"), rng = random.new(1)
+  var conversation = put_off_on_day(day, "c1"), rng = random.new(1)
   _ = conversation.pass_night(mown(each("b1", "h1")), edit rng)
   expect conversation.question is some(asked) and asked != mown("b1")
   if day == 4 { expect conversation.put_question_off() fails :twice_running }
 }
 
 test "an older save's question that was put off stays the first choice until it's settled" {
-  var conversation = postponed_on_day(4, "e5"), rng = random.new(1)
+  var conversation = put_off_on_day(4, "e5"), rng = random.new(1)
   _ = conversation.pass_night(mown("e5"), edit rng)
   expect conversation.question is none
   _ = conversation.pass_night(mown("c1"), edit rng)
@@ -190,7 +190,7 @@ test "an older save's question that was put off stays the first choice until it'
 }
 
 test "on day 30, a question that was put off is the first choice when none is settled" {
-  var conversation = postponed_on_day(29, "e5"), rng = random.new(1)
+  var conversation = put_off_on_day(29, "e5"), rng = random.new(1)
   _ = conversation.pass_night(mown("e5"), edit rng)
   expect conversation.question == mown("b1")
 }

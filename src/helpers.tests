@@ -45,9 +45,10 @@ pub data OpenConversation {
   album: List<Page> = [],
   question: Pattern? = none,
   experiments_left: Size = 0,
-  postponed: Pattern? = none,
+  put_off: Pattern? = none,
 }
 
+pub OpenConversation is Bytes { put_off as "postponed" }
 pub OpenVillage is Bytes
 
 pub fn OpenVillage.of(village: Village) -> OpenVillage {

@@ -8,7 +8,9 @@ pub type Request = join | command(Command) | mistake(Mistake) | hang_up
 pub data Turn { number: Int, request: Request }
 
 // `answer` and `later` count as routes, since they wake their player. A pin or an unpin doesn't.
-pub fn Turn.is_route(self) -> Bool { @request is :command(:drive(_) | :answer(_) | :later) }
+pub fn Turn.is_route(self) -> Bool {
+  @request is :command(:drive(_) | :answer(_) | :put_question_off)
+}
 
 // Later changes and the night wait for a turn that holds a place. They needn't for one such as
 // `look`, which does nothing to the village or its day.

@@ -2,7 +2,7 @@ type Sender = ann | bo | cy
 
 test "turns come first in the order that they were added" (senders: List<Sender>) {
   var lineup = Lineup()
-  for sender in senders { lineup.add(sender.name, :command(:later)) }
+  for sender in senders { lineup.add(sender.name, :command(:put_question_off)) }
   for at, sender in senders {
     expect lineup.first_in_line() == sender.name
     expect lineup.turn_of(sender.name)?.number == at + 1

@@ -132,8 +132,8 @@ fn Board.position_of(self, number: Int) -> Int {
 
 // ## A check on a saved change
 
-// Tells whether each number that `earlier` had given out is either retired or on the same pin.
-pub fn Board.follows(self, earlier: Board) -> Bool {
-  @last_number >= earlier.last_number
-    and @pins.all(pin => pin.number > earlier.last_number or earlier.pins.has(pin))
+// Tells whether each number that `older` had given out is either retired or on the same pin.
+pub fn Board.follows(self, older: Board) -> Bool {
+  @last_number >= older.last_number
+    and @pins.all(pin => pin.number > older.last_number or older.pins.has(pin))
 }

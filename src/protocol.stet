@@ -19,7 +19,7 @@ pub type Command =
   | board
   | trace_theory(number: Int, night: Int?)
   | answer(number: Int)
-  | later
+  | put_question_off
   | help
   | who
   | say(Text)
@@ -76,7 +76,7 @@ pub fn parse(line: [u8]) -> Command {
     "board" => alone(:board, first_word, rest)
     "trace" => parse_trace(rest) else fail Mistake.usage("trace 2, or trace 2 5")
     "answer" => :answer(rest.to_int() else fail Mistake.usage("answer 1"))
-    "later" => alone(:later, first_word, rest)
+    "later" => alone(:put_question_off, first_word, rest)
     "help" | "?" => :help
     "who" => alone(:who, first_word, rest)
     "say" => if rest.is_empty() { fail Mistake.usage("say hello") } else { :say(rest) }

@@ -10,7 +10,7 @@ expect parse("trace 2  5") == :trace_theory(2, 5)
 expect parse(each("trace", "trace mirror", "trace 2 last", "trace 2 5 6")) fails :usage(_)
 expect parse("answer 1") == :answer(1)
 expect parse("answer") fails :usage(_)
-expect parse("later") == :later
+expect parse("later") == :put_question_off
 expect parse("later on") fails :usage("later")
 expect parse("ops outline") == :demonstrate(:outline)
 expect parse(" album  3 ") == :album(3)

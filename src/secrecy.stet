@@ -15,7 +15,7 @@ fn look_alike(one: Village, other: Village) -> Bool {
     and one.conversation.album == other.conversation.album
     and one.conversation.question == other.conversation.question
     and one.conversation.experiments_left == other.conversation.experiments_left
-    and one.conversation.postponed == other.conversation.postponed
+    and one.conversation.put_off == other.conversation.put_off
     and one.field == other.field
     and one.crop == other.crop
     and one.history == other.history
@@ -81,7 +81,7 @@ pub fn the_board_shows_no_secret(edit one: Village, edit other: Village, use: Bo
 
 type PutOffOutcome = accepted | refused_by_visitors(conversation.Refusal) | refused(Refusal)
 
-fn try_later(edit village: Village) -> PutOffOutcome {
+fn try_putting_off(edit village: Village) -> PutOffOutcome {
   village.put_question_off() catch refusal {
     match refusal {
       conversation.Refusal(reason) => return :refused_by_visitors(reason)
@@ -93,12 +93,12 @@ fn try_later(edit village: Village) -> PutOffOutcome {
 }
 
 // So `later` can't tell us whether what's mown is the answer.
-pub fn later_shows_no_secret(edit one: Village, edit other: Village) -> Bool fails nothing {
+pub fn putting_off_shows_no_secret(edit one: Village, edit other: Village) -> Bool fails nothing {
   claim result
 
   if not look_alike(one, other) { return true }
-  first = try_later(edit one)
-  second = try_later(edit other)
+  first = try_putting_off(edit one)
+  second = try_putting_off(edit other)
   first == second and look_alike(one, other)
 }
 

@@ -23,13 +23,13 @@ pub State is saved_state.Stored {
     is_lawful = match (before.village, after.village) {
       (none, none) => true
       (none, some(first)) => is_founding(first)
-      (some(earlier), some(later)) =>
-        is_days_work(earlier, later) or is_postponement(earlier, later) or is_night(earlier, later)
+      (some(older), some(newer)) =>
+        is_days_work(older, newer) or puts_question_off(older, newer) or is_night(older, newer)
       (some(_), none) => false
     }
 
     kept = tx.keeps_rule(
-      "a change is the founding, a day's work, a postponement or one night",
+      "a change is the founding, a day's work, a question put off or one night",
       is_lawful,
     )
     proved require kept
@@ -44,44 +44,44 @@ fn is_founding(first: Village) -> Bool {
 }
 
 // Nothing changes but the field, or else the board.
-fn is_days_work(earlier: Village, later: Village) -> Bool {
-  later.conversation == earlier.conversation
-    and later.crop == earlier.crop
-    and later.history == earlier.history
-    and (later.board == earlier.board
-      or (later.field == earlier.field and later.board.follows(earlier.board)))
+fn is_days_work(older: Village, newer: Village) -> Bool {
+  newer.conversation == older.conversation
+    and newer.crop == older.crop
+    and newer.history == older.history
+    and (newer.board == older.board
+      or (newer.field == older.field and newer.board.follows(older.board)))
 }
 
 // Nothing changes but that the question is put off.
-fn is_postponement(earlier: Village, later: Village) -> Bool {
-  later.conversation.postpones(earlier.conversation)
-    and later.field == earlier.field
-    and later.crop == earlier.crop
-    and later.history == earlier.history
-    and later.board == earlier.board
+fn puts_question_off(older: Village, newer: Village) -> Bool {
+  newer.conversation.puts_question_off(older.conversation)
+    and newer.field == older.field
+    and newer.crop == older.crop
+    and newer.history == older.history
+    and newer.board == older.board
 }
 
 // The field that was saved gets its reply or its verdict, which goes in the album or the history.
-fn is_night(earlier: Village, later: Village) -> Bool {
-  if later.field != Pattern {} { return false }
+fn is_night(older: Village, newer: Village) -> Bool {
+  if newer.field != Pattern {} { return false }
 
-  if later.conversation.continues(earlier.conversation, earlier.field) {
-    regrown = if earlier.conversation.question is none {
-      earlier.crop - earlier.field.size() + village.regrowth
+  if newer.conversation.continues(older.conversation, older.field) {
+    regrown = if older.conversation.question is none {
+      older.crop - older.field.size() + village.regrowth
     } else {
-      earlier.crop
+      older.crop
     }
 
-    return later.history == earlier.history
-      and later.board == earlier.board
-      and later.crop == min(regrown, village.max_crop)
+    return newer.history == older.history
+      and newer.board == older.board
+      and newer.crop == min(regrown, village.max_crop)
   }
 
-  ending = later.history.last() else return false
-  later.conversation.replaces(earlier.conversation, earlier.field, ending)
-    and later.history == earlier.history.last_items(village.max_history - 1) + [ending]
-    and later.crop == village.max_crop
-    and later.board == Board()
+  ending = newer.history.last() else return false
+  newer.conversation.replaces(older.conversation, older.field, ending)
+    and newer.history == older.history.last_items(village.max_history - 1) + [ending]
+    and newer.crop == village.max_crop
+    and newer.board == Board()
 }
 
 pub const database = saved_state.Database<State>.new()

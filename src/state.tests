@@ -159,26 +159,26 @@ test "a new conversation's board is empty, and counts from 1" {
 }
 
 // This takes no notice of whether the visitors will wait.
-fn put_off(take game: OpenVillage) -> OpenVillage {
-  game.conversation.postponed = game.conversation.question.take()
+fn with_question_put_off(take game: OpenVillage) -> OpenVillage {
+  game.conversation.put_off = game.conversation.question.take()
   game.conversation.experiments_left = 1
   game
 }
 
 fn asked_again(take game: OpenVillage) -> OpenVillage {
-  game.conversation.postponed = game.conversation.question
+  game.conversation.put_off = game.conversation.question
   game
 }
 
 test "putting a question off changes nothing else" {
   before = with_pins(miss())
-  var after = put_off(before)
+  var after = with_question_put_off(before)
   expect allows(before, after) and not allows(after, before)
 
   match each(0..8) {
     0 => after.conversation.rule = [:largest]
     1 => after.conversation.album.push(page)
-    2 => after.conversation.postponed = mown("b1")
+    2 => after.conversation.put_off = mown("b1")
     3 => after.conversation.experiments_left = 2
     4 => after.field = mown("")
     5 => after.crop = 20
@@ -191,13 +191,13 @@ test "putting a question off changes nothing else" {
 
 test "nothing is put off without a question, twice running or on day 30" {
   before = each(experiment(), asked_again(miss()), evening("e2", mown("a1"), nights: 29))
-  expect not allows(before, put_off(before))
+  expect not allows(before, with_question_put_off(before))
 }
 
-test "a postponement is remembered until an answer is judged, and no longer" {
-  before = each(put_off(miss()), asked_again(miss()), asked_again(win()))
+test "a question that was put off is remembered until an answer is judged, and no longer" {
+  before = each(with_question_put_off(miss()), asked_again(miss()), asked_again(win()))
   var after = after_night(before)
   expect allows(before, after)
-  after.conversation.postponed = before.conversation.question
+  after.conversation.put_off = before.conversation.question
   expect not allows(before, after)
 }

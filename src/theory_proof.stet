@@ -48,9 +48,9 @@ spec fn are_complete(groups: Groups, steps: Int, operations: [Operation], album:
   }
 }
 
-spec fn includes(later: Groups, earlier: Groups) -> Bool {
-  every drawings, beginnings in earlier {
-    every beginning in beginnings { holds(later, drawings, beginning) }
+spec fn includes(newer: Groups, older: Groups) -> Bool {
+  every drawings, beginnings in older {
+    every beginning in beginnings { holds(newer, drawings, beginning) }
   }
 }
 

@@ -66,7 +66,7 @@ fn list_squares(squares: [Square]) -> Text {
   squares.map(square => "{square}").join(" ")
 }
 
-pub fn later_news(name: Str) -> Text {
+pub fn put_off_news(name: Str) -> Text {
   """
     * {name} puts the question off for one more experiment.
     If we mow the question or its answer tonight, it won't come back.
@@ -109,7 +109,7 @@ pub fn dawn(night: Visit?, dusk: Sight, sight: Sight) -> Text {
     if not fallen.is_empty() { parts.push("Ruled out: {numbers(fallen).join(", ")}.") }
   }
 
-  if sight.postponed is some(studied) and sight.question != studied {
+  if sight.put_off is some(studied) and sight.question != studied {
     parts.push("The question that we put off isn't back.")
     parts.push("They never ask one whose answer is in the album.")
   }

@@ -40,7 +40,7 @@ pub data Sight {
   level: Level,
   album: List<Page>,
   question: Pattern?,
-  postponed: Pattern?,
+  put_off: Pattern?,
   experiments_left: Size,
   field: Pattern,
   crop_left: Int?,
@@ -62,7 +62,7 @@ pub fn Village.sight(self) -> Sight {
     level: @conversation.level,
     album: @conversation.album,
     question: @conversation.question,
-    postponed: @conversation.postponed,
+    put_off: @conversation.put_off,
     experiments_left: @conversation.experiments_before_question(),
     field: @field,
     crop_left: @crop_left(),
@@ -139,13 +139,13 @@ pub fn Village.put_question_off(edit self) {
   claim succeeds
     == (before.question is not none
       and before.album.size < 29
-      and before.postponed is none
+      and before.put_off is none
       and (old @field).size() <= old @crop)
   claim self
     == if succeeds { Village { ..old self, conversation: @conversation } } else { old self }
   claim if succeeds {
     @conversation.question is none
-      and @conversation.postponed == before.question
+      and @conversation.put_off == before.question
       and @conversation.experiments_before_question() == 1
   }
 

@@ -12,7 +12,7 @@ import ./helpers/players {
   todays_field, villagers, wait_until,
 }
 import ./helpers/screens {
-  after_dawn, evening_warning, figures, later_news, nothing_to_put_off, read_pictures, too_late,
+  after_dawn, evening_warning, figures, put_off_news, nothing_to_put_off, read_pictures, too_late,
 }
 
 with scenarios
@@ -174,9 +174,9 @@ test "a later that arrives at night puts off the question that dawn shows" {
     join(["ann", "bo"])
     for _ in 1..=2 { _ = pass_night(["ann", "bo"], after: "mow c3 c6 e6") }
     _ = send("ann", "mow c3 c6 e6")
-    expect send_at_night("later") == later_news
+    expect send_at_night("later") == put_off_news
     news = receive("bo")
-    expect news.contains("Their question") and news.ends_with("come in 10:00.\n{later_news}")
+    expect news.contains("Their question") and news.ends_with("come in 10:00.\n{put_off_news}")
   })
 }
 

@@ -9,7 +9,7 @@ import ./helpers/games {
 import ./helpers/players {
   ask, join, race_with_sleep, receive, send, send_after, todays_field, wait_until,
 }
-import ./helpers/screens { figures, later_news, read_pictures }
+import ./helpers/screens { figures, put_off_news, read_pictures }
 
 with scenarios
 
@@ -116,7 +116,7 @@ test "a sleeper who types later as the last player lies down keeps the day going
     join(["ann", "bo"])
     _ = send("ann", "mow a1\nsleep")
     news = race_with_sleep("later", lead)
-    was_in_time = news.contains(later_news)
+    was_in_time = news.contains(put_off_news)
     if lead != 0s { expect was_in_time == (lead > 0s) }
     expect news.contains("That wasn't it.") == not was_in_time
     expect send("bo", "look").contains("day 4 of 30") == was_in_time
@@ -174,9 +174,9 @@ test "a later that races the clock makes the night an experiment only if it's an
     wait(3s)
 
     (dusk, dawn) = receive("bo").cut_text("Night 4\n")
-    if lead != 0s { expect dusk.contains(later_news) == (lead > 0s) }
-    expect dawn?.contains("We mowed") == dusk.contains(later_news)
-    expect dawn?.contains(later_news) == false
+    if lead != 0s { expect dusk.contains(put_off_news) == (lead > 0s) }
+    expect dawn?.contains("We mowed") == dusk.contains(put_off_news)
+    expect dawn?.contains(put_off_news) == false
   })
 }
 

@@ -10,7 +10,7 @@ import ./helpers/players {
   ask, crash_and_rejoin, join, pass_night, receive, route_over, send, todays_field,
 }
 import ./helpers/screens {
-  figures, later_news, nothing_to_put_off, one_more_experiment, read_pictures, read_titles,
+  figures, put_off_news, nothing_to_put_off, one_more_experiment, read_pictures, read_titles,
   too_late,
 }
 
@@ -26,7 +26,7 @@ const not_twice = "The visitors won't wait twice running.\n"
 
 fn join_and_put_off() {
   join(["ann", "bo"])
-  expect send("ann", "later") == later_news and receive("bo") == later_news
+  expect send("ann", "later") == put_off_news and receive("bo") == put_off_news
 }
 
 fn expect_question_back(dawn: Str, day: Int) {
@@ -61,7 +61,7 @@ test "later wakes its player alone, and keeps her mower, the field and the clock
     join(["ann", "bo", "cy"])
     _ = send("ann", "drive c2\nsleep") + send("cy", "sleep")
     wait(1m)
-    expect ask("ann", "later") == later_news
+    expect ask("ann", "later") == put_off_news
     expect ask("bo", "who") == "ann is at c2.\nbo is at e5.\ncy is in bed.\n"
 
     wait(nightfall - Clock.monotonic() - 8m + 500ms)
@@ -83,7 +83,7 @@ test "once an answer has been missed, the next question can be put off" {
       .contains("day 6 of 30. Crop left: 17.\nThey'll ask a question after 2 more experiments.")
     _ = pass_night(["ann", "bo"], after: "mow a1")
     expect pass_night(["ann", "bo"], after: "mow a1").contains("Their question")
-    expect ask("ann", "later") == later_news
+    expect ask("ann", "later") == put_off_news
   })
 }
 
@@ -148,9 +148,9 @@ test "of a later and a route that's larger than the crop, only the first to arri
     )
     wait(3s)
     news = receive("bo")
-    expect news == later_news
+    expect news == put_off_news
       or news == "* cy mows a1 a2 a3 a4 a5 a6 a7. An answer costs no crop.\n"
-    expect todays_field().is_empty() == (news == later_news)
+    expect todays_field().is_empty() == (news == put_off_news)
   })
 }
 
@@ -184,7 +184,7 @@ test "later warns that the question can be spoiled, and dawn says when it was" {
   lines = each("later\n{route_over(two_shape_question)}", "{route_over(two_shape_answer)}\nlater")
   with_game(question_with_mirror_pinned(day: 4), () => {
     join(["ann", "bo"])
-    expect send("ann", lines).contains(later_news) and receive("bo").contains(later_news)
+    expect send("ann", lines).contains(put_off_news) and receive("bo").contains(put_off_news)
     dawn = pass_night(["ann", "bo"])
     page = send("bo", "album 4")
     expect dawn.contains("{page}{not_back}\nBeside it, they've left a pattern of their own.")

@@ -14,7 +14,7 @@ import ./helpers/games {
   first_day, question_with_mirror_pinned, two_shape_question, wrong_answer_with_two_pins,
 }
 import ./helpers/players { join, pass_night, receive, send }
-import ./helpers/screens { later_news, one_more_experiment, read_pictures }
+import ./helpers/screens { put_off_news, one_more_experiment, read_pictures }
 
 with scenarios
 
@@ -50,7 +50,7 @@ test "a later that can't be saved isn't announced, and isn't used up" {
     expect send("ann", "later")
       == "The server had trouble saving that. Look at the field, and try again.\n"
     set_disk_fault(:ok)
-    expect send("ann", "later") == later_news and receive("bo") == later_news
+    expect send("ann", "later") == put_off_news and receive("bo") == put_off_news
   })
 }
 
@@ -256,6 +256,6 @@ test "a question that's open in an older save can be put off, and the board is k
   board = "1. mirror (ann): fits\n2. turn (ann): ruled out on night 1\n"
   with_save(StateBeforePutOff { village: game }, () => {
     expect read_pictures(send("ann", "ann")) == [two_shape_question, mown("")]
-    expect send("ann", "board\nlater\nboard") == "{board}{later_news}{board}"
+    expect send("ann", "board\nlater\nboard") == "{board}{put_off_news}{board}"
   })
 }

@@ -284,10 +284,10 @@ test "an answer, a route and an unpin that arrive together happen in the order o
     })
 
     wait(3s)
-    (earlier, later) = receive("bo").cut_text("* ann mows")
-    expect earlier.contains("* di unpins") == (later is none)
-    var expected = if later is none { mown("a9 h1") } else { two_shape_answer }
-    expected.set(pattern.center, (later else earlier).contains("* cy mows e5."))
+    (before_answer, after_answer) = receive("bo").cut_text("* ann mows")
+    expect before_answer.contains("* di unpins") == (after_answer is none)
+    var expected = if after_answer is none { mown("a9 h1") } else { two_shape_answer }
+    expected.set(pattern.center, (after_answer else before_answer).contains("* cy mows e5."))
     expect todays_field() == expected
   })
 }

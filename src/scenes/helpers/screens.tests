@@ -5,7 +5,7 @@ pub const evening_warning = "* Lights are gathering over the hill. The visitors 
 pub const one_more_experiment = "They'll ask a question after 1 more experiment."
 pub const nothing_to_put_off = "There's no question to put off.\n"
 pub const too_late = "It's day 30, so there's no time for another experiment.\n"
-pub const later_news = """
+pub const put_off_news = """
   * ann puts the question off for one more experiment.
   If we mow the question or its answer tonight, it won't come back.
 
