@@ -69,7 +69,8 @@ pub spec fn settles(level: Level, album: [Page], question: Pattern, answer: Patt
   }
 }
 
-// A player who has checked a theory against every page, as `try` does, can't miss such a question.
+// Any theory of the level that gives every page's reply also gives the rule's reply to a settled
+// question.
 pub proof fn sound_reasoning_wins(conversation: Conversation, asked: Pattern, guess: Theory) {
   require settles(conversation.level, conversation.album, asked, conversation.reply_to(asked))
   require puzzle.suits_level(guess, conversation.level)

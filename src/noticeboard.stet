@@ -5,7 +5,7 @@ import ./conversation { Page }
 import ./operation { apply_all }
 import ./pattern { Pattern }
 import ./puzzle { Level }
-import ./theory { Theory }
+import ./theory { Theory, ruled_out_on }
 
 pub const max_pins = 8
 
@@ -40,20 +40,7 @@ pub fn Board.new() -> Board { Board {} }
 
 pub fn Board.get(self, number: Int) -> read Pin? { @pins.first_where(pin => pin.number == number) }
 
-// Returns the earliest night that the theory gets wrong.
-pub fn Pin.ruled_out_on(self, album: [Page]) -> Int? {
-  claim (result is none) == every page in album { apply_all(@steps, page.pattern) == page.reply }
-  claim if result is some(night) {
-    1 <= night <= album.size
-      and apply_all(@steps, album[night - 1].pattern) != album[night - 1].reply
-      and every page in album[..night - 1] { apply_all(@steps, page.pattern) == page.reply }
-  }
-
-  index = try album.find_where(page => apply_all(@steps, page.pattern) != page.reply)
-  index + 1
-}
-
-pub fn Pin.fits(self, album: [Page]) -> Bool { @ruled_out_on(album) is none }
+pub fn Pin.fits(self, album: [Page]) -> Bool { ruled_out_on(@steps, album) is none }
 
 pub fn Board.fitting(self, album: [Page]) -> List<Pin> { @pins.filter(pin => pin.fits(album)) }
 
@@ -66,7 +53,7 @@ pub fn group_by_reply(pins: [Pin], field: Pattern) -> List<List<Pin>> {
 pub fn Board.answer(self, number: Int, question: Pattern?, album: [Page]) -> Pattern {
   asked = question else fail Refusal.no_question
   pin = @get(number) else fail Refusal.not_pinned(number)
-  if pin.ruled_out_on(album) is some(night) { fail Refusal.ruled_out(number, night) }
+  if ruled_out_on(pin.steps, album) is some(night) { fail Refusal.ruled_out(number, night) }
   apply_all(pin.steps, asked)
 }
 

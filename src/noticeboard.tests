@@ -18,14 +18,14 @@ fn full_board() -> Board {
 test "a theory is ruled out by the earliest page that it gets wrong" {
   pin = Pin { number: 1, steps: [:turn, :grow], author: "ann" }
   expect pin.fits([]) and pin.fits([page("e5")])
-  expect pin.ruled_out_on([page("e5"), page("b1"), page("e5"), page("c1")]) == 2
+  expect ruled_out_on(pin.steps, [page("e5"), page("b1"), page("e5"), page("c1")]) == 2
 }
 
 test "a missed question tests a theory against the visitors' reply, and not against our attempt" {
   right = Pin { number: 1, steps: [:mirror, :grow], author: "ann" }
   wrong = Pin { number: 2, steps: [:turn, :grow], author: "bo" }
   missed = Page { ..page("b1"), attempt: apply_all(wrong.steps, mown("b1")) }
-  expect right.fits([missed]) and wrong.ruled_out_on([missed]) == 1
+  expect right.fits([missed]) and ruled_out_on(wrong.steps, [missed]) == 1
 }
 
 test "a pin needs the level's steps and operations, but needn't fit or use a new operation" {

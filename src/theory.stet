@@ -1,9 +1,9 @@
-// Finds all the theories that fit an album. It's never given the rule, so it knows only what the
-// players do.
+// Tests steps against an album, and finds all the theories that fit one. It's never given the rule,
+// so it knows only what the players do.
 part theory_proof
 
 import ./conversation { Page }
-import ./operation { Operation, applied }
+import ./operation { Operation, applied, apply_all }
 import ./pattern { Pattern }
 import ./puzzle { Level }
 
@@ -17,6 +17,23 @@ pub spec fn fits(theory: [Operation], level: Level, album: [Page]) -> Bool {
 spec fn is_made_of(theory: [Operation], steps: Int, operations: [Operation]) -> Bool {
   theory.size == steps and every step in theory { operations.has(step) }
 }
+
+pub fn fits_page(steps: Theory, page: Page) -> Bool { apply_all(steps, page.pattern) == page.reply }
+
+// Returns the earliest night that the steps get wrong, or none if they fit the album.
+pub fn ruled_out_on(steps: Theory, album: [Page]) -> Int? {
+  claim (result is none) == every page in album { apply_all(steps, page.pattern) == page.reply }
+  claim if result is some(night) {
+    1 <= night <= album.size
+      and apply_all(steps, album[night - 1].pattern) != album[night - 1].reply
+      and every page in album[..night - 1] { apply_all(steps, page.pattern) == page.reply }
+  }
+
+  index = try album.find_where(page => not fits_page(steps, page))
+  index + 1
+}
+
+// ## The search
 
 // The first few steps of theories, grouped by what they make of the album's patterns. The top level
 // has 248,832 theories, which are too many to try one by one on every page. But most beginnings

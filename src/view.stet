@@ -5,7 +5,8 @@ import ./operation { Operation, apply_all }
 import ./pattern { Pattern, Square }
 import ./picture { Panel, side_by_side }
 import ./puzzle { Level }
-import ./theory { Theory }
+import ./theory { Theory, ruled_out_on }
+import ./verdict
 import ./village { Sight }
 
 const max_listed_squares = 10
@@ -105,7 +106,7 @@ pub fn dawn(night: Visit?, dusk: Sight, sight: Sight) -> Text {
       parts.push("That wasn't it. Patiently, they've drawn what they hoped to see.")
     }
 
-    fallen = sight.board.pins.filter(pin => pin.ruled_out_on(sight.album) == visit.night)
+    fallen = sight.board.pins.filter(pin => ruled_out_on(pin.steps, sight.album) == visit.night)
     if not fallen.is_empty() { parts.push("Ruled out: {numbers(fallen).join(", ")}.") }
   }
 
@@ -196,43 +197,14 @@ pub fn history(endings: [Ending]) -> Text {
 
 // ## Theories
 
-// What `try` makes of some steps. There's an `answer` only while there's a question.
-type Verdict = untested | wrong(index: Int) | unsuited | fits(answer: Pattern?)
-
-// This uses only what the players can see, so it gives nothing away.
-fn verdict(steps: Theory, sight: Sight) -> Verdict {
-  spec fits_album = not sight.album.is_empty()
-    and every shown in sight.album { apply_all(steps, shown.pattern) == shown.reply }
-  claim (result is :fits(_)) == (fits_album and puzzle.suits_level(steps, sight.level))
-  claim (result is :unsuited) == (fits_album and not puzzle.suits_level(steps, sight.level))
-
-  // Any answer that's drawn to a settled question is the right one.
-  claim if result is :fits(answer) and sight.question is some(asked) {
-    every right: Pattern {
-      if conversation.settles(sight.level, sight.album, asked, right) { answer == right }
-    }
-  }
-
-  if sight.album.is_empty() { return :untested }
-  if sight.album.find_where(shown => apply_all(steps, shown.pattern) != shown.reply)
-      is some(index) {
-    return :wrong(index)
-  }
-
-  if not puzzle.suits_level(steps, sight.level) { return :unsuited }
-  :fits(sight.question.map(asked => apply_all(steps, asked)))
-}
-
 pub fn trial(steps: Theory, sight: Sight) -> Text {
-  match verdict(steps, sight) {
+  match verdict.judge(steps, sight) {
     :untested => "There's nothing in the album to test that against yet."
-    :wrong(index) => {
-      pages = sight.album
-      guess = Panel { title: "Your theory", pattern: apply_all(steps, pages[index].pattern) }
-      fitting = pages.count(shown => apply_all(steps, shown.pattern) == shown.reply)
-      score = "{fitting} of {pages.size.with_noun("night", "nights")}"
-      picture = side_by_side(exchange_panels(pages[index]) + [guess])
-      "That fits {score}. It goes wrong on night {index + 1}:\n{picture}"
+    :ruled_out(night, guess, fitting_nights) => {
+      panels =
+        exchange_panels(sight.album[night - 1]) + [Panel { title: "Your theory", pattern: guess }]
+      score = "{fitting_nights} of {sight.album.size.with_noun("night", "nights")}"
+      "That fits {score}. It goes wrong on night {night}:\n{side_by_side(panels)}"
     }
     :unsuited =>
       "That fits every night so far, but it can't be their rule.\n{describe_level(sight.level)}"
@@ -281,7 +253,7 @@ fn standing(pin: Pin, pages: [Page]) -> Text {
   claim (result == "fits")
     == every shown in pages { apply_all(pin.steps, shown.pattern) == shown.reply }
 
-  night = pin.ruled_out_on(pages) else return "fits"
+  night = ruled_out_on(pin.steps, pages) else return "fits"
   "ruled out on night {night}"
 }
 
