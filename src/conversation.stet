@@ -2,10 +2,10 @@
 // question. The rule leaves this module only when the conversation ends, or to be saved.
 import bytes { Bytes }
 import random { Rng }
-import ./operation { Operation, applied, apply_all }
+import ./operation { Operation, Steps, applied, apply_all }
 import ./pattern { Pattern }
 import ./puzzle { Level, top_level }
-import ./theory { Theory }
+import ./theory
 
 // The visitors give up after this many nights, so that no village is stuck on one rule forever.
 pub const max_nights = 30
@@ -21,14 +21,14 @@ fn Page.shows(self, picture: Pattern) -> Bool {
   @pattern == picture or @reply == picture or @attempt == picture
 }
 
-pub data Ending { level: Level, rule: List<Operation>, was_won: Bool }
+pub data Ending { level: Level, rule: Steps, was_won: Bool }
 
 // What happened on a night when the visitors came.
 pub data Visit { night: Int, page: Page, ending: Ending? }
 
 pub type Conversation {
   pub readonly level: Level,
-  rule: List<Operation>,
+  rule: Steps,
   pub readonly album: List<Page> = [],
   pub readonly question: Pattern? = none,
   pub readonly experiments_left: Size,    // before the next question, if the days allow
@@ -64,14 +64,14 @@ pub spec fn Conversation.reply_to(self, pattern: Pattern) -> Pattern { apply_all
 
 // Every theory that fits the album gives this answer to the question.
 pub spec fn settles(level: Level, album: [Page], question: Pattern, answer: Pattern) -> Bool {
-  every steps: Theory {
+  every steps: Steps {
     if theory.fits(steps, level, album) { applied(steps, question) == answer }
   }
 }
 
 // Any theory of the level that gives every page's reply also gives the rule's reply to a settled
 // question.
-pub proof fn sound_reasoning_wins(conversation: Conversation, asked: Pattern, guess: Theory) {
+pub proof fn sound_reasoning_wins(conversation: Conversation, asked: Pattern, guess: Steps) {
   require settles(conversation.level, conversation.album, asked, conversation.reply_to(asked))
   require puzzle.suits_level(guess, conversation.level)
   require every page in conversation.album {

@@ -38,7 +38,7 @@ test "right answers climb to the top level, and stay there" {
 }
 
 test "a win isn't followed by the rule that it revealed" {
-  rule: List<Operation> = [:slide, :grow]
+  rule: Steps = [:slide, :grow]
   var rng = random.new(5)
   var conversation = Conversation { level: 2, rule, question: mown("c3"), experiments_left: 0 }
   _ = conversation.pass_night(conversation.answer(), edit rng)

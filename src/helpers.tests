@@ -1,7 +1,7 @@
 import bytes { Bytes }
 import ./conversation { Ending, Page }
 import ./noticeboard { Board }
-import ./operation { Operation }
+import ./operation { Operation, Steps }
 import ./pattern { Pattern, Square }
 import ./puzzle { Level }
 import ./village { Village }
@@ -11,8 +11,8 @@ pub fn square(name: Str) -> Square { Square.parse(name) else panic("that isn't a
 // Makes a pattern from names such as "a1 b2".
 pub fn mown(names: Str) -> Pattern { Pattern.of(names.words().map(name => square(name))) }
 
-pub fn all_theories(level: Level) -> List<List<Operation>> {
-  var theories: List<List<Operation>> = [[]]
+pub fn all_theories(level: Level) -> List<Steps> {
+  var theories: List<Steps> = [[]]
   for _ in 0..puzzle.difficulty(level).steps {
     theories = theories.flat_map(theory => puzzle.vocabulary(level).map(step => theory + [step]))
   }
@@ -41,7 +41,7 @@ pub data OpenVillage {
 
 pub data OpenConversation {
   level: Level,
-  rule: List<Operation>,
+  rule: Steps,
   album: List<Page> = [],
   question: Pattern? = none,
   experiments_left: Size = 0,

@@ -2,14 +2,14 @@
 // verdicts: they're worked out from the album, so they can't fall behind it.
 import bytes { Bytes }
 import ./conversation { Page }
-import ./operation { apply_all }
+import ./operation { Steps, apply_all }
 import ./pattern { Pattern }
 import ./puzzle { Level }
-import ./theory { Theory, ruled_out_on }
+import ./theory { ruled_out_on }
 
 pub const max_pins = 8
 
-pub data Pin { number: Int, steps: Theory, author: Text }
+pub data Pin { number: Int, steps: Steps, author: Text }
 
 pub type Board {
   pub readonly pins: List<Pin> = [],
@@ -62,7 +62,7 @@ pub fn Board.answer(self, number: Int, question: Pattern?, album: [Page]) -> Pat
 // `displaced` made way for the new pin.
 pub data Pinning { added: Pin, displaced: Pin? }
 
-pub fn Board.pin(edit self, steps: Theory, author: Str, level: Level, album: [Page]) -> Pinning {
+pub fn Board.pin(edit self, steps: Steps, author: Str, level: Level, album: [Page]) -> Pinning {
   spec before = old @pins
   spec has_room = before.size < 8 or before.any(pin => not pin.fits(album))
   claim succeeds

@@ -9,7 +9,7 @@ fn page(squares: Str) -> Page {
 
 // Its first two theories always give the rule's reply.
 fn full_board() -> Board {
-  var board = Board(), theories: List<Theory> = [[:mirror, :grow], [:grow, :mirror]]
+  var board = Board(), theories: List<Steps> = [[:mirror, :grow], [:grow, :mirror]]
   theories += all_theories(2).last_items(6)[1..] + [[:turn, :grow]]
   for steps in theories { _ = board.pin(steps, "ann", 2, []) }
   board
@@ -30,7 +30,7 @@ test "a missed question tests a theory against the visitors' reply, and not agai
 
 test "a pin needs the level's steps and operations, but needn't fit or use a new operation" {
   var board = Board()
-  steps: Theory = each([], [:mirror], [:mirror, :grow, :grow], [:mirror, :prune])
+  steps: Steps = each([], [:mirror], [:mirror, :grow, :grow], [:mirror, :prune])
   expect board.pin(steps, "ann", 3, []) fails :unsuited_to(3)
   expect board == Board()
   expect board.pin([:turn, :turn], "ann", 3, [page("b1")]).added.number == 1

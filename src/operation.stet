@@ -22,6 +22,10 @@ pub table Operation | meaning: Str {
   prune             | "removes each square that touches exactly one other"
 }
 
+// Operations in the order that they're applied: the visitors' rule, or a guess at it. A function
+// that only reads them may borrow them as `[Operation]`.
+pub type Steps = List<Operation>
+
 pub fn Operation.apply(self, before: Pattern) -> Pattern {
   match self {
     :mirror => Pattern.drawn_by((column, row) => before.is_mown(last - column, row))

@@ -22,7 +22,7 @@ expect turns(:prune, "a1 b2 c2 e5 h8 h9", into: "b2 e5")
 expect apply_all([:mirror, :slide], mown("b1")) == mown("i1")
 expect apply_all([:slide, :mirror], mown("b1")) == mown("g1")
 
-test "no rule makes something out of nothing" (rule: List<Operation>) {
+test "no rule makes something out of nothing" (rule: Steps) {
   expect apply_all(rule, Pattern {}).is_empty()
 }
 

@@ -1,6 +1,6 @@
 // Reads what players type.
 import ./mower { Distance, Leg, Stroke, Work }
-import ./operation { Operation }
+import ./operation { Operation, Steps }
 import ./pattern { Direction, Square }
 
 pub const max_name_size = 16
@@ -13,8 +13,8 @@ pub type Command =
   | history
   | operations
   | demonstrate(Operation)
-  | try_theory(List<Operation>)
-  | pin(List<Operation>)
+  | try_theory(Steps)
+  | pin(Steps)
   | unpin(number: Int)
   | board
   | trace_theory(number: Int, night: Int?)
@@ -95,7 +95,7 @@ fn parse_operation(word: Str) -> Operation {
 }
 
 // Reads "mirror grow", or "mirror, then grow" as the game itself writes it.
-fn parse_theory(command: Str, text: Str) -> List<Operation> {
+fn parse_theory(command: Str, text: Str) -> Steps {
   spaced = text.replace(",", " ")
   names = spaced.words().filter(word => not word.equals_no_case_ascii("then"))
   if names.is_empty() { fail Mistake.usage("{command} mirror grow") }

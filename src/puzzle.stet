@@ -1,6 +1,6 @@
 // How hard each level is, and how the visitors make up their rules and questions.
 import random { Rng }
-import ./operation { Operation, apply_all }
+import ./operation { Operation, Steps, apply_all }
 import ./pattern { Direction, Pattern, Square, side }
 
 pub const top_level = 7
@@ -97,7 +97,7 @@ pub spec fn replies_differ(one: [Operation], other: [Operation]) -> Bool {
 }
 
 // `revealed` is the last conversation's rule, if there was one.
-pub fn invent_rule(level: Level, edit rng: Rng, revealed: [Operation] = []) -> List<Operation> {
+pub fn invent_rule(level: Level, edit rng: Rng, revealed: [Operation] = []) -> Steps {
   claim suits_level(result, level) and uses_what_level_adds(result, level)
   claim replies_differ(result, revealed)
 
@@ -133,7 +133,7 @@ fn has_shortcut(rule: [Operation], operations: [Operation], samples: [Pattern]) 
   first_reply = apply_all(rule, samples[0])
 
   // Each candidate keeps its reply to the first sample, so that most cost only one operation.
-  var candidates: List<(List<Operation>, Pattern)> = [([], samples[0])]
+  var candidates: List<(Steps, Pattern)> = [([], samples[0])]
   while candidates.pop() is some((candidate, reply)) {
     if reply == first_reply
         and samples.all(sample => apply_all(candidate, sample) == apply_all(rule, sample)) {

@@ -4,8 +4,8 @@ import random { Rng }
 import ./conversation
 import ./mower { Stroke }
 import ./noticeboard { Pin, Pinning }
+import ./operation { Steps }
 import ./pattern { Square }
-import ./theory { Theory }
 import ./village { Refusal, Village }
 
 // The two may differ in their rules, and so in the answer to their question. This doesn't call
@@ -49,7 +49,7 @@ pub fn driving_shows_no_secret(
   first == second and look_alike(one, other)
 }
 
-pub type BoardUse = pin(Theory, author: Text) | unpin(number: Int) | answer(number: Int)
+pub type BoardUse = pin(Steps, author: Text) | unpin(number: Int) | answer(number: Int)
 
 type BoardOutcome = pinned(Pinning) | unpinned(Pin) | answered | refused(noticeboard.Refusal)
 

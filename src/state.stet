@@ -6,9 +6,9 @@ import server/store
 import ./conversation { Visit }
 import ./mower { Stroke }
 import ./noticeboard { Board, Pin, Pinning }
+import ./operation { Steps }
 import ./pattern { Pattern, Square }
 import ./secrecy
-import ./theory { Theory }
 import ./village { Sight, Village }
 
 // There's no village until the first start, because its first rule is chosen at random.
@@ -124,7 +124,7 @@ pub fn answer(number: Int) -> Fieldwork {
   })
 }
 
-pub fn pin(steps: Theory, author: Str) -> Pinning { change(village => village.pin(steps, author)) }
+pub fn pin(steps: Steps, author: Str) -> Pinning { change(village => village.pin(steps, author)) }
 
 pub fn unpin(number: Int) -> Pin { change(village => village.unpin(number)) }
 

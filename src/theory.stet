@@ -3,11 +3,9 @@
 part theory_proof
 
 import ./conversation { Page }
-import ./operation { Operation, applied, apply_all }
+import ./operation { Operation, Steps, applied, apply_all }
 import ./pattern { Pattern }
 import ./puzzle { Level }
-
-pub type Theory = List<Operation>
 
 pub spec fn fits(theory: [Operation], level: Level, album: [Page]) -> Bool {
   is_made_of(theory, puzzle.difficulty(level).steps, puzzle.vocabulary(level))
@@ -18,10 +16,10 @@ spec fn is_made_of(theory: [Operation], steps: Int, operations: [Operation]) -> 
   theory.size == steps and every step in theory { operations.has(step) }
 }
 
-pub fn fits_page(steps: Theory, page: Page) -> Bool { apply_all(steps, page.pattern) == page.reply }
+pub fn fits_page(steps: Steps, page: Page) -> Bool { apply_all(steps, page.pattern) == page.reply }
 
 // Returns the earliest night that the steps get wrong, or none if they fit the album.
-pub fn ruled_out_on(steps: Theory, album: [Page]) -> Int? {
+pub fn ruled_out_on(steps: Steps, album: [Page]) -> Int? {
   claim (result is none) == every page in album { apply_all(steps, page.pattern) == page.reply }
   claim if result is some(night) {
     1 <= night <= album.size
@@ -38,11 +36,11 @@ pub fn ruled_out_on(steps: Theory, album: [Page]) -> Int? {
 // The first few steps of theories, grouped by what they make of the album's patterns. The top level
 // has 248,832 theories, which are too many to try one by one on every page. But most beginnings
 // draw what another does, and the next step is worked out once for each group.
-type Groups = Map<List<Pattern>, List<Theory>>
+type Groups = Map<List<Pattern>, List<Steps>>
 
-pub fn all_that_fit(level: Level, album: [Page]) -> List<Theory> {
+pub fn all_that_fit(level: Level, album: [Page]) -> List<Steps> {
   claim every theory in result { fits(theory, level, album) }
-  claim every theory: Theory {
+  claim every theory: Steps {
     if fits(theory, level, album) { result.has(theory) }
   }
 
@@ -62,7 +60,7 @@ pub fn all_that_fit(level: Level, album: [Page]) -> List<Theory> {
 
   theories = add_last_step(groups, operations, proof_only(last), album)
 
-  prove every theory: Theory {
+  prove every theory: Steps {
     if fits(theory, level, album) { theories.has(theory) }
   } by {
     is_found(theory, groups, theories, last, operations, album)
@@ -112,7 +110,7 @@ fn add_last_step(
   operations: [Operation],
   done: ProofOnly<Int>,
   album: [Page],
-) -> List<Theory> {
+) -> List<Steps> {
   proved require are_true(groups, done, operations, album)
 
   claim is_true_group(replies(album), result, done + 1, operations, album)
@@ -120,7 +118,7 @@ fn add_last_step(
     every step in operations { lists(result, drawings, beginnings, step, album) }
   }
 
-  var theories = List<Theory>()
+  var theories = List<Steps>()
   for drawings, beginnings in groups {
     for step in operations {
       invariant is_true_group(replies(album), theories, done + 1, operations, album)

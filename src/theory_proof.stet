@@ -20,7 +20,7 @@ spec fn drawn(theory: [Operation], album: [Page]) -> [Pattern] {
 
 spec fn is_true_group(
   drawings: [Pattern],
-  beginnings: [Theory],
+  beginnings: [Steps],
   steps: Int,
   operations: [Operation],
   album: [Page],
@@ -41,7 +41,7 @@ spec fn holds(groups: Groups, drawings: [Pattern], beginning: [Operation]) -> Bo
 }
 
 spec fn are_complete(groups: Groups, steps: Int, operations: [Operation], album: [Page]) -> Bool {
-  every beginning: Theory {
+  every beginning: Steps {
     if is_made_of(beginning, steps, operations) {
       holds(groups, drawn(beginning, album), beginning)
     }
@@ -55,20 +55,15 @@ spec fn includes(newer: Groups, older: Groups) -> Bool {
 }
 
 // Each of these beginnings, with `step` added, is in the right group of `longer`.
-spec fn carries(
-  longer: Groups,
-  drawings: [Pattern],
-  beginnings: [Theory],
-  step: Operation,
-) -> Bool {
+spec fn carries(longer: Groups, drawings: [Pattern], beginnings: [Steps], step: Operation) -> Bool {
   every beginning in beginnings { holds(longer, stepped(drawings, step), beginning + [step]) }
 }
 
 // If `step` turns these drawings into the replies, each beginning is listed with that as its end.
 spec fn lists(
-  theories: [Theory],
+  theories: [Steps],
   drawings: [Pattern],
-  beginnings: [Theory],
+  beginnings: [Steps],
   step: Operation,
   album: [Page],
 ) -> Bool {
@@ -78,7 +73,7 @@ spec fn lists(
 
 proof fn next_group_is_true(
   drawings: [Pattern],
-  beginnings: [Theory],
+  beginnings: [Steps],
   step: Operation,
   steps: Int,
   operations: [Operation],
@@ -111,9 +106,9 @@ proof fn stays_complete(
 }
 
 proof fn is_found(
-  theory: Theory,
+  theory: Steps,
   groups: Groups,
-  theories: [Theory],
+  theories: [Steps],
   steps: Int,
   operations: [Operation],
   album: [Page],

@@ -1,9 +1,9 @@
 // What `try` makes of some steps.
 import ./conversation
-import ./operation { apply_all }
+import ./operation { Steps, apply_all }
 import ./pattern { Pattern }
 import ./puzzle
-import ./theory { Theory, fits_page, ruled_out_on }
+import ./theory { fits_page, ruled_out_on }
 import ./village { Sight }
 
 pub type Verdict =
@@ -13,7 +13,7 @@ pub type Verdict =
   | fits(answer: Pattern?)  // There's an answer only while there's a question.
 
 // This uses only what the players can see, so it gives nothing away.
-pub fn judge(steps: Theory, sight: Sight) -> Verdict {
+pub fn judge(steps: Steps, sight: Sight) -> Verdict {
   spec fits_album = not sight.album.is_empty()
     and every shown in sight.album { apply_all(steps, shown.pattern) == shown.reply }
   claim (result is :fits(_)) == (fits_album and puzzle.suits_level(steps, sight.level))

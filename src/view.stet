@@ -1,11 +1,11 @@
 // What players are shown of the game.
 import ./conversation { Ending, Page, Visit, max_nights }
 import ./noticeboard { Pin, Pinning, max_pins }
-import ./operation { Operation, apply_all }
+import ./operation { Operation, Steps, apply_all }
 import ./pattern { Pattern, Square }
 import ./picture { Panel, side_by_side }
 import ./puzzle { Level }
-import ./theory { Theory, ruled_out_on }
+import ./theory { ruled_out_on }
 import ./verdict
 import ./village { Sight }
 
@@ -197,7 +197,7 @@ pub fn history(endings: [Ending]) -> Text {
 
 // ## Theories
 
-pub fn trial(steps: Theory, sight: Sight) -> Text {
+pub fn trial(steps: Steps, sight: Sight) -> Text {
   match verdict.judge(steps, sight) {
     :untested => "There's nothing in the album to test that against yet."
     :ruled_out(night, guess, fitting_nights) => {

@@ -4,10 +4,9 @@ import random { Rng }
 import ./conversation { Conversation, Ending, Page, Visit, settles }
 import ./mower { Stroke }
 import ./noticeboard { Board, Pin, Pinning }
-import ./operation { apply_all }
+import ./operation { Steps, apply_all }
 import ./pattern { Pattern, Square }
 import ./puzzle { Level }
-import ./theory { Theory }
 
 pub const max_crop = 20
 pub const regrowth = 6
@@ -106,7 +105,7 @@ fn Village.set_field(edit self, field: Pattern) {
   @field = field
 }
 
-pub fn Village.pin(edit self, steps: Theory, author: Str) -> Pinning {
+pub fn Village.pin(edit self, steps: Steps, author: Str) -> Pinning {
   @board.pin(steps, author, @conversation.level, @conversation.album)
 }
 

@@ -6,7 +6,7 @@ import server/rules
 import server/saved_state
 import server/store
 import /src/conversation { Ending, Page }
-import /src/operation { Operation, apply_all }
+import /src/operation { Operation, Steps, apply_all }
 import /src/pattern { Pattern }
 import /src/puzzle { Level }
 import ./helpers/built_server { ask, read_to_end, with_server }
@@ -14,7 +14,7 @@ import ./helpers/built_server { ask, read_to_end, with_server }
 // These are saved just as the server's types are, but let us choose the rule and the album.
 data Conversation {
   level: Level,
-  rule: List<Operation>,
+  rule: Steps,
   album: List<Page>,
   question: Pattern? = none,
   experiments_left: Size = 0,
@@ -111,7 +111,7 @@ fn time_full_board() {
 
 fn main() {
   // Prune erases a pair of squares, so every reply is empty, and tens of thousands of theories fit.
-  rule: List<Operation> = [:prune, :turn, :slide, :twin, :grow]
+  rule: Steps = [:prune, :turn, :slide, :twin, :grow]
   var rng = random.new(1)
   pairs = List.filled_by(29, _ => pair(edit rng))
   time_night(rule, pairs[..28], expected: "no fair question yet")

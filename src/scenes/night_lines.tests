@@ -12,7 +12,7 @@ import ./helpers/players {
   todays_field, villagers, wait_until,
 }
 import ./helpers/screens {
-  after_dawn, evening_warning, figures, put_off_news, nothing_to_put_off, read_pictures, too_late,
+  after_dawn, evening_warning, figures, nothing_to_put_off, put_off_news, read_pictures, too_late,
 }
 
 with scenarios

@@ -10,7 +10,7 @@ import ./helpers/players {
   ask, crash_and_rejoin, join, pass_night, receive, route_over, send, todays_field,
 }
 import ./helpers/screens {
-  figures, put_off_news, nothing_to_put_off, one_more_experiment, read_pictures, read_titles,
+  figures, nothing_to_put_off, one_more_experiment, put_off_news, read_pictures, read_titles,
   too_late,
 }
 

@@ -3,7 +3,7 @@ import server/scenarios
 import /src/conversation { Page }
 import /src/helpers { OpenConversation, OpenVillage, mown }
 import /src/main { with_game, with_server }
-import /src/operation { Operation }
+import /src/operation { Operation, Steps }
 import /src/puzzle
 import ./helpers/games { first_day, question_under_rule, question_with_no_pins }
 import ./helpers/players { join, pass_night, receive, route_over, send }
@@ -133,7 +133,7 @@ test "visitors who can't think of any question for day 30 say that there's no ti
 // ## Endings
 
 test "the thirtieth night reveals the rule in its order, and a right answer on it still wins" {
-  rule: List<Operation> = [:slide, :mirror]
+  rule: Steps = [:slide, :mirror]
   album = List.filled(29, Page { pattern: mown("b1"), reply: mown("g1") })
   conversation = OpenConversation { level: 2, rule, album, question: mown("a2") }
   (route, outcome, level) = each(("mow h2", "understood", 3), ("mow a2", "never understood", 2))

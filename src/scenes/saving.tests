@@ -7,14 +7,14 @@ import /src/conversation { Ending, Page }
 import /src/helpers { OpenConversation, OpenVillage, board_of, mown }
 import /src/main { with_game, with_save, with_server }
 import /src/noticeboard { Board }
-import /src/operation { Operation }
+import /src/operation { Steps }
 import /src/pattern { Pattern }
 import /src/puzzle
 import ./helpers/games {
   first_day, question_with_mirror_pinned, two_shape_question, wrong_answer_with_two_pins,
 }
 import ./helpers/players { join, pass_night, receive, send }
-import ./helpers/screens { put_off_news, one_more_experiment, read_pictures }
+import ./helpers/screens { one_more_experiment, put_off_news, read_pictures }
 
 with scenarios
 
@@ -197,7 +197,7 @@ test "an older save keeps a rule with nothing new, and a question that the album
 // This is how a conversation was saved before a question could be put off.
 data ConversationBeforePutOff {
   level: puzzle.Level,
-  rule: List<Operation>,
+  rule: Steps,
   album: List<Page> = [],
   question: Pattern? = none,
   experiments_left: Size = 0,
