@@ -9,8 +9,8 @@
 6. A conversation ends only on a win or on its thirtieth night, and the rule that we're then told is the one that was used. The next conversation has a different one.
 7. Until then, nothing that we're sent, the board included, shows more of the rule or of a question's answer than the album and the visitors' questions do.
 8. Every new rule at level 3 or 5 uses an operation that its level added.
-9. A route, pin, unpin, `later` or night that we've been told of survives a crash. A night stays in the album until its conversation ends.
-10. Changes take effect one at a time, in the order that they arrived, and everyone hears of them in that order. Each counts wholly for one day: the night waits for those that arrived before it fell, and the rest wait for dawn. So the visitors see the field just as we left it.
+9. A route, `answer`, pin, unpin, `later` or night that we've been told of survives a crash. A night stays in the album until its conversation ends.
+10. Changes (routes, `answer`s, `later`s, pins and unpins) take effect one at a time, in the order that they arrived, and everyone hears of them in that order. Each counts wholly for one day: the night waits for those that arrived before it fell, and the rest wait for dawn. So the visitors see the field just as we left it.
 11. No `sleep` that arrived before a question's dawn helps to end that day, even after a `later`.
 12. The board says that a theory fits exactly when it gives the visitors' reply on every page of this conversation's album, including those of missed questions.
 13. What's pinned never changes what the visitors do, and a theory's number is never reused in its conversation.
@@ -58,7 +58,7 @@
 - A `sleep` that arrives at night is forgotten at dawn, unless it's behind a line of its player's that waits for dawn.
 
 ### Connections
-- A line that changes nothing in the village doesn't wait for other players' lines.
+- A line other than a route, an `answer`, a `later`, a pin or an unpin doesn't wait for other players' lines.
 - Lines that have arrived are carried out even if their connection then ends. Nothing after `quit` is read.
 - A name is unique whatever its case, and is taken from when it's typed, even at night, until its player leaves. A bad or taken name closes the connection.
 - The server takes 200 connections. It closes one that sends a line of over 1,024 bytes, is silent for an hour or falls 256 KB behind with the news. There's no limit on the lines from an address.
