@@ -110,7 +110,7 @@ pub fn dawn(night: Visit?, dusk: Sight, sight: Sight) -> Text {
     if not fallen.is_empty() { parts.push("Ruled out: {numbers(fallen).join(", ")}.") }
   }
 
-  if sight.put_off is some(studied) and sight.question != studied {
+  if sight.put_off is some(put_off) and sight.question != put_off {
     parts.push("The question that we put off isn't back.")
     parts.push("They never ask one whose answer is in the album.")
   }
