@@ -157,7 +157,7 @@ if it can't be saved, and its player is then told. `stet prove --list-claims` li
   and the crop alone. After one experiment, the question is back if it's settled and still allowed.
 - **Saved changes.** Each does just one thing: it founds the village, changes the field, changes the
   board, puts a question off, or passes one night on the saved field. New code has to prove the
-  same (`State.rules`). A refused command changes nothing in the village.
+  same (`State.rules`). A refused change leaves the village as it was.
 - **The secret.** Two games that differ only in their rule give the screens the same facts, and any
   route, pin, unpin, `answer` or `later` has the same result in both. Until the conversation ends, a
   night shows only its page and the next question. But which question the visitors ask, or that they
@@ -179,8 +179,8 @@ if it can't be saved, and its player is then told. `stet prove --list-claims` li
   what the board, `trace` and dawn say. One compares what players are sent under two different rules,
   during one question day.
 - They check who wakes, and that changes take effect and are heard of in the order that they arrived,
-  even when players act at once or as night falls. They check that neither a `sleep` from before a
-  question nor a shutdown ends a waking player's day.
+  even when players act at once or as night falls. They check that a `sleep` from before a question
+  doesn't count for its day, and that a shutdown doesn't end the day of a player who is awake.
 - They check that a change or a night which was shown survives a crash, that older saves still open,
   and that any other panic while a night is worked out only makes the day start over.
 - A script checks that a night takes under a second at level 7, with a long album that rules out
@@ -195,7 +195,7 @@ The program is in src/. To check a change, run `stet prove --thorough` and then
   it misses none. verdict decides what `try` says.
 - protocol reads a line, and picture, view and guide write the screens.
 - state saves the village, and the limits in package.stet keep the rest of the code away from the
-  saved rule. Screens are drawn from a `Sight`, and secrecy proves that it gives nothing away.
+  saved rule. Screens are drawn from a `Sight`, and secrecy has the proofs about what that shows.
 - crew holds what the connections share. It's made of the roster of players, the lineup of what
   they've sent, an outbox for each, and the day, which says when night falls.
 - main starts the server. talk reads and writes a connection, commands carries out its lines in a
